@@ -51,6 +51,7 @@ pub proof fn months_are_gregorian(month: MonthNumber) {
 // Returns the month that the day is in.
 pub fn month_of(day: DayNumber) -> MonthNumber {
   claim first_day(result) <= day < first_day(result + 1)
+  claim every month: MonthNumber { (month <= result) == (first_day(month) <= day) }
 
   // 400 years have 4,800 months and 146,097 days. No month starts as much as 15 days from where
   // that average puts it, so this is either the right month or the one after it.
