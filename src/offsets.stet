@@ -1,0 +1,121 @@
+// The table of clock changes, which turns an instant into what the local clock shows.
+import zone
+import ./grid { Reading, day, second }
+
+// A Moment in microseconds.
+pub type Instant = Int where -(1 << 59) <= it <= 1 << 59
+
+// An instant within a few days of a Moment, since a search looks a little past its ends.
+pub type NearInstant = Int where -(1 << 59) - 4 * day <= it <= (1 << 59) + 4 * day
+
+// How far clocks are ahead of UTC, such as `-5h` or `5h + 30m`. It has to be a whole number of
+// seconds, and less than a day either way. A name, such as "EDT", marks a repeated hour's labels.
+pub data Offset { from_utc: Duration, name: Text = "" }
+
+// The clocks use the new offset from this moment on.
+pub data Change { at: Moment, to: Offset }
+
+pub type BadTable = bad_offset(Duration) | two_changes_at(Moment)
+
+pub BadTable is Shown {
+  fn text(self) -> Text {
+    match self {
+      :bad_offset(offset) => "an offset must be whole seconds and under a day, but one is {offset}"
+      :two_changes_at(moment) => "the clocks change to two different offsets at {moment}"
+    }
+  }
+}
+
+// An offset in microseconds.
+pub type Shift = Int where -day < it < day
+
+// An offset that has been checked.
+type Setting { shift: Shift, name: Text }
+
+// A checked table of clock changes. Make it once, and use it for any number of axes.
+pub type Offsets { first: Setting, changes: List<(Instant, Setting)> }
+  claim every i in 0..@changes.size {
+    every j in 0..i { @changes[j].0 < @changes[i].0 }
+  }
+
+// `first` applies before the earliest change, and the last change lasts forever. The changes may be
+// in any order.
+pub fn Offsets.new(first: Offset, changes: [Change] = []) -> Offsets fails BadTable {
+  var checked = List<(Instant, Setting)>()
+  for change in changes.sorted_by(each => each.at) {
+    invariant every i in 0..checked.size {
+      every j in 0..i { checked[j].0 < checked[i].0 }
+    }
+
+    entry: (Instant, Setting) = (change.at.micros(), check_offset(change.to))
+    if checked.last() is some(previous) and previous.0 >= entry.0 {
+      if previous != entry { fail :two_changes_at(change.at) }
+    } else {
+      checked.push(entry)
+    }
+  }
+
+  Offsets { first: check_offset(first), changes: checked }
+}
+
+pub fn Offsets.utc() -> Offsets {
+  Offsets { first: Setting { shift: 0, name: "UTC" }, changes: [] }
+}
+
+// Makes the table for any axis from `start` to `end`, or within that span, in one of lib/zone's
+// zones.
+pub fn Offsets.of_zone(place: zone.Zone, start: Moment, end: Moment) -> Offsets fails BadTable {
+  // A change just outside the span can make a time inside it a repeated one. Two offsets are less
+  // than two days apart, so one that's further out can't.
+  earliest = start - 48h
+  var changes = List<Change>(), after = earliest
+  while place.next_change(after) is some(at) and at <= end + 48h {
+    changes.push(Change { at, to: zone_offset(place, at) })
+    after = at
+  }
+
+  Offsets.new(zone_offset(place, earliest), changes)
+}
+
+fn zone_offset(place: zone.Zone, at: Moment) -> Offset {
+  offset = place.offset_at(at)
+  Offset { from_utc: Duration.from_seconds(offset.seconds), name: offset.name }
+}
+
+fn check_offset(offset: Offset) -> Setting fails BadTable {
+  shift = Shift.of(offset.from_utc.micros()) else fail :bad_offset(offset.from_utc)
+  if shift % second != 0 { fail :bad_offset(offset.from_utc) }
+  Setting { shift, name: offset.name }
+}
+
+// Returns how many changes have taken effect by this instant.
+fn Offsets.changes_by(self, at: NearInstant) -> Size {
+  claim result <= @changes.size
+  claim every i in 0..@changes.size { (i < result) == (@changes[i].0 <= at) }
+
+  @changes.partition_point(change => change.0 <= at)
+}
+
+internal fn Offsets.shift_at(self, at: NearInstant) -> Shift {
+  count = @changes_by(at)
+  if count == 0 { @first.shift } else { @changes[count - 1].1.shift }
+}
+
+internal fn Offsets.name_at(self, at: NearInstant) -> Text {
+  count = @changes_by(at)
+  if count == 0 { @first.name } else { @changes[count - 1].1.name }
+}
+
+internal fn Offsets.reading(self, at: NearInstant) -> Reading { at + @shift_at(at) }
+
+// Returns the first change after this instant, or the limit if that comes sooner.
+internal fn Offsets.steady_until(self, at: NearInstant, limit: NearInstant) -> NearInstant {
+  require at < limit
+  claim at < result <= limit
+  claim every later: NearInstant {
+    if at <= later < result { @shift_at(later) == @shift_at(at) }
+  }
+
+  next = @changes.get(@changes_by(at)) else return limit
+  min(next.0, limit)
+}
