@@ -1,0 +1,69 @@
+// The units that an axis can be marked in.
+import ./calendar { Weekday }
+import ./grid { Grid, day, hour, millisecond, minute, second }
+
+// Half months start on the 1st and the 15th.
+pub type Kind = millisecond | second | minute | hour | day | week | half_month | month | year
+
+// Finest first. Days are counted from the 1st of each month, and years from the year 0.
+pub table Unit              | count: Int | kind: Kind {
+  millisecond               | 1          | :millisecond
+  two_milliseconds          | 2          | :millisecond
+  five_milliseconds         | 5          | :millisecond
+  ten_milliseconds          | 10         | :millisecond
+  twenty_milliseconds       | 20         | :millisecond
+  fifty_milliseconds        | 50         | :millisecond
+  hundred_milliseconds      | 100        | :millisecond
+  two_hundred_milliseconds  | 200        | :millisecond
+  five_hundred_milliseconds | 500        | :millisecond
+  second                    | 1          | :second
+  two_seconds               | 2          | :second
+  five_seconds              | 5          | :second
+  ten_seconds               | 10         | :second
+  quarter_minute            | 15         | :second
+  half_minute               | 30         | :second
+  minute                    | 1          | :minute
+  two_minutes               | 2          | :minute
+  five_minutes              | 5          | :minute
+  ten_minutes               | 10         | :minute
+  quarter_hour              | 15         | :minute
+  half_hour                 | 30         | :minute
+  hour                      | 1          | :hour
+  two_hours                 | 2          | :hour
+  three_hours               | 3          | :hour
+  six_hours                 | 6          | :hour
+  twelve_hours              | 12         | :hour
+  day                       | 1          | :day
+  two_days                  | 2          | :day
+  week                      | 1          | :week
+  half_month                | 1          | :half_month
+  month                     | 1          | :month
+  quarter                   | 3          | :month
+  half_year                 | 6          | :month
+  year                      | 1          | :year
+  two_years                 | 2          | :year
+  five_years                | 5          | :year
+  decade                    | 10         | :year
+  twenty_years              | 20         | :year
+  fifty_years               | 50         | :year
+  century                   | 100        | :year
+  two_hundred_years         | 200        | :year
+  five_hundred_years        | 500        | :year
+  millennium                | 1000       | :year
+  two_thousand_years        | 2000       | :year
+  five_thousand_years       | 5000       | :year
+}
+
+internal fn Unit.grid(self, week_start: Weekday) -> Grid {
+  match @kind {
+    :millisecond => :clock(@count * millisecond)
+    :second => :clock(@count * second)
+    :minute => :clock(@count * minute)
+    :hour => :clock(@count * hour)
+    :day => :dates(:days(@count))
+    :week => :dates(:weeks(week_start))
+    :half_month => :dates(:days(14))
+    :month => :dates(:months(@count))
+    :year => :dates(:months(@count * 12))
+  }
+}
