@@ -1,0 +1,55 @@
+// Writes the text of labels, in English and on the 24-hour clock.
+import time { month_names }
+import ./calendar { Date, weekday_of }
+import ./grid { Grid, Reading, date_at, day, hour, millisecond, minute, second }
+import ./units { Kind }
+
+// Fullest first. A day is "Monday 1 March", "Mon 1 Mar", "1 Mar" or "1". A terse label leaves out
+// the month, hour, minute or second that it shares with the label before it.
+pub type Wording = full | medium | short | terse
+
+pub fn tick_text(kind: Kind, wording: Wording, reading: Reading) -> Text {
+  date = date_at(reading)
+  clock = time.TimeOfDay.from_ms_since_midnight(reading.floor_mod(day) / millisecond)
+  hours = clock.hour.zero_pad(2)
+  minutes = ":{clock.minute.zero_pad(2)}"
+  seconds = ":{clock.second.zero_pad(2)}"
+  fraction = ".{clock.ms.zero_pad(3)}"
+  is_terse = wording == :terse
+  match kind {
+    :millisecond => if is_terse { fraction } else { "{hours}{minutes}{seconds}{fraction}" }
+    :second => if is_terse { seconds } else { "{hours}{minutes}{seconds}" }
+    :minute => if is_terse { minutes } else { "{hours}{minutes}" }
+    :hour => if is_terse { hours } else { "{hours}{minutes}" }
+    :day | :week | :half_month => day_text(wording, reading)
+    :month => if wording == :full { month_name(date) } else { month_name(date)[..3] }
+    :year => "{date.year}"
+  }
+}
+
+// Says whether a terse label leaves out the same thing at both readings.
+pub fn shares_context(kind: Kind, one: Reading, other: Reading) -> Bool {
+  context: Grid = match kind {
+    :millisecond => :clock(second)
+    :second => :clock(minute)
+    :minute => :clock(hour)
+    :day | :week | :half_month => :dates(:months(1))
+    :hour | :month | :year => return true  // These leave out only what the bands say.
+  }
+
+  context.period(one) == context.period(other)
+}
+
+fn day_text(wording: Wording, reading: Reading) -> Text {
+  date = date_at(reading)
+  weekday = weekday_of(reading.floor_div(day)).title
+  month = month_name(date)
+  match wording {
+    :full => "{weekday} {date.day} {month}"
+    :medium => "{weekday[..3]} {date.day} {month[..3]}"
+    :short => "{date.day} {month[..3]}"
+    :terse => "{date.day}"
+  }
+}
+
+fn month_name(date: Date) -> Str { month_names[date.month - 1] }
