@@ -54,16 +54,16 @@ pub table Unit              | count: Int | kind: Kind {
   five_thousand_years       | 5000       | :year
 }
 
-internal fn Unit.grid(self, week_start: Weekday) -> Grid {
-  match @kind {
-    :millisecond => :clock(@count * millisecond)
-    :second => :clock(@count * second)
-    :minute => :clock(@count * minute)
-    :hour => :clock(@count * hour)
-    :day => :dates(:days(@count))
+pub fn grid_of(unit: Unit, week_start: Weekday) -> Grid {
+  match unit.kind {
+    :millisecond => :clock(unit.count * millisecond)
+    :second => :clock(unit.count * second)
+    :minute => :clock(unit.count * minute)
+    :hour => :clock(unit.count * hour)
+    :day => :dates(:days(unit.count))
     :week => :dates(:weeks(week_start))
     :half_month => :dates(:days(14))
-    :month => :dates(:months(@count))
-    :year => :dates(:months(@count * 12))
+    :month => :dates(:months(unit.count))
+    :year => :dates(:months(unit.count * 12))
   }
 }

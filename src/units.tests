@@ -1,6 +1,6 @@
 // Returns the length of the unit's period at the start of 1970.
 fn first_length(unit: Unit) -> Int {
-  period = unit.grid(:monday).period(0)
+  period = grid_of(unit, :monday).period(0)
   period.end - period.start
 }
 

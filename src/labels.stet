@@ -1,0 +1,149 @@
+// Measures labels, and places a row of them on a unit's ticks.
+import ./boundaries { is_tick }
+import ./grid { Grid }
+import ./offsets { Instant, Offsets }
+import ./scale { Scale, Tick }
+import ./units { Kind }
+import ./wording { Wording, shares_context, tick_text }
+
+// The text takes up the axis from `left` to `right`.
+pub data Label { text: Text, left: F64, right: F64 }
+
+// The label is centered on the tick.
+pub data LabeledTick { tick: Tick, label: Label }
+
+// The measuring function returned a width that's negative or not finite, or that's 0 when the gap
+// is too. With no width and no gap, any number of labels would fit.
+pub data BadWidth { text: Text, width: F64 }
+
+pub BadWidth is Shown {
+  fn text(self) -> Text { "the label \"{@text}\" can't have a width of {@width}" }
+}
+
+// One way to label an axis.
+pub data Style { grid: Grid, kind: Kind, wording: Wording, gap: F64 }
+
+pub fn width_of(text: Str, gap: F64, measure: fn(Str) -> F64) -> F64 fails BadWidth {
+  claim if succeeds { result.is_finite() and result >= 0.0 }
+
+  width = measure(text)
+  if not (width.is_finite() and width >= 0.0 and width + gap > 0.0) {
+    fail BadWidth { text, width }
+  }
+
+  width
+}
+
+pub fn centered(text: Str, width: F64, middle: F64) -> Label {
+  require width >= 0.0
+  claim not (result.right < result.left)
+
+  Label { text, left: middle - width / 2.0, right: middle + width / 2.0 }
+}
+
+// Says whether each label ends at least the gap before any later one starts.
+pub spec fn are_apart(row: [LabeledTick], gap: F64) -> Bool {
+  every later in 0..row.size {
+    every earlier in 0..later { row[earlier].label.right + gap <= row[later].label.left }
+  }
+}
+
+// Says whether the row has all of the grid's ticks from the start of the span to just before `end`,
+// and no others.
+pub spec fn has_ticks(
+  row: [LabeledTick],
+  offsets: Offsets,
+  grid: Grid,
+  start: Int,
+  end: Int,
+) -> Bool {
+  every at: Instant {
+    (any each in row { each.tick.at.micros() == at })
+      == (start <= at < end and is_tick(offsets, grid, at))
+  }
+}
+
+// Labels every tick, or returns none if there are no ticks or their labels don't fit. It stops at
+// the first label that doesn't fit, so trying milliseconds on a century costs almost nothing.
+pub fn label_ticks(
+  scale: Scale,
+  offsets: Offsets,
+  style: Style,
+  measure: fn(Str) -> F64,
+) -> List<LabeledTick>? fails BadWidth {
+  require style.gap >= 0.0
+  claim if succeeds and result is some(row) { row.size > 0 and are_apart(row, style.gap) }
+  claim if succeeds and result is some(row) {
+    has_ticks(row, offsets, style.grid, scale.start, scale.end + 1)
+  }
+
+  var row = List<LabeledTick>(), next = scale.tick_after(offsets, style.grid, none)
+  while next is some(tick) {
+    invariant are_apart(row, style.gap)
+    invariant every each in row { not (each.label.right < each.label.left) }
+    invariant has_ticks(row, offsets, style.grid, scale.start, next?.at.micros() else scale.end + 1)
+    invariant if next is some(coming) {
+      scale.start <= coming.at.micros() <= scale.end
+        and is_tick(offsets, style.grid, coming.at.micros())
+    }
+
+    after = scale.tick_after(offsets, style.grid, tick)
+    text = label_text(offsets, style, row.last()?.tick, tick, after)
+    width = width_of(text, style.gap, measure)
+    label = centered(text, width, tick.position)
+    if width > scale.length { return none }
+    if row.last() is some(previous) and not (previous.label.right + style.gap <= label.left) {
+      return none
+    }
+
+    proof stays_apart(row, LabeledTick { tick, label }, style.gap)
+    row.push(LabeledTick { tick, label })
+    next = after
+  }
+
+  if row.is_empty() { none } else { row }
+}
+
+fn label_text(offsets: Offsets, style: Style, before: Tick?, tick: Tick, after: Tick?) -> Text {
+  // A terse row spells out each tick that starts a new month, hour, minute or second. It spells out
+  // its first tick too, unless it's about to spell out the second, which would crowd it.
+  is_spelled_out = if before is some(previous) {
+    not continues(offsets, style.kind, previous, tick)
+  } else if after is some(following) {
+    continues(offsets, style.kind, tick, following)
+  } else {
+    true
+  }
+
+  needs_context = style.wording == :terse and is_spelled_out
+  tick_text(
+    style.kind,
+    if needs_context { :short } else { style.wording },
+    offsets.reading(tick.at.micros()),
+  )
+}
+
+fn continues(offsets: Offsets, kind: Kind, one: Tick, other: Tick) -> Bool {
+  shares_context(kind, offsets.reading(one.at.micros()), offsets.reading(other.at.micros()))
+}
+
+// A label that clears the last one in the row clears them all.
+proof fn stays_apart(row: [LabeledTick], next: LabeledTick, gap: F64) {
+  require gap >= 0.0, are_apart(row, gap)
+  require if row.last() is some(last) {
+    not (last.label.right < last.label.left) and last.label.right + gap <= next.label.left
+  }
+
+  claim are_apart(row + [next], gap)
+
+  if row.last() is some(last) {
+    adding_never_lowers(last.label.right, gap, next.label.left)
+    prove every i in 0..row.size - 1 { row[i].label.right + gap <= last.label.left }
+    prove every each in row { each.label.right + gap <= next.label.left }
+  }
+}
+
+proof fn adding_never_lowers(x: F64, gap: F64, limit: F64) {
+  require gap >= 0.0, x + gap <= limit
+  claim x <= limit
+}

@@ -1,0 +1,40 @@
+// Lays a span of time along an axis.
+import ./boundaries { is_tick }
+import ./grid { Grid }
+import ./offsets { Instant, Offsets }
+
+// `position` is the distance from the start of the axis, and `offset` is how far the local clock is
+// ahead of UTC.
+pub data Tick { at: Moment, position: F64, offset: Duration }
+
+pub data Scale { start: Instant, end: Instant, length: F64 } where start < end
+
+pub fn Scale.position(self, at: Instant) -> F64 {
+  // Multiplying first keeps round numbers exact, so labels that fit with nothing to spare do fit.
+  // The other cases keep a rounding error from moving a tick off the end.
+  if at == @end { return @length }
+  min(F64(at - @start) * @length / F64(@end - @start), @length)
+}
+
+// Returns the tick that comes after another, or the first one. Both ends of the span can have one.
+pub fn Scale.tick_after(self, offsets: Offsets, grid: Grid, previous: Tick?) -> Tick? {
+  spec from = if previous is some(tick) { tick.at.micros() + 1 } else { @start }
+  claim if result is some(tick) {
+    from <= tick.at.micros() <= @end and is_tick(offsets, grid, tick.at.micros())
+  }
+
+  claim every at: Instant {
+    if from <= at < (result?.at.micros() else @end + 1) { not is_tick(offsets, grid, at) }
+  }
+
+  first = if previous is some(tick) { tick.at.micros() + 1 } else { @start }
+  if first > @end { return none }
+  at = try boundaries.next_tick(offsets, grid, first, @end)
+  Tick { at: moment_of(at), position: @position(at), offset: 1us * offsets.shift_at(at) }
+}
+
+pub fn moment_of(at: Instant) -> Moment {
+  claim result.micros() == at
+
+  Moment.epoch() + 1us * at
+}

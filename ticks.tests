@@ -1,0 +1,88 @@
+import ./src/samples { moment, table_of }
+
+fn seven_each(text: Str) -> F64 { 7.0 * F64(text.char_count()) }
+
+fn axis_in(place: Str, start: Str, end: Str, length: F64, options: Options = Options {}) -> Axis {
+  choose(moment(start), moment(end), length, table_of(place), seven_each, options)
+    else panic("nothing fits")
+}
+
+fn Axis.texts(self) -> Text { @labeled.map(each => each.label.text).join(", ") }
+
+test "ten seconds" {
+  axis = axis_in("UTC", "2027-03-01T09:59:55Z", "2027-03-01T10:00:05Z", 400.0)
+  expect axis.unit == :two_seconds and axis.wording == :full
+  expect axis.texts() == "09:59:56, 09:59:58, 10:00:00, 10:00:02, 10:00:04"
+  expect axis.labeled[0] == LabeledTick {
+    tick: Tick { at: moment("2027-03-01T09:59:56Z"), position: 40.0, offset: 0s },
+    label: Label { text: "09:59:56", left: 12.0, right: 68.0 },
+  }
+}
+
+test "ten decades, with a tick at each end" {
+  axis = axis_in("Europe/Paris", "1930-01-01T00:00:00Z", "2030-01-01T00:00:00+01:00", 400.0)
+  expect axis.texts() == "1930, 1940, 1950, 1960, 1970, 1980, 1990, 2000, 2010, 2020, 2030"
+  expect axis.labeled[0].tick.position == 0.0 and axis.labeled[10].tick.position == 400.0
+}
+
+fn spring(length: F64) -> Text {
+  axis_in("UTC", "2028-02-01T00:00:00Z", "2028-04-01T00:00:00Z", length, Options { gap: 200.0 })
+    .texts()
+}
+
+test "the wording shortens before the unit grows" {
+  expect spring(1450.0)
+    == "Tuesday 1 February, Tuesday 15 February, Wednesday 1 March, Wednesday 15 March, Saturday 1 April"
+  expect spring(1200.0) == "Tue 1 Feb, Tue 15 Feb, Wed 1 Mar, Wed 15 Mar, Sat 1 Apr"
+  expect spring(1050.0) == "1 Feb, 15 Feb, 1 Mar, 15 Mar, 1 Apr"
+  expect spring(980.0) == "1 Feb, 15, 1 Mar, 15, 1 Apr"
+  expect spring(600.0) == "February, March, April"
+  expect spring(480.0) == "Feb, Mar, Apr"
+  expect spring(400.0) == "April"
+}
+
+test "a terse row spells out its first tick, unless it spells out the second" {
+  expect axis_in("UTC", "2027-03-29T00:00:00Z", "2027-04-02T00:00:00Z", 150.0).texts()
+    == "29 Mar, 30, 31, 1 Apr, 2"
+  expect axis_in("UTC", "2027-03-31T00:00:00Z", "2027-04-04T00:00:00Z", 150.0).texts()
+    == "31, 1 Apr, 2, 3, 4"
+}
+
+test "labels fit with nothing to spare, and not with less" {
+  start = "2027-01-01T00:00:00Z"
+  end = "2027-01-01T07:00:00Z"
+  expect axis_in("UTC", start, end, 7.0 * 43.0).wording == :full
+  expect axis_in("UTC", start, end, 7.0 * 43.0 - 0.001).wording == :terse
+}
+
+test "weeks start on the day that's asked for" {
+  start = "2027-03-01T00:00:00Z"
+  end = "2027-03-29T00:00:00Z"
+  expect axis_in("UTC", start, end, 320.0).texts()
+    == "Mon 1 Mar, Mon 8 Mar, Mon 15 Mar, Mon 22 Mar, Mon 29 Mar"
+  expect axis_in("UTC", start, end, 320.0, Options { week_start: :sunday }).texts()
+    == "Sun 7 Mar, Sun 14 Mar, Sun 21 Mar, Sun 28 Mar"
+}
+
+test "an axis that's narrower than any label has no layout" {
+  start = moment("2027-01-01T00:00:00Z")
+  expect choose(start, start + 24h, each(0.0, 20.0), Offsets.utc(), seven_each) is none
+}
+
+test "a bad argument is refused" {
+  start = Moment.epoch()
+  utc = Offsets.utc()
+  bad = each(-1.0, F64.infinity(), 0.0 / 0.0)
+  expect choose(start, start - each(0s, 1s), 99.0, utc, seven_each) fails :empty_span
+  expect choose(start, start + 1h, bad, utc, seven_each) fails :bad_length
+  expect choose(start, start + 1h, 99.0, utc, seven_each, Options { gap: bad }) fails :bad_gap
+  expect choose(start, start + 1h, 99.0, utc, _ => bad) fails BadWidth { .. }
+}
+
+test "a gap or a width may be 0, but not both" {
+  start = Moment.epoch()
+  utc = Offsets.utc()
+  expect choose(start, start + 1h, 99.0, utc, _ => 0.0)?.unit == :five_minutes
+  expect choose(start, start + 1h, 99.0, utc, _ => 8.0, Options { gap: 0.0 })?.unit == :five_minutes
+  expect choose(start, start + 1h, 99.0, utc, _ => 0.0, Options { gap: 0.0 }) fails BadWidth { .. }
+}
