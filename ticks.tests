@@ -64,6 +64,18 @@ test "weeks start on the day that's asked for" {
     == "Sun 7 Mar, Sun 14 Mar, Sun 21 Mar, Sun 28 Mar"
 }
 
+fn autumn_night(length: F64) -> Text {
+  axis_in("America/New_York", "2027-11-07T00:00:00-04:00", "2027-11-07T03:00:00-05:00", length)
+    .texts()
+}
+
+test "a repeated hour's labels differ in every wording" {
+  expect autumn_night(300.0) == "00:00, 01:00 EDT, 01:00 EST, 02:00, 03:00"
+  expect autumn_night(220.0) == "00:00, 01:00A, 01:00B, 02:00, 03:00"
+  expect autumn_night(160.0) == "00:00, 01A, 01B, 02, 03"
+  expect autumn_night(360.0) == "00:00, :30, 01:00A, :30A, :00B, :30B, 02:00, :30, 03:00"
+}
+
 test "an axis that's narrower than any label has no layout" {
   start = moment("2027-01-01T00:00:00Z")
   expect choose(start, start + 24h, each(0.0, 20.0), Offsets.utc(), seven_each) is none

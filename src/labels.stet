@@ -2,6 +2,7 @@
 import ./boundaries { is_tick }
 import ./grid { Grid }
 import ./offsets { Instant, Offsets }
+import ./repeats
 import ./scale { Scale, Tick }
 import ./units { Kind }
 import ./wording { Wording, shares_context, tick_text }
@@ -115,12 +116,13 @@ fn label_text(offsets: Offsets, style: Style, before: Tick?, tick: Tick, after: 
     true
   }
 
-  needs_context = style.wording == :terse and is_spelled_out
-  tick_text(
-    style.kind,
-    if needs_context { :short } else { style.wording },
-    offsets.reading(tick.at.micros()),
-  )
+  wording: Wording = if style.wording == :terse and is_spelled_out { :short } else { style.wording }
+  at = tick.at.micros()
+  text = tick_text(style.kind, wording, offsets.reading(at))
+  match style.grid {
+    :clock(_) => text + repeats.mark(offsets, at, wording)
+    :dates(_) => text  // A day has only one tick.
+  }
 }
 
 fn continues(offsets: Offsets, kind: Kind, one: Tick, other: Tick) -> Bool {

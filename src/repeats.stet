@@ -1,0 +1,61 @@
+// Tells apart the instants at which a clock that went back shows the same time.
+import ./grid { day, hour, minute, second }
+import ./offsets { Instant, NearInstant, Offsets, Shift }
+import ./wording { Wording }
+
+const letters: Str = "ABCDEFGHIJKLMNOPQRSTUVWXYZ"
+
+// Returns what to write after a time of day, which is nothing unless the clock shows that time more
+// than once. A full mark is the offset's name, as in "01:30 EDT", and a short one is a letter, as
+// in "01:30A". If those wouldn't tell the showings apart, it's the offset itself, which always
+// does.
+pub fn mark(offsets: Offsets, at: Instant, wording: Wording) -> Text {
+  all = showings(offsets, at)
+  if all.size == 1 { return "" }
+
+  match wording {
+    :full | :medium => {
+      names = Set.of(all.map(each => offsets.name_at(each)))
+      if names.size == all.size and not names.has("") { return " {offsets.name_at(at)}" }
+    }
+    :short | :terse => {
+      if all.size <= letters.size { return "{Char(letters[all.count(each => each < at)])}" }
+    }
+  }
+
+  " {offset_text(offsets.shift_at(at))}"
+}
+
+// Returns every instant at which the clock shows the same as at this one, including itself.
+fn showings(offsets: Offsets, at: Instant) -> List<NearInstant> {
+  claim every other: NearInstant {
+    result.has(other) == (offsets.reading(other) == offsets.reading(at))
+  }
+
+  // Two offsets are less than two days apart, so there's nothing to find further out.
+  end = at + 2 * day
+  var found = List<NearInstant>(), from: NearInstant = at - 2 * day
+  while from < end {
+    invariant from <= end
+    invariant every other: NearInstant {
+      found.has(other) == (other < from and offsets.reading(other) == offsets.reading(at))
+    }
+
+    decreases end - from
+
+    until = offsets.steady_until(from, end)
+    candidate = offsets.reading(at) - offsets.shift_at(from)
+    if from <= candidate < until { found.push(candidate) }
+    from = until
+  }
+
+  found
+}
+
+fn offset_text(shift: Shift) -> Text {
+  size = shift.abs()
+  var text = "UTC{if shift < 0 { "-" } else { "+" }}{size / hour}"
+  if size % hour != 0 { text.add(":{(size % hour / minute).zero_pad(2)}") }
+  if size % minute != 0 { text.add(":{(size % minute / second).zero_pad(2)}") }
+  text
+}
