@@ -3,8 +3,10 @@
 
 pub module
 
+import ./src/boundaries { is_tick }
 import ./src/calendar
 import ./src/labels { Style }
+import ./src/minor as minors
 import ./src/offsets as clocks
 import ./src/scale as scales { Scale }
 import ./src/units
@@ -28,13 +30,23 @@ pub type BadWidth = labels.BadWidth
 pub data Options {
   // The least room between two labels.
   gap: F64 = 8.0,
+  // The least distance between two ticks of the minor unit.
+  minor_spacing: F64 = 8.0,
   week_start: Weekday = :monday,
 }
 
 // Each list is in order of time.
-pub data Axis { unit: Unit, wording: Wording, labeled: List<LabeledTick> }
+pub data Axis {
+  unit: Unit,
+  wording: Wording,
+  labeled: List<LabeledTick>,
+  // This is none if there's no room for a finer unit.
+  minor_unit: Unit?,
+  // The ticks of the minor unit, apart from those that are labeled.
+  minor: List<Tick>,
+}
 
-pub type BadArgument = empty_span | bad_length | bad_gap
+pub type BadArgument = empty_span | bad_length | bad_gap | bad_minor_spacing
 
 pub BadArgument is Shown {
   fn text(self) -> Text {
@@ -42,6 +54,7 @@ pub BadArgument is Shown {
       :empty_span => "the span must end after it starts"
       :bad_length => "the length must be a finite number, and not negative"
       :bad_gap => "the gap must be a finite number, and not negative"
+      :bad_minor_spacing => "the minor spacing must be a finite number above 0"
     }
   }
 }
@@ -70,6 +83,13 @@ pub fn choose(
     )
   }
 
+  claim if succeeds and result is some(axis) {
+    every tick in axis.minor {
+      axis.minor_unit is some(unit)
+        and is_tick(offsets, units.grid_of(unit, options.week_start), tick.at.micros())
+    }
+  }
+
   check_arguments(start, end, length, options)
   scale = Scale { start: start.micros(), end: end.micros(), length }
 
@@ -79,7 +99,9 @@ pub fn choose(
     for wording in Wording.all {
       style = Style { grid, kind: unit.kind, wording, gap: options.gap }
       labeled = labels.label_ticks(scale, offsets, style, measure) else continue
-      return Axis { unit, wording, labeled }
+      (minor_unit, minor) =
+        minors.subdivide(scale, offsets, unit, options.week_start, options.minor_spacing)
+      return Axis { unit, wording, labeled, minor_unit, minor }
     }
   }
 
@@ -92,4 +114,7 @@ fn check_arguments(start: Moment, end: Moment, length: F64, options: Options) fa
   // Finding a position multiplies the length by a time, and that mustn't overflow either.
   if not (length >= 0.0 and (length * F64((end - start).micros())).is_finite()) { fail :bad_length }
   if not (options.gap >= 0.0 and options.gap.is_finite()) { fail :bad_gap }
+  if not (options.minor_spacing > 0.0 and options.minor_spacing.is_finite()) {
+    fail :bad_minor_spacing
+  }
 }

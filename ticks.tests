@@ -76,6 +76,27 @@ test "a repeated hour's labels differ in every wording" {
   expect autumn_night(360.0) == "00:00, :30, 01:00A, :30A, :00B, :30B, 02:00, :30, 03:00"
 }
 
+test "minor ticks are the finest that have room, and skip the labeled ones" {
+  start = "2028-02-01T00:00:00Z"
+  end = "2028-04-01T00:00:00Z"
+  days = axis_in("UTC", start, end, 480.0, Options { gap: 200.0 })
+  expect days.unit == :month and days.minor_unit == :day and days.minor.size == 28 + 30
+
+  halves = axis_in("UTC", start, end, 479.0, Options { gap: 200.0 })
+  expect halves.minor_unit == :half_month
+  expect halves.minor.map(tick => tick.at)
+    == [moment("2028-02-15T00:00:00Z"), moment("2028-03-15T00:00:00Z")]
+
+  bare = axis_in("UTC", start, end, 480.0, Options { gap: 200.0, minor_spacing: 200.0 })
+  expect bare.minor_unit is none and bare.minor.is_empty()
+}
+
+test "a repeated hour's minor ticks have different offsets" {
+  axis = axis_in("America/New_York", "2027-11-07T00:00:00-04:00", "2027-11-07T02:00:00-05:00", 60.0)
+  expect axis.texts() == "00:00, 02:00"
+  expect axis.minor.map(tick => tick.offset) == [-4h, -4h, -4h, -5h, -5h]
+}
+
 test "an axis that's narrower than any label has no layout" {
   start = moment("2027-01-01T00:00:00Z")
   expect choose(start, start + 24h, each(0.0, 20.0), Offsets.utc(), seven_each) is none
@@ -89,6 +110,9 @@ test "a bad argument is refused" {
   expect choose(start, start + 1h, bad, utc, seven_each) fails :bad_length
   expect choose(start, start + 1h, 99.0, utc, seven_each, Options { gap: bad }) fails :bad_gap
   expect choose(start, start + 1h, 99.0, utc, _ => bad) fails BadWidth { .. }
+
+  options = Options { minor_spacing: each(0.0, bad) }
+  expect choose(start, start + 1h, 99.0, utc, seven_each, options) fails :bad_minor_spacing
 }
 
 test "a gap or a width may be 0, but not both" {

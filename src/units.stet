@@ -67,3 +67,10 @@ pub fn grid_of(unit: Unit, week_start: Weekday) -> Grid {
     :year => :dates(:months(unit.count * 12))
   }
 }
+
+// Says whether a unit can give the minor ticks for a coarser one. It has to have a boundary
+// wherever the coarser one does. Weeks don't, and every other day would be mistaken for every day.
+pub fn subdivides(finer: Unit, coarser: Unit) -> Bool {
+  if Int(finer) >= Int(coarser) or finer is :two_days | :week { return false }
+  finer.kind != coarser.kind or coarser.count % finer.count == 0
+}

@@ -22,3 +22,12 @@ test "a unit is as long as its name says" {
   expect first_length(:quarter) == 90 * day
   expect first_length(:decade) == 3652 * day
 }
+
+test "a unit has a boundary wherever one that it subdivides does" (moment: Moment, first: Weekday) {
+  for coarser in Unit.all {
+    boundary = grid_of(coarser, first).period(moment.micros()).start
+    for finer in Unit.all.filter(each => subdivides(each, coarser)) {
+      expect grid_of(finer, first).period(boundary).start == boundary
+    }
+  }
+}
