@@ -3,6 +3,7 @@
 
 pub module
 
+import ./src/bands as banding
 import ./src/boundaries { is_tick }
 import ./src/calendar
 import ./src/labels { Style }
@@ -24,6 +25,7 @@ pub type Wording = words.Wording
 pub type Tick = scales.Tick
 pub type Label = labels.Label
 pub type LabeledTick = labels.LabeledTick
+pub type Band = banding.Band
 pub type BadWidth = labels.BadWidth
 
 // Distances are in the same units as the axis's length, and the defaults suit pixels.
@@ -44,6 +46,9 @@ pub data Axis {
   minor_unit: Unit?,
   // The ticks of the minor unit, apart from those that are labeled.
   minor: List<Tick>,
+  // These are days if the unit is under a day, and years if it's under a year. Otherwise there are
+  // none.
+  bands: List<Band>,
 }
 
 pub type BadArgument = empty_span | bad_length | bad_gap | bad_minor_spacing
@@ -90,6 +95,12 @@ pub fn choose(
     }
   }
 
+  claim if succeeds and result is some(axis) and units.context_of(axis.unit.kind) is some(context) {
+    banding.cover(axis.bands, start.micros(), end.micros()) and every band in axis.bands {
+      banding.is_in_one(band, offsets, context) and banding.holds_label(band, options.gap)
+    }
+  }
+
   check_arguments(start, end, length, options)
   scale = Scale { start: start.micros(), end: end.micros(), length }
 
@@ -101,7 +112,12 @@ pub fn choose(
       labeled = labels.label_ticks(scale, offsets, style, measure) else continue
       (minor_unit, minor) =
         minors.subdivide(scale, offsets, unit, options.week_start, options.minor_spacing)
-      return Axis { unit, wording, labeled, minor_unit, minor }
+      bands: List<Band> = match units.context_of(unit.kind) {
+        some(context) => banding.bands_of(scale, offsets, context, options.gap, measure)
+        none => []
+      }
+
+      return Axis { unit, wording, labeled, minor_unit, minor, bands }
     }
   }
 

@@ -25,6 +25,8 @@ pub type Grid = clock(ClockStep) | dates(DateGrid)
 // The start is in the period, and the end is not.
 pub data Period { start: Boundary, end: Boundary }
 
+pub fn Period.has(self, reading: Reading) -> Bool { @start <= reading < @end }
+
 pub spec fn Grid.is_boundary(self, reading: Boundary) -> Bool {
   match self {
     :clock(step) => reading % step == 0

@@ -74,3 +74,13 @@ pub fn subdivides(finer: Unit, coarser: Unit) -> Bool {
   if Int(finer) >= Int(coarser) or finer is :two_days | :week { return false }
   finer.kind != coarser.kind or coarser.count % finer.count == 0
 }
+
+// What a band names.
+pub type Context = day | year
+
+// Years get no bands, since their labels say everything.
+pub table context_of(kind: Kind) -> Context? {
+  :millisecond or :second or :minute or :hour => :day
+  :day or :week or :half_month or :month      => :year
+  :year                                       => none
+}

@@ -2,7 +2,7 @@
 import time { month_names }
 import ./calendar { Date, weekday_of }
 import ./grid { Grid, Reading, date_at, day, hour, millisecond, minute, second }
-import ./units { Kind }
+import ./units { Context, Kind }
 
 // Fullest first. A day is "Monday 1 March", "Mon 1 Mar", "1 Mar" or "1". A terse label leaves out
 // the month, hour, minute or second that it shares with the label before it.
@@ -38,6 +38,15 @@ pub fn shares_context(kind: Kind, one: Reading, other: Reading) -> Bool {
   }
 
   context.period(one) == context.period(other)
+}
+
+pub fn band_text(context: Context, wording: Wording, reading: Reading) -> Text {
+  year = date_at(reading).year
+  match context {
+    :day if wording == :terse => day_text(:short, reading)
+    :day => "{day_text(wording, reading)} {year}"
+    :year => "{year}"
+  }
 }
 
 fn day_text(wording: Wording, reading: Reading) -> Text {

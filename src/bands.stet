@@ -1,0 +1,161 @@
+// The second row, whose bands name the day or the year that the ticks are in.
+import ./grid { Grid, Period }
+import ./labels { BadWidth, Label, centered, width_of }
+import ./offsets { Instant, Offsets }
+import ./scale { Scale, moment_of }
+import ./units { Context }
+import ./wording { Wording, band_text }
+
+// The part of the span from `start` to just before `end`, which is all in one local day or year. It
+// takes up the axis from `left` to `right`, and has no label if it's too narrow for any wording.
+pub data Band { start: Moment, end: Moment, left: F64, right: F64, label: Label? }
+
+fn grid_of(context: Context) -> Grid {
+  match context {
+    :day => :dates(:days(1))
+    :year => :dates(:months(12))
+  }
+}
+
+// Says whether the bands follow each other with no gap, from the start of the span to `end`.
+pub spec fn cover(bands: [Band], start: Int, end: Int) -> Bool {
+  if bands.size == 0 { return start == end }
+  bands[0].start.micros() == start
+    and bands[bands.size - 1].end.micros() == end
+    and every i in 1..bands.size { bands[i - 1].end == bands[i].start }
+}
+
+// Says whether the clock stays in one day or year for the whole band.
+pub spec fn is_in_one(band: Band, offsets: Offsets, context: Context) -> Bool {
+  period = grid_of(context).period(offsets.reading(band.start.micros()))
+  band.start < band.end and every at: Instant {
+    if band.start.micros() <= at < band.end.micros() { period.has(offsets.reading(at)) }
+  }
+}
+
+// Says whether the band's label, if it has one, keeps half the gap from each of its edges.
+pub spec fn holds_label(band: Band, gap: F64) -> Bool {
+  if band.label is some(label) {
+    band.left + gap / 2.0 <= label.left and label.right + gap / 2.0 <= band.right
+  } else {
+    true
+  }
+}
+
+pub fn bands_of(
+  scale: Scale,
+  offsets: Offsets,
+  context: Context,
+  gap: F64,
+  measure: fn(Str) -> F64,
+) -> List<Band> fails BadWidth {
+  claim if succeeds { cover(result, scale.start, scale.end) }
+  claim if succeeds {
+    every band in result { is_in_one(band, offsets, context) and holds_label(band, gap) }
+  }
+
+  blank = divide(scale, offsets, context)
+
+  // Whole days or years share a wording, so that the row looks even. A band that's cut short by an
+  // end of the span may need a shorter one, but it doesn't hold the others back.
+  var shared = Wording.full
+  for band in blank {
+    if is_whole(band, offsets, context)
+        and label_for(band, offsets, context, shared, gap, measure) is some((wording, _)) {
+      shared = wording
+    }
+  }
+
+  var bands = List<Band>()
+  for done, band in blank {
+    invariant bands.size == done
+    invariant every i in 0..done {
+      bands[i].start == blank[i].start and bands[i].end == blank[i].end
+    }
+
+    invariant every each in bands { is_in_one(each, offsets, context) and holds_label(each, gap) }
+
+    bands.push(Band { ..band, label: label_for(band, offsets, context, shared, gap, measure)?.1 })
+  }
+
+  bands
+}
+
+// Returns the bands without their labels.
+fn divide(scale: Scale, offsets: Offsets, context: Context) -> List<Band> {
+  claim cover(result, scale.start, scale.end)
+  claim every band in result { is_in_one(band, offsets, context) }
+
+  var bands = List<Band>(), start = scale.start
+  while start < scale.end {
+    invariant start <= scale.end and cover(bands, scale.start, start)
+    invariant every band in bands { is_in_one(band, offsets, context) }
+    decreases scale.end - start
+
+    end = leaves(offsets, grid_of(context).period(offsets.reading(start)), start, scale.end)
+    bands.push(Band {
+      start: moment_of(start),
+      end: moment_of(end),
+      left: scale.position(start),
+      right: scale.position(end),
+      label: none,
+    })
+
+    start = end
+  }
+
+  bands
+}
+
+// Returns the first instant after `start` at which the clock is outside the period, or the limit if
+// that comes sooner. A clock that goes back can leave by the period's start.
+fn leaves(offsets: Offsets, period: Period, start: Instant, limit: Instant) -> Instant {
+  require start < limit, period.has(offsets.reading(start))
+  claim start < result <= limit
+  claim result == limit or not period.has(offsets.reading(result))
+  claim every at: Instant {
+    if start <= at < result { period.has(offsets.reading(at)) }
+  }
+
+  var from = start
+  while from < limit and period.has(offsets.reading(from)) {
+    invariant start <= from <= limit
+    invariant every at: Instant {
+      if start <= at < from { period.has(offsets.reading(at)) }
+    }
+
+    decreases limit - from
+
+    from = min(offsets.steady_until(from, limit), period.end - offsets.shift_at(from))
+  }
+
+  from
+}
+
+fn is_whole(band: Band, offsets: Offsets, context: Context) -> Bool {
+  period = grid_of(context).period(offsets.reading(band.start.micros()))
+  not period.has(offsets.reading(band.start.micros() - 1))
+    and not period.has(offsets.reading(band.end.micros()))
+}
+
+// Returns the band's label in the first wording that fits, starting from `fullest`.
+fn label_for(
+  band: Band,
+  offsets: Offsets,
+  context: Context,
+  fullest: Wording,
+  gap: F64,
+  measure: fn(Str) -> F64,
+) -> (Wording, Label)? fails BadWidth {
+  claim if succeeds and result is some((_, label)) { holds_label(Band { ..band, label }, gap) }
+
+  for wording in Wording.all[Int(fullest)..] {
+    text = band_text(context, wording, offsets.reading(band.start.micros()))
+    label = centered(text, width_of(text, gap, measure), (band.left + band.right) / 2.0)
+    if band.left + gap / 2.0 <= label.left and label.right + gap / 2.0 <= band.right {
+      return (wording, label)
+    }
+  }
+
+  none
+}
