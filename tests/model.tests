@@ -1,0 +1,172 @@
+// A slow, plain version of the package, written from SPEC.md and README.md. It uses std's calendar
+// and formats, and calls nothing of the package's. Times and offsets are in milliseconds.
+import ticks { Kind, Unit, Wording }
+import time
+import zone
+
+const day = 86_400_000
+
+// The changes are `(instant, new offset)`, in order of time. The offsets have no names.
+pub data Scene {
+  start: Int,
+  end: Int,
+  length: F64,
+  gap: F64,
+  first_offset: Int,
+  changes: List<(Int, Int)>,
+}
+
+pub data Layout { unit: Unit, wording: Wording, labels: List<(Int, Text)> }
+
+// Characters differ in width, as in most fonts.
+pub fn measure(text: Str) -> F64 { F64(text.bytes.sum(byte => 3 + Int(byte) % 7)) }
+
+pub fn Scene.reading(self, at: Int) -> Int {
+  at + (@changes.last_where(change => change.0 <= at)?.1 else @first_offset)
+}
+
+pub fn Scene.position(self, at: Int) -> F64 { F64(at - @start) * @length / F64(@end - @start) }
+
+pub fn Scene.layout(self) -> Layout? {
+  for unit in Unit.all {
+    instants = @ticks(unit, @gap) else continue
+    for wording in Wording.all {
+      labels =
+        List.filled_by(instants.size, i => (instants[i], @label(unit.kind, wording, instants, i)))
+      if @fits(labels) { return Layout { unit, wording, labels } }
+    }
+  }
+
+  none
+}
+
+fn Scene.fits(self, labels: [(Int, Text)]) -> Bool {
+  if labels.is_empty() or labels.any(label => measure(label.1) > @length) { return false }
+  for i in 1..labels.size {
+    right = @position(labels[i - 1].0) + measure(labels[i - 1].1) / 2.0
+    if right + @gap > @position(labels[i].0) - measure(labels[i].1) / 2.0 { return false }
+  }
+
+  true
+}
+
+// Returns none if there are plainly too many ticks for them all to be `spacing` apart.
+pub fn Scene.ticks(self, unit: Unit, spacing: F64) -> List<Int>? {
+  longest = unit.count * longest_ms(unit.kind)
+  fewest = (@end - @start) / longest - 3 * (@changes.size + 1)
+  if F64(fewest) * spacing > @length { return none }
+
+  var found = List<Int>()
+  if is_time_of_day(unit.kind) {
+    for offset in @offsets() {
+      for reading in (@start + offset).ceil_div(longest) * longest..=@end + offset by longest {
+        if @reading(reading - offset) == reading { found.push(reading - offset) }
+      }
+    }
+  } else {
+    for date in dates_to_try(unit.kind, date_at(@start - 2 * day), date_at(@end + 2 * day)) {
+      if starts_on(unit, date) { found.push(@first_reaching(date.start_of_day().ms())) }
+    }
+  }
+
+  Set.of(found.filter(at => @start <= at <= @end)).keys().sorted()
+}
+
+fn Scene.offsets(self) -> List<Int> {
+  Set.of(@changes.map(change => change.1) + [@first_offset]).keys()
+}
+
+fn Scene.first_reaching(self, reading: Int) -> Int {
+  candidates = @offsets().map(offset => reading - offset) + @changes.map(change => change.0)
+  candidates.filter(at => @reading(at) >= reading).min() else panic("the clock gets there")
+}
+
+fn dates_to_try(kind: Kind, first: time.Date, last: time.Date) -> List<time.Date> {
+  if kind is not :month | :year { return first.through(last) }
+  first.year_month().through(last.year_month()).map(month => month.first_day())
+}
+
+fn starts_on(unit: Unit, date: time.Date) -> Bool {
+  match unit.kind {
+    :day => unit.count == 1 or (date.day % 2 == 1 and date != date.year_month().last_day())
+    :week => date.weekday() == 1
+    :half_month => date.day is 1 | 15
+    :month => date.day == 1 and (date.month - 1) % unit.count == 0
+    else => date.day == 1 and date.month == 1 and date.year % unit.count == 0
+  }
+}
+
+fn Scene.label(self, kind: Kind, wording: Wording, instants: [Int], i: Int) -> Text {
+  var used = wording
+  if wording == :terse {
+    is_new = if i > 0 {
+      @context(kind, instants[i - 1]) != @context(kind, instants[i])
+    } else {
+      instants.size == 1 or @context(kind, instants[0]) == @context(kind, instants[1])
+    }
+
+    if is_new { used = :short }
+  }
+
+  at = instants[i]
+  text = @written(pattern(kind, used), at)
+  showings =
+    @offsets().map(offset => @reading(at) - offset).filter(each => @reading(each) == @reading(at))
+  if not is_time_of_day(kind) or showings.size == 1 { return text }
+  if used is :short | :terse {
+    return "{text}{Char(u8(65 + showings.count(each => each < at)))}"
+  }
+
+  offset = @reading(at) - at
+  clock = zone.format("%-H:%M:%S", Moment.from_ms(offset.abs()))
+  "{text} UTC{if offset < 0 { "-" } else { "+" }}{clock.trim_suffix(":00").trim_suffix(":00")}"
+}
+
+fn Scene.context(self, kind: Kind, at: Int) -> Text {
+  match kind {
+    :millisecond => @written("%F %T", at)
+    :second => @written("%F %H:%M", at)
+    :minute => @written("%F %H", at)
+    :day | :week | :half_month => @written("%Y-%m", at)
+    else => ""
+  }
+}
+
+pub fn Scene.written(self, format: Str, at: Int) -> Text {
+  zone.format(format, Moment.from_ms(@reading(at)))
+}
+
+fn date_at(reading: Int) -> time.Date { time.date(Moment.from_ms(reading)) }
+
+pub fn is_time_of_day(kind: Kind) -> Bool { kind is :millisecond | :second | :minute | :hour }
+
+table pattern(kind: Kind, wording: Wording) -> Str {
+  :millisecond     | :terse  => ".%3f"
+  :millisecond     | _       => "%T.%3f"
+  :second          | :terse  => ":%S"
+  :second          | _       => "%T"
+  :minute          | :terse  => ":%M"
+  :hour            | :terse  => "%H"
+  :minute or :hour | _       => "%H:%M"
+  :month           | :full   => "%B"
+  :month           | _       => "%b"
+  :year            | _       => "%-Y"
+  _                | :full   => "%A %-d %B"
+  _                | :medium => "%a %-d %b"
+  _                | :short  => "%-d %b"
+  _                | :terse  => "%-d"
+}
+
+fn longest_ms(kind: Kind) -> Int {
+  match kind {
+    :millisecond => 1
+    :second => 1000
+    :minute => 60_000
+    :hour => 3_600_000
+    :day => 2 * day  // Every other day can take three.
+    :week => 7 * day
+    :half_month => 17 * day
+    :month => 31 * day
+    :year => 366 * day
+  }
+}

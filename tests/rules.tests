@@ -1,0 +1,188 @@
+// Checks the rules in NOTES.md on made-up clocks and on real ones, against the model.
+import ticks { Axis, Change, Offset, Offsets, Options }
+import tzdata
+import ./model { Scene, measure }
+import ../src/samples { moment }
+
+fn lay_out(scene: Scene) -> Axis? {
+  changes = scene.changes.map(((at, offset)) => Change {
+    at: Moment.from_ms(at),
+    to: Offset { from_utc: 1ms * offset },
+  })
+
+  offsets = Offsets.new(Offset { from_utc: 1ms * scene.first_offset }, changes)
+  start = Moment.from_ms(scene.start)
+  end = Moment.from_ms(scene.end)
+  ticks.choose(start, end, scene.length, offsets, measure, Options { gap: scene.gap })
+}
+
+fn check_rules(scene: Scene) {
+  found = lay_out(scene)
+  expect found.map(axis => model.Layout {
+    unit: axis.unit,
+    wording: axis.wording,
+    labels: axis.labeled.map(each => (each.tick.at.ms(), each.label.text)),
+  }) == scene.layout()
+
+  axis = found else return
+  check_ticks(scene, axis)
+  check_labels(scene, axis)
+  check_bands(scene, axis)
+}
+
+fn check_ticks(scene: Scene, axis: Axis) {
+  labeled = axis.labeled.map(each => each.tick)
+  for tick in labeled + axis.minor {
+    at = tick.at.ms()
+    expect (tick.position - scene.position(at)).abs() < 1e-9
+    expect tick.offset.ms() == scene.reading(at) - at
+  }
+
+  unit = axis.minor_unit else return
+  all = scene.ticks(unit, 8.0) else panic("the minor ticks are crowded")
+  expect axis.minor.map(tick => tick.at.ms())
+    == all.filter(at => not labeled.any(tick => tick.at.ms() == at))
+  for i in 1..axis.minor.size {
+    expect axis.minor[i].position - axis.minor[i - 1].position >= 8.0
+  }
+}
+
+fn check_labels(scene: Scene, axis: Axis) {
+  for row in [axis.labeled.map(each => each.label), axis.bands.filter_map(band => band.label)] {
+    for i, label in row {
+      expect (label.right - label.left - measure(label.text)).abs() < 1e-9
+      expect row[..i].all(earlier => earlier.right + scene.gap < label.left + 1e-9)
+    }
+  }
+
+  // Two ticks at which the clock shows the same never have the same label.
+  shown = axis.labeled.map(each => (each.tick.at + each.tick.offset, each.label.text))
+  expect Set.of(shown).size == shown.size
+}
+
+fn check_bands(scene: Scene, axis: Axis) {
+  expect axis.bands.is_empty() == (axis.unit.kind == :year)
+
+  names: List<Text> = if model.is_time_of_day(axis.unit.kind) {
+    ["%A %-d %B %-Y", "%a %-d %b %-Y", "%-d %b %-Y", "%-d %b"]
+  } else {
+    ["%-Y"]
+  }
+
+  var reached = scene.start
+  for band in axis.bands {
+    start = band.start.ms()
+    end = band.end.ms()
+    expect start == reached
+    expect (band.left - scene.position(start)).abs() < 1e-9
+    expect (band.right - scene.position(end)).abs() < 1e-9
+
+    name = scene.written(names[0], start)
+    around_changes = scene.changes.flat_map(change => [change.0 - 1, change.0])
+    for at in around_changes.filter(at => start <= at < end) + [end - 1] {
+      expect scene.written(names[0], at) == name
+    }
+
+    expect end == scene.end or scene.written(names[0], end) != name
+
+    texts = names.map(format => scene.written(format, start))
+    match band.label {
+      some(label) => expect texts.has(label.text)
+      none => expect measure(texts[texts.size - 1]) + scene.gap > band.right - band.left - 1e-9
+    }
+
+    reached = end
+  }
+
+  expect axis.bands.is_empty() or reached == scene.end
+}
+
+// A change is placed by tenths of the span, from a little before it to a little after.
+type Tenths = Int where -2 <= it <= 12
+type OffsetSeconds = Int where -86_400 < it < 86_400
+type Changes = Map<Tenths, OffsetSeconds> where it.size <= 4
+type Digits = Int where 1 <= it <= 999
+type Length = Int where 0 <= it <= 900
+type Gap = Int where 4 <= it <= 40
+
+// From about 1650 to 2300, which has century years with and without a leap day.
+type Start = Int where -10_000_000_000_000 <= it <= 10_000_000_000_000
+
+// Changes, offsets and the span's start are rounded to this, so that they often meet a boundary.
+table Grain    | ms: Int {
+  second       | 1000
+  quarter_hour | 900_000
+  hour         | 3_600_000
+}
+
+table Magnitude | ms: Int {
+  milliseconds  | 1
+  seconds       | 1000
+  minutes       | 60_000
+  quarter_hours | 900_000
+  quarter_days  | 21_600_000
+  months        | 2_592_000_000
+}
+
+test "the rules hold on made-up clocks" (
+  near: Start,
+  digits: Digits,
+  magnitude: Magnitude,
+  length: Length,
+  gap: Gap,
+  first: OffsetSeconds,
+  offset_from: Changes,
+  grain: Grain,
+) {
+  set_time_limit(120s)
+  start = near / grain.ms * grain.ms
+  span = digits * magnitude.ms
+  var changes = Map<Int, Int>()
+  for tenths, seconds in offset_from {
+    changes[(start + span * tenths / 10) / grain.ms * grain.ms] =
+      seconds * 1000 / grain.ms * grain.ms
+  }
+
+  check_rules(Scene {
+    start,
+    end: start + span,
+    length: F64(length),
+    gap: F64(gap),
+    first_offset: first * 1000 / grain.ms * grain.ms,
+    changes: changes.map((at, offset) => (at, offset)).sorted(),
+  })
+}
+
+// Each is a zone, and a day just before one of its changes.
+const real_changes: List<(Text, Text)> = [
+  ("America/New_York", "2027-03-13"),
+  ("America/New_York", "2027-11-06"),
+  ("Australia/Lord_Howe", "2027-04-01"),  // Back half an hour.
+  ("America/Havana", "2027-11-06"),       // Back to midnight.
+  ("America/Sao_Paulo", "2017-10-14"),    // Forward from midnight.
+  ("America/Sao_Paulo", "2018-02-16"),    // Back from midnight.
+  ("America/St_Johns", "2010-11-06"),     // Back across midnight.
+  ("Pacific/Apia", "2011-12-28"),         // Forward a whole day.
+  ("America/Sitka", "1867-10-01"),        // Back a whole day.
+  ("Pacific/Kiritimati", "1994-12-01"),   // Forward over a year's last day.
+  ("Africa/Monrovia", "1972-01-01"),      // From an offset that has seconds.
+]
+
+test "the rules hold around real clock changes" {
+  (name, day) = each(real_changes)
+  place = tzdata.load(name) else panic("no such zone")
+  before = moment("{day}T00:00:00Z")
+  at = place.next_change(before) else panic("no change")
+  for span in [10s, 20m, 3h, 24h, 96h, 720h, 9000h] {
+    for length in [150.0, 700.0] {
+      check_rules(Scene {
+        start: (at - span / 4).ms(),
+        end: (at + span * 3 / 4).ms(),
+        length,
+        gap: 8.0,
+        first_offset: place.offset_at(before).seconds * 1000,
+        changes: [(at.ms(), place.offset_at(at).seconds * 1000)],
+      })
+    }
+  }
+}
