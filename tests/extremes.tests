@@ -1,0 +1,70 @@
+// Inputs that generated tests are unlikely to reach.
+import ticks { Axis, Offset, Offsets, Options }
+
+fn seven_each(text: Str) -> F64 { 7.0 * F64(text.size) }
+
+fn texts(axis: Axis?) -> Text {
+  found = axis else return "nothing fits"
+  found.labeled.map(each => each.label.text).join(", ")
+}
+
+fn micros(count: Int) -> Moment { Moment.epoch() + 1us * count }
+
+test "a span may be every Moment there is" {
+  axis = ticks.choose(micros(-(1 << 59)), micros(1 << 59), 400.0, Offsets.utc(), seven_each)
+  expect texts(axis) == "-15000, -10000, -5000, 0, 5000, 10000, 15000, 20000"
+}
+
+test "a span of any size may touch either end of time, at any offset" {
+  offsets = Offsets.new(Offset { from_utc: each(1s - 24h, 24h - 1s) })
+  span = each(10ms, 10s, 10h, 1000h, 1_000_000h)
+  start = each(micros(-(1 << 59)), micros(1 << 59) - span)
+  expect ticks.choose(start, start + span, 900.0, offsets, seven_each) is some(axis)
+    and axis.labeled.size >= 5
+}
+
+test "a span under a millisecond has a layout only if it holds a tick" {
+  expect texts(ticks.choose(micros(999), micros(1000), 400.0, Offsets.utc(), seven_each))
+    == "00:00:00.001"
+  expect ticks.choose(micros(1), micros(999), 400.0, Offsets.utc(), seven_each) is none
+}
+
+test "a length that would overflow a position is refused" {
+  expect ticks.choose(
+    micros(0),
+    micros(9),
+    F64.max_value(),
+    Offsets.utc(),
+    seven_each,
+  ) fails :bad_length
+}
+
+test "a tiny gap doesn't make the search measure every millisecond" {
+  var calls = 0
+  axis = ticks.choose(
+    micros(0),
+    micros(0) + 876_000h,
+    800.0,
+    Offsets.utc(),
+    text => {
+      calls += 1
+      seven_each(text)
+    },
+    Options { gap: 1e-300 },
+  )
+
+  expect axis?.unit == :five_years and calls < 400
+}
+
+test "a failure says what was wrong" {
+  start = Moment.epoch()
+  var said = List<Text>()
+  _ = ticks.choose(start, start, 9.0, Offsets.utc(), seven_each) catch e { said.push("{e}") }
+  _ = ticks.choose(start, start + 1s, 9.0, Offsets.utc(), _ => -1.0) catch e { said.push("{e}") }
+  _ = Offsets.new(Offset { from_utc: 25h }) catch e { said.push("{e}") }
+  expect said.join("\n") == """
+    the span must end after it starts
+    the label "00:00:00.000" can't have a width of -1
+    an offset must be whole seconds and under a day, but one is 90000s
+    """
+}
