@@ -3,6 +3,9 @@
 
 pub module
 
+// No span, length, table or width may crash the program that draws the chart.
+must only panic explicitly
+
 import ./src/bands as banding
 import ./src/boundaries { is_tick }
 import ./src/calendar
@@ -77,6 +80,7 @@ pub fn choose(
   measure: fn(Str) -> F64,
   options: Options = Options {},
 ) -> Axis? fails BadArgument | BadWidth {
+  claim terminates
   claim if succeeds and result is some(axis) { labels.are_apart(axis.labeled, options.gap) }
   claim if succeeds and result is some(axis) {
     labels.has_ticks(
@@ -124,7 +128,9 @@ pub fn choose(
   none
 }
 
-fn check_arguments(start: Moment, end: Moment, length: F64, options: Options) fails BadArgument {
+// This is inline so that the guards in `choose` can rely on what it checks.
+inline fn check_arguments(start: Moment, end: Moment, length: F64, options: Options)
+    fails BadArgument {
   if end <= start { fail :empty_span }
 
   // Finding a position multiplies the length by a time, and that mustn't overflow either.

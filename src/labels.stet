@@ -88,6 +88,8 @@ pub fn label_ticks(
         and is_tick(offsets, style.grid, coming.at.micros())
     }
 
+    decreases scale.end + 1 - (next?.at.micros() else scale.end + 1)
+
     after = scale.tick_after(offsets, style.grid, tick)
     text = label_text(offsets, style, row.last()?.tick, tick, after)
     width = width_of(text, style.gap, measure)
