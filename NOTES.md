@@ -6,8 +6,10 @@
   gets none, since its labels already say everything.
 - **Must a label stay within the axis?** A label is centered on its tick, so one near an end may
   hang over it by up to half its width. Only a label that is wider than the whole axis is refused.
-- **Does a unit with no tick in the span "fit"?** No. If no unit has labels that fit, the axis comes
-  back with no unit and nothing on it, and not as a failure, since a chart may be resized to nothing.
+- **Does a unit with no tick in the span "fit"?** No. If no unit has labels that fit, the result is
+  none, and not a failure, since a chart may be resized to nothing.
+- **Does a finer unit beat a fuller wording?** Yes, so `13 14 15` is chosen over `12:00 14:00`. A
+  larger gap gives a sparser axis.
 
 ## What must always hold
 1. Every tick is exactly on a boundary of the local calendar, across leap days and clock changes,
@@ -16,3 +18,24 @@
 3. I get the finest unit whose labels fit, in the fullest wording that fits.
 4. When the clocks go back, I can tell the ticks of the repeated hour apart.
 5. The bands cover the whole axis, and each names the day or year that its part really lies in.
+
+## Other rules
+- Both ends of the span can have a tick. A band includes its start and not its end.
+- A time of day has a tick each time the clock shows it, so a skipped time has none and a repeated
+  one has two.
+- A day, week, month or year has one tick, at the first instant that the clock reaches it, even if
+  midnight is skipped or repeated. A day that's skipped entirely has none.
+- Two-day ticks are on odd dates, apart from a month's last day. Half months start on the 1st and the
+  15th. Quarters start in January, and multiples of years count from the year 0.
+- The calendar is Gregorian at all times, with a year 0 and negative years, and no leap seconds.
+- The shortest wording spells out each tick that starts a new month, hour, minute or second, where
+  it would otherwise leave that out. It spells out the first tick too, unless it spells out the second.
+- A repeated time is marked even if its other showing is outside the span. Minor ticks have no text,
+  and are told apart by their `offset`.
+- The minor unit is the finest that has a boundary wherever the labeled unit does, and whose ticks
+  are all the minor spacing apart. It's never weeks or two days.
+- A day band is worded `Monday 1 March 2027`, `Mon 1 Mar 2027`, `1 Mar 2027` or `1 Mar`. Whole days
+  share the fullest wording that fits them all, and a day that's cut short may have a shorter one.
+- A band's label keeps half the gap from each edge. A band that's too narrow for any wording has none.
+- If the clock goes back across midnight, the day that it goes back into gets a second band.
+- Clock changes may be listed in any order, and an exact duplicate is ignored.
