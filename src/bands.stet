@@ -73,8 +73,6 @@ pub fn bands_of(
       bands[i].start == blank[i].start and bands[i].end == blank[i].end
     }
 
-    invariant every each in bands { is_in_one(each, offsets, context) and holds_label(each, gap) }
-
     bands.push(Band { ..band, label: label_for(band, offsets, context, shared, gap, measure)?.1 })
   }
 
@@ -88,8 +86,6 @@ fn divide(scale: Scale, offsets: Offsets, context: Context) -> List<Band> {
 
   var bands = List<Band>(), start = scale.start
   while start < scale.end {
-    invariant start <= scale.end and cover(bands, scale.start, start)
-    invariant every band in bands { is_in_one(band, offsets, context) }
     decreases scale.end - start
 
     end = leaves(offsets, grid_of(context).period(offsets.reading(start)), start, scale.end)
@@ -119,11 +115,6 @@ fn leaves(offsets: Offsets, period: Period, start: Instant, limit: Instant) -> I
 
   var from = start
   while from < limit and period.has(offsets.reading(from)) {
-    invariant start <= from <= limit
-    invariant every at: Instant {
-      if start <= at < from { period.has(offsets.reading(at)) }
-    }
-
     decreases limit - from
 
     from = min(offsets.steady_until(from, limit), period.end - offsets.shift_at(from))

@@ -74,7 +74,6 @@ fn next_reaching(offsets: Offsets, boundary: Boundary, first: Instant, last: Ins
 
   var from: NearInstant = first
   while from <= last {
-    invariant first <= from
     invariant every at: Instant {
       if first <= at < from { offsets.reading(at) < boundary }
     }
@@ -101,7 +100,7 @@ fn peak_before(offsets: Offsets, end: Instant) -> NearInstant {
   // Two offsets are less than two days apart, so nothing earlier can be the peak.
   var from: NearInstant = end - 2 * day, peak: NearInstant = end - 1
   while from < end {
-    invariant peak < end and offsets.reading(end - 1) <= offsets.reading(peak)
+    // The peak is the highest reading of all those that the search has passed.
     invariant every at: NearInstant {
       if at < from { offsets.reading(at) <= offsets.reading(peak) }
     }

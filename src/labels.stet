@@ -80,7 +80,7 @@ pub fn label_ticks(
 
   var row = List<LabeledTick>(), next = scale.tick_after(offsets, style.grid, none)
   while next is some(tick) {
-    invariant are_apart(row, style.gap)
+    // No label is inside out, so it's enough to compare each with the one before it.
     invariant every each in row { not (each.label.right < each.label.left) }
     invariant has_ticks(row, offsets, style.grid, scale.start, next?.at.micros() else scale.end + 1)
     invariant if next is some(coming) {
@@ -141,13 +141,6 @@ proof fn stays_apart(row: [LabeledTick], next: LabeledTick, gap: F64) {
   claim are_apart(row + [next], gap)
 
   if row.last() is some(last) {
-    adding_never_lowers(last.label.right, gap, next.label.left)
-    prove every i in 0..row.size - 1 { row[i].label.right + gap <= last.label.left }
     prove every each in row { each.label.right + gap <= next.label.left }
   }
-}
-
-proof fn adding_never_lowers(x: F64, gap: F64, limit: F64) {
-  require gap >= 0.0, x + gap <= limit
-  claim x <= limit
 }

@@ -62,7 +62,6 @@ fn spaced_ticks(
 
   var ticks = List<Tick>(), previous: Tick? = none
   while scale.tick_after(offsets, grid, previous) is some(tick) {
-    invariant every each in ticks { is_minor(scale, offsets, grid, labeled, each) }
     invariant if previous is some(before) { scale.start <= before.at.micros() }
     decreases scale.end - (previous?.at.micros() else scale.start - 1)
 

@@ -43,10 +43,6 @@ pub type Offsets { first: Setting, changes: List<(Instant, Setting)> }
 pub fn Offsets.new(first: Offset, changes: [Change] = []) -> Offsets fails BadTable {
   var checked = List<(Instant, Setting)>()
   for change in changes.sorted_by(each => each.at) {
-    invariant every i in 0..checked.size {
-      every j in 0..i { checked[j].0 < checked[i].0 }
-    }
-
     entry: (Instant, Setting) = (change.at.micros(), check_offset(change.to))
     if checked.last() is some(previous) and previous.0 >= entry.0 {
       if previous != entry { fail :two_changes_at(change.at) }

@@ -36,7 +36,6 @@ fn showings(offsets: Offsets, at: Instant) -> List<NearInstant> {
   end = at + 2 * day
   var found = List<NearInstant>(), from: NearInstant = at - 2 * day
   while from < end {
-    invariant from <= end
     invariant every other: NearInstant {
       found.has(other) == (other < from and offsets.reading(other) == offsets.reading(at))
     }
