@@ -1,10 +1,30 @@
 // A slow, plain version of the package, written from SPEC.md and README.md. It uses std's calendar
 // and formats, and calls nothing of the package's. Times and offsets are in milliseconds.
-import ticks { Kind, Unit, Wording }
+import ticks { Kind, Wording }
 import time
 import zone
 
 const day = 86_400_000
+
+pub data Unit { kind: Kind, count: Int }
+
+// Finest first. These come from README.md, so that a wrong row in the package's table is noticed.
+const counts: List<(Kind, List<Int>)> = [
+  (:millisecond, [1, 2, 5, 10, 20, 50, 100, 200, 500]),
+  (:second, [1, 2, 5, 10, 15, 30]),
+  (:minute, [1, 2, 5, 10, 15, 30]),
+  (:hour, [1, 2, 3, 6, 12]),
+  (:day, [1, 2]),
+  (:week, [1]),
+  (:half_month, [1]),
+  (:month, [1, 3, 6]),
+  (:year, [1, 2, 5, 10, 20, 50, 100, 200, 500, 1000, 2000, 5000]),
+]
+
+pub const units: List<Unit> =
+  counts.flat_map(((kind, all)) => all.map(count => Unit { kind, count }))
+
+const wordings: List<Wording> = [:full, :medium, :short, :terse]
 
 // The changes are `(instant, new offset)`, in order of time. The offsets have no names.
 pub data Scene {
@@ -28,9 +48,9 @@ pub fn Scene.reading(self, at: Int) -> Int {
 pub fn Scene.position(self, at: Int) -> F64 { F64(at - @start) * @length / F64(@end - @start) }
 
 pub fn Scene.layout(self) -> Layout? {
-  for unit in Unit.all {
+  for unit in units {
     instants = @ticks(unit, @gap) else continue
-    for wording in Wording.all {
+    for wording in wordings {
       labels =
         List.filled_by(instants.size, i => (instants[i], @label(unit.kind, wording, instants, i)))
       if @fits(labels) { return Layout { unit, wording, labels } }
@@ -157,7 +177,7 @@ table pattern(kind: Kind, wording: Wording) -> Str {
   _                | :terse  => "%-d"
 }
 
-fn longest_ms(kind: Kind) -> Int {
+pub fn longest_ms(kind: Kind) -> Int {
   match kind {
     :millisecond => 1
     :second => 1000

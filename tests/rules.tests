@@ -16,10 +16,12 @@ fn lay_out(scene: Scene) -> Axis? {
   ticks.choose(start, end, scene.length, offsets, measure, Options { gap: scene.gap })
 }
 
+fn described(unit: ticks.Unit) -> model.Unit { model.Unit { kind: unit.kind, count: unit.count } }
+
 fn check_rules(scene: Scene) {
   found = lay_out(scene)
   expect found.map(axis => model.Layout {
-    unit: axis.unit,
+    unit: described(axis.unit),
     wording: axis.wording,
     labels: axis.labeled.map(each => (each.tick.at.ms(), each.label.text)),
   }) == scene.layout()
@@ -39,7 +41,7 @@ fn check_ticks(scene: Scene, axis: Axis) {
   }
 
   unit = axis.minor_unit else return
-  all = scene.ticks(unit, 8.0) else panic("the minor ticks are crowded")
+  all = scene.ticks(described(unit), 8.0) else panic("the minor ticks are crowded")
   expect axis.minor.map(tick => tick.at.ms())
     == all.filter(at => not labeled.any(tick => tick.at.ms() == at))
   for i in 1..axis.minor.size {
@@ -151,6 +153,31 @@ test "the rules hold on made-up clocks" (
     first_offset: first * 1000 / grain.ms * grain.ms,
     changes: changes.map((at, offset) => (at, offset)).sorted(),
   })
+}
+
+test "the package has the model's units, in the same order" {
+  expect ticks.Unit.all.map(described) == model.units
+}
+
+// Generated spans stop at 80 years, and needn't reach every unit below that.
+test "every unit is chosen for some span, and the rules hold there" {
+  unit = each(model.units)
+  start = moment("0001-01-01T00:00:00Z").ms()
+  span =
+    min(6 * unit.count * model.longest_ms(unit.kind), moment("9999-01-01T00:00:00Z").ms() - start)
+
+  scenes = List.filled_by(30, i => Scene {
+    start,
+    end: start + span,
+    length: 50.0 * F64(i),
+    gap: 80.0,
+    first_offset: 0,
+    changes: [],
+  })
+
+  scene = scenes.first_where(each => lay_out(each).map(axis => described(axis.unit)) == unit)
+    else panic("the unit is never chosen")
+  check_rules(scene)
 }
 
 // Each is a zone, and a day just before one of its changes.
