@@ -1,6 +1,6 @@
 // A slow, plain version of the package, written from SPEC.md and README.md. It uses std's calendar
 // and formats, and calls nothing of the package's. Times and offsets are in milliseconds.
-import ticks { Kind, Wording }
+import ticks { Kind, Weekday, Wording }
 import time
 import zone
 
@@ -32,6 +32,8 @@ pub data Scene {
   end: Int,
   length: F64,
   gap: F64,
+  minor_spacing: F64 = 8.0,
+  week_start: Weekday = :monday,
   first_offset: Int,
   changes: List<(Int, Int)>,
 }
@@ -70,8 +72,36 @@ fn Scene.fits(self, labels: [(Int, Text)]) -> Bool {
   true
 }
 
+// Returns the minor unit, and those of its ticks that have no label.
+pub fn Scene.minor(self, layout: Layout) -> (Unit?, List<Int>) {
+  for unit in units {
+    if unit == layout.unit { break }
+    if not subdivides(unit, layout.unit) { continue }
+    all = @ticks(unit, @minor_spacing) else continue
+    if every i in 1..all.size { @position(all[i]) - @position(all[i - 1]) >= @minor_spacing } {
+      return (unit, all.filter(at => not layout.labels.any(label => label.0 == at)))
+    }
+  }
+
+  (none, [])
+}
+
+fn subdivides(finer: Unit, coarser: Unit) -> Bool {
+  match finer.kind {
+    :day => finer.count == 1
+    :week => false
+    :half_month => true
+    :month | :year => months_in(coarser) % months_in(finer) == 0
+    else => longest_ms(coarser.kind) * coarser.count % (longest_ms(finer.kind) * finer.count) == 0
+  }
+}
+
+fn months_in(unit: Unit) -> Int {
+  if unit.kind == :year { 12 * unit.count } else { unit.count }
+}
+
 // Returns none if there are plainly too many ticks for them all to be `spacing` apart.
-pub fn Scene.ticks(self, unit: Unit, spacing: F64) -> List<Int>? {
+fn Scene.ticks(self, unit: Unit, spacing: F64) -> List<Int>? {
   longest = unit.count * longest_ms(unit.kind)
   fewest = (@end - @start) / longest - 3 * (@changes.size + 1)
   if F64(fewest) * spacing > @length { return none }
@@ -85,7 +115,7 @@ pub fn Scene.ticks(self, unit: Unit, spacing: F64) -> List<Int>? {
     }
   } else {
     for date in dates_to_try(unit.kind, date_at(@start - 2 * day), date_at(@end + 2 * day)) {
-      if starts_on(unit, date) { found.push(@first_reaching(date.start_of_day().ms())) }
+      if @starts_on(unit, date) { found.push(@first_reaching(date.start_of_day().ms())) }
     }
   }
 
@@ -106,10 +136,10 @@ fn dates_to_try(kind: Kind, first: time.Date, last: time.Date) -> List<time.Date
   first.year_month().through(last.year_month()).map(month => month.first_day())
 }
 
-fn starts_on(unit: Unit, date: time.Date) -> Bool {
+fn Scene.starts_on(self, unit: Unit, date: time.Date) -> Bool {
   match unit.kind {
     :day => unit.count == 1 or (date.day % 2 == 1 and date != date.year_month().last_day())
-    :week => date.weekday() == 1
+    :week => zone.format("%A", date.start_of_day()).lower_ascii() == @week_start.name
     :half_month => date.day is 1 | 15
     :month => date.day == 1 and (date.month - 1) % unit.count == 0
     else => date.day == 1 and date.month == 1 and date.year % unit.count == 0

@@ -1,5 +1,5 @@
 // Checks the rules in NOTES.md on made-up clocks and on real ones, against the model.
-import ticks { Axis, Change, Offset, Offsets, Options }
+import ticks { Axis, Change, Offset, Offsets, Options, Weekday }
 import tzdata
 import ./model { Scene, measure }
 import ../src/samples { moment }
@@ -13,20 +13,30 @@ fn lay_out(scene: Scene) -> Axis? {
   offsets = Offsets.new(Offset { from_utc: 1ms * scene.first_offset }, changes)
   start = Moment.from_ms(scene.start)
   end = Moment.from_ms(scene.end)
-  ticks.choose(start, end, scene.length, offsets, measure, Options { gap: scene.gap })
+  options = Options {
+    gap: scene.gap,
+    minor_spacing: scene.minor_spacing,
+    week_start: scene.week_start,
+  }
+
+  ticks.choose(start, end, scene.length, offsets, measure, options)
 }
 
 fn described(unit: ticks.Unit) -> model.Unit { model.Unit { kind: unit.kind, count: unit.count } }
 
 fn check_rules(scene: Scene) {
   found = lay_out(scene)
+  expected = scene.layout()
   expect found.map(axis => model.Layout {
     unit: described(axis.unit),
     wording: axis.wording,
     labels: axis.labeled.map(each => (each.tick.at.ms(), each.label.text)),
-  }) == scene.layout()
+  }) == expected
 
   axis = found else return
+  layout = expected else return
+  expect (axis.minor_unit.map(described), axis.minor.map(tick => tick.at.ms()))
+    == scene.minor(layout)
   check_ticks(scene, axis)
   check_labels(scene, axis)
   check_bands(scene, axis)
@@ -40,12 +50,8 @@ fn check_ticks(scene: Scene, axis: Axis) {
     expect tick.offset.ms() == scene.reading(at) - at
   }
 
-  unit = axis.minor_unit else return
-  all = scene.ticks(described(unit), 8.0) else panic("the minor ticks are crowded")
-  expect axis.minor.map(tick => tick.at.ms())
-    == all.filter(at => not labeled.any(tick => tick.at.ms() == at))
   for i in 1..axis.minor.size {
-    expect axis.minor[i].position - axis.minor[i - 1].position >= 8.0
+    expect axis.minor[i].position - axis.minor[i - 1].position >= scene.minor_spacing
   }
 }
 
@@ -106,6 +112,7 @@ type Changes = Map<Tenths, OffsetSeconds> where it.size <= 4
 type Digits = Int where 1 <= it <= 999
 type Length = Int where 0 <= it <= 900
 type Gap = Int where 4 <= it <= 40
+type Spacing = Int where 2 <= it <= 60
 
 // From about 1650 to 2300, which has century years with and without a leap day.
 type Start = Int where -10_000_000_000_000 <= it <= 10_000_000_000_000
@@ -132,6 +139,8 @@ test "the rules hold on made-up clocks" (
   magnitude: Magnitude,
   length: Length,
   gap: Gap,
+  minor_spacing: Spacing,
+  week_start: Weekday,
   first: OffsetSeconds,
   offset_from: Changes,
   grain: Grain,
@@ -150,6 +159,8 @@ test "the rules hold on made-up clocks" (
     end: start + span,
     length: F64(length),
     gap: F64(gap),
+    minor_spacing: F64(minor_spacing),
+    week_start,
     first_offset: first * 1000 / grain.ms * grain.ms,
     changes: changes.map((at, offset) => (at, offset)).sorted(),
   })
@@ -177,6 +188,24 @@ test "every unit is chosen for some span, and the rules hold there" {
 
   scene = scenes.first_where(each => lay_out(each).map(axis => described(axis.unit)) == unit)
     else panic("the unit is never chosen")
+  check_rules(scene)
+  check_rules(Scene { ..scene, minor_spacing: each(20.0, 45.0) })
+}
+
+test "the rules hold for weeks that start on any day" {
+  start = moment("2028-02-10T12:00:00Z").ms()
+  scene = Scene {
+    start,
+    end: start + (35 * 24h).ms(),
+    length: 420.0,
+    gap: 30.0,
+    minor_spacing: each(2.0, 8.0, 13.0),
+    week_start: each(Weekday.all),
+    first_offset: 0,
+    changes: [],
+  }
+
+  expect lay_out(scene)?.unit == :week
   check_rules(scene)
 }
 
