@@ -26,7 +26,9 @@ pub const units: List<Unit> =
 
 const wordings: List<Wording> = [:full, :medium, :short, :terse]
 
-// The changes are `(instant, new offset)`, in order of time. The offsets have no names.
+pub data Setting { offset: Int, name: Text = "" }
+
+// The changes are `(instant, new setting)`, in order of time.
 pub data Scene {
   start: Int,
   end: Int,
@@ -34,8 +36,8 @@ pub data Scene {
   gap: F64,
   minor_spacing: F64 = 8.0,
   week_start: Weekday = :monday,
-  first_offset: Int,
-  changes: List<(Int, Int)>,
+  first: Setting = Setting { offset: 0 },
+  changes: List<(Int, Setting)> = [],
 }
 
 pub data Layout { unit: Unit, wording: Wording, labels: List<(Int, Text)> }
@@ -43,9 +45,11 @@ pub data Layout { unit: Unit, wording: Wording, labels: List<(Int, Text)> }
 // Characters differ in width, as in most fonts.
 pub fn measure(text: Str) -> F64 { F64(text.bytes.sum(byte => 3 + Int(byte) % 7)) }
 
-pub fn Scene.reading(self, at: Int) -> Int {
-  at + (@changes.last_where(change => change.0 <= at)?.1 else @first_offset)
+fn Scene.setting(self, at: Int) -> Setting {
+  @changes.last_where(change => change.0 <= at)?.1 else @first
 }
+
+pub fn Scene.reading(self, at: Int) -> Int { at + @setting(at).offset }
 
 pub fn Scene.position(self, at: Int) -> F64 { F64(at - @start) * @length / F64(@end - @start) }
 
@@ -123,7 +127,7 @@ fn Scene.ticks(self, unit: Unit, spacing: F64) -> List<Int>? {
 }
 
 fn Scene.offsets(self) -> List<Int> {
-  Set.of(@changes.map(change => change.1) + [@first_offset]).keys()
+  Set.of(@changes.map(change => change.1.offset) + [@first.offset]).keys()
 }
 
 fn Scene.first_reaching(self, reading: Int) -> Int {
@@ -165,6 +169,11 @@ fn Scene.label(self, kind: Kind, wording: Wording, instants: [Int], i: Int) -> T
   if not is_time_of_day(kind) or showings.size == 1 { return text }
   if used is :short | :terse {
     return "{text}{Char(u8(65 + showings.count(each => each < at)))}"
+  }
+
+  names = showings.map(each => @setting(each).name)
+  if names.all(name => name != "" and names.count(other => other == name) == 1) {
+    return "{text} {@setting(at).name}"
   }
 
   offset = @reading(at) - at

@@ -1,16 +1,17 @@
 // Checks the rules in NOTES.md on made-up clocks and on real ones, against the model.
 import ticks { Axis, Change, Offset, Offsets, Options, Weekday }
 import tzdata
-import ./model { Scene, measure }
+import zone
+import ./model { Scene, Setting, measure }
 import ../src/samples { moment }
 
-fn lay_out(scene: Scene) -> Axis? {
-  changes = scene.changes.map(((at, offset)) => Change {
-    at: Moment.from_ms(at),
-    to: Offset { from_utc: 1ms * offset },
-  })
+fn offset_of(setting: Setting) -> Offset {
+  Offset { from_utc: 1ms * setting.offset, name: setting.name }
+}
 
-  offsets = Offsets.new(Offset { from_utc: 1ms * scene.first_offset }, changes)
+fn lay_out(scene: Scene) -> Axis? {
+  changes = scene.changes.map(((at, to)) => Change { at: Moment.from_ms(at), to: offset_of(to) })
+  offsets = Offsets.new(offset_of(scene.first), changes)
   start = Moment.from_ms(scene.start)
   end = Moment.from_ms(scene.end)
   options = Options {
@@ -108,7 +109,7 @@ fn check_bands(scene: Scene, axis: Axis) {
 // A change is placed by tenths of the span, from a little before it to a little after.
 type Tenths = Int where -2 <= it <= 12
 type OffsetSeconds = Int where -86_400 < it < 86_400
-type Changes = Map<Tenths, OffsetSeconds> where it.size <= 4
+type Changes = Map<Tenths, (OffsetSeconds, Name)> where it.size <= 4
 type Digits = Int where 1 <= it <= 999
 type Length = Int where 0 <= it <= 900
 type Gap = Int where 4 <= it <= 40
@@ -116,6 +117,14 @@ type Spacing = Int where 2 <= it <= 60
 
 // From about 1650 to 2300, which has century years with and without a leap day.
 type Start = Int where -10_000_000_000_000 <= it <= 10_000_000_000_000
+
+// There are few, so that two offsets often share one.
+table Name | written: Str {
+  unnamed  | ""
+  summer   | "EDT"
+  winter   | "EST"
+  war      | "EWT"
+}
 
 // Changes, offsets and the span's start are rounded to this, so that they often meet a boundary.
 table Grain    | ms: Int {
@@ -133,6 +142,10 @@ table Magnitude | ms: Int {
   months        | 2_592_000_000
 }
 
+fn Grain.setting(self, drawn: (OffsetSeconds, Name)) -> Setting {
+  Setting { offset: drawn.0 * 1000 / @ms * @ms, name: drawn.1.written }
+}
+
 test "the rules hold on made-up clocks" (
   near: Start,
   digits: Digits,
@@ -141,17 +154,16 @@ test "the rules hold on made-up clocks" (
   gap: Gap,
   minor_spacing: Spacing,
   week_start: Weekday,
-  first: OffsetSeconds,
+  first: (OffsetSeconds, Name),
   offset_from: Changes,
   grain: Grain,
 ) {
   set_time_limit(120s)
   start = near / grain.ms * grain.ms
   span = digits * magnitude.ms
-  var changes = Map<Int, Int>()
-  for tenths, seconds in offset_from {
-    changes[(start + span * tenths / 10) / grain.ms * grain.ms] =
-      seconds * 1000 / grain.ms * grain.ms
+  var changes = Map<Int, Setting>()
+  for tenths, drawn in offset_from {
+    changes[(start + span * tenths / 10) / grain.ms * grain.ms] = grain.setting(drawn)
   }
 
   check_rules(Scene {
@@ -161,8 +173,8 @@ test "the rules hold on made-up clocks" (
     gap: F64(gap),
     minor_spacing: F64(minor_spacing),
     week_start,
-    first_offset: first * 1000 / grain.ms * grain.ms,
-    changes: changes.map((at, offset) => (at, offset)).sorted(),
+    first: grain.setting(first),
+    changes: changes.map((at, setting) => (at, setting)).sorted_by(change => change.0),
   })
 }
 
@@ -177,14 +189,8 @@ test "every unit is chosen for some span, and the rules hold there" {
   span =
     min(6 * unit.count * model.longest_ms(unit.kind), moment("9999-01-01T00:00:00Z").ms() - start)
 
-  scenes = List.filled_by(30, i => Scene {
-    start,
-    end: start + span,
-    length: 50.0 * F64(i),
-    gap: 80.0,
-    first_offset: 0,
-    changes: [],
-  })
+  scenes =
+    List.filled_by(30, i => Scene { start, end: start + span, length: 50.0 * F64(i), gap: 80.0 })
 
   scene = scenes.first_where(each => lay_out(each).map(axis => described(axis.unit)) == unit)
     else panic("the unit is never chosen")
@@ -201,12 +207,28 @@ test "the rules hold for weeks that start on any day" {
     gap: 30.0,
     minor_spacing: each(2.0, 8.0, 13.0),
     week_start: each(Weekday.all),
-    first_offset: 0,
-    changes: [],
   }
 
   expect lay_out(scene)?.unit == :week
   check_rules(scene)
+}
+
+test "the rules hold for an hour that's shown three times, under any names" {
+  hour = 1h.ms()
+  first = Setting { offset: 0, name: each(Name.all).written }
+  changes: List<(Int, Setting)> = [
+    (2 * hour, Setting { offset: -hour, name: each(Name.all).written }),
+    (3 * hour, Setting { offset: -2 * hour, name: each(Name.all).written }),
+  ]
+
+  var wordings = Set<ticks.Wording>()
+  for length in [300.0, 340.0, 460.0] {
+    scene = Scene { start: 0, end: 4 * hour, length, gap: 40.0, first, changes }
+    check_rules(scene)
+    if lay_out(scene) is some(axis) and axis.unit == :hour { wordings.add(axis.wording) }
+  }
+
+  expect wordings.has(:full) and wordings.has(:short)
 }
 
 // Each is a zone, and a day just before one of its changes.
@@ -224,6 +246,11 @@ const real_changes: List<(Text, Text)> = [
   ("Africa/Monrovia", "1972-01-01"),      // From an offset that has seconds.
 ]
 
+fn setting_at(place: zone.Zone, at: Moment) -> Setting {
+  offset = place.offset_at(at)
+  Setting { offset: offset.seconds * 1000, name: offset.name }
+}
+
 test "the rules hold around real clock changes" {
   (name, day) = each(real_changes)
   place = tzdata.load(name) else panic("no such zone")
@@ -236,8 +263,8 @@ test "the rules hold around real clock changes" {
         end: (at + span * 3 / 4).ms(),
         length,
         gap: 8.0,
-        first_offset: place.offset_at(before).seconds * 1000,
-        changes: [(at.ms(), place.offset_at(at).seconds * 1000)],
+        first: setting_at(place, before),
+        changes: [(at.ms(), setting_at(place, at))],
       })
     }
   }
