@@ -56,8 +56,9 @@ pub fn bands_of(
 
   blank = divide(scale, offsets, context)
 
-  // Whole days or years share a wording, so that the row looks even. A band that's cut short by an
-  // end of the span may need a shorter one, but it doesn't hold the others back.
+  // Whole days or years share a wording, so that the row looks even. A band that's cut short, by an
+  // end of the span or by a clock that goes back, may need a shorter one, but it doesn't hold the
+  // others back.
   var shared = Wording.full
   for band in blank {
     if is_whole(band, offsets, context)
@@ -123,10 +124,12 @@ fn leaves(offsets: Offsets, period: Period, start: Instant, limit: Instant) -> I
   from
 }
 
+// Says whether the clock comes into the band from an earlier day or year, and leaves it for a later
+// one. A clock that goes back across midnight makes two bands for which it doesn't.
 fn is_whole(band: Band, offsets: Offsets, context: Context) -> Bool {
   period = grid_of(context).period(offsets.reading(band.start.micros()))
-  not period.has(offsets.reading(band.start.micros() - 1))
-    and not period.has(offsets.reading(band.end.micros()))
+  offsets.reading(band.start.micros() - 1) < period.start
+    and offsets.reading(band.end.micros()) >= period.end
 }
 
 // Returns the band's label in the first wording that fits, starting from `fullest`.

@@ -37,3 +37,14 @@ test "a day that the clock goes back into gets a second band" {
   expect row("America/St_Johns", :day, start, "2010-11-07T01:00:00-03:30", 180.0)
     == "6 Nov (60), ? (1), 6 Nov (59), 7 Nov (60)"
 }
+
+test "a last day that's cut short doesn't hold the whole days back" {
+  expect row("UTC", :day, "2027-03-01T00:00:00Z", "2027-03-02T08:00:00Z", 240.0)
+    == "Monday 1 March 2027 (1440), 2 Mar (480)"
+}
+
+test "nor does the second band of a day that the clock goes back into" {
+  start = "2010-11-06T00:00:00-02:30"
+  expect row("America/St_Johns", :day, start, "2010-11-08T00:00:00-03:30", 2940.0)
+    == "Saturday 6 November 2010 (1440), ? (1), 6 Nov (59), Sunday 7 November 2010 (1440)"
+}

@@ -191,6 +191,35 @@ fn Scene.context(self, kind: Kind, at: Int) -> Text {
   }
 }
 
+// Returns the text of each band, given where each starts and ends.
+pub fn Scene.band_texts(self, kind: Kind, bands: [(Int, Int)]) -> List<Text?> {
+  formats: List<Text> = if is_time_of_day(kind) {
+    ["%A %-d %B %-Y", "%a %-d %b %-Y", "%-d %b %-Y", "%-d %b"]
+  } else {
+    ["%-Y"]
+  }
+
+  whole = bands.filter(band => @is_whole(band) and formats.any(format => @holds(band, format)))
+  shared = formats.find_where(format => whole.all(band => @holds(band, format))) else 0
+  bands.map(band => {
+    format = try formats[shared..].first_where(format => @holds(band, format))
+    @written(format, band.0)
+  })
+}
+
+// Says whether the clock comes into a day from an earlier one, and leaves it for a later one. Years
+// have only one wording, so it doesn't matter which of those are whole.
+fn Scene.is_whole(self, band: (Int, Int)) -> Bool {
+  @written("%F", band.0 - 1) < @written("%F", band.0) < @written("%F", band.1)
+}
+
+fn Scene.holds(self, band: (Int, Int), format: Str) -> Bool {
+  (left, right) = (@position(band.0), @position(band.1))
+  middle = (left + right) / 2.0
+  half = measure(@written(format, band.0)) / 2.0
+  left + @gap / 2.0 <= middle - half and middle + half + @gap / 2.0 <= right
+}
+
 pub fn Scene.written(self, format: Str, at: Int) -> Text {
   zone.format(format, Moment.from_ms(@reading(at)))
 }

@@ -71,13 +71,10 @@ fn check_labels(scene: Scene, axis: Axis) {
 
 fn check_bands(scene: Scene, axis: Axis) {
   expect axis.bands.is_empty() == (axis.unit.kind == :year)
+  expect axis.bands.map(band => band.label?.text)
+    == scene.band_texts(axis.unit.kind, axis.bands.map(band => (band.start.ms(), band.end.ms())))
 
-  names: List<Text> = if model.is_time_of_day(axis.unit.kind) {
-    ["%A %-d %B %-Y", "%a %-d %b %-Y", "%-d %b %-Y", "%-d %b"]
-  } else {
-    ["%-Y"]
-  }
-
+  format = if model.is_time_of_day(axis.unit.kind) { "%F" } else { "%Y" }
   var reached = scene.start
   for band in axis.bands {
     start = band.start.ms()
@@ -86,20 +83,13 @@ fn check_bands(scene: Scene, axis: Axis) {
     expect (band.left - scene.position(start)).abs() < 1e-9
     expect (band.right - scene.position(end)).abs() < 1e-9
 
-    name = scene.written(names[0], start)
+    name = scene.written(format, start)
     around_changes = scene.changes.flat_map(change => [change.0 - 1, change.0])
     for at in around_changes.filter(at => start <= at < end) + [end - 1] {
-      expect scene.written(names[0], at) == name
+      expect scene.written(format, at) == name
     }
 
-    expect end == scene.end or scene.written(names[0], end) != name
-
-    texts = names.map(format => scene.written(format, start))
-    match band.label {
-      some(label) => expect texts.has(label.text)
-      none => expect measure(texts[texts.size - 1]) + scene.gap > band.right - band.left - 1e-9
-    }
-
+    expect end == scene.end or scene.written(format, end) != name
     reached = end
   }
 
@@ -229,6 +219,16 @@ test "the rules hold for an hour that's shown three times, under any names" {
   }
 
   expect wordings.has(:full) and wordings.has(:short)
+}
+
+test "the rules hold for rows of days that are cut short at either end" {
+  days = each(2, 5, 9)
+  start = moment("2027-09-01T00:00:00Z") + each(0h, 15h)
+  end = moment("2027-09-01T00:00:00Z") + days * 24h + each(0h, 7h, 15h)
+  for day_length in 50..200 by 20 {
+    length = F64(day_length * days)
+    check_rules(Scene { start: start.ms(), end: end.ms(), length, gap: 8.0 })
+  }
 }
 
 // Each is a zone, and a day just before one of its changes.
