@@ -1,3 +1,5 @@
+import tzdata
+import zone
 import ./src/samples { moment, table_of }
 
 fn seven_each(text: Str) -> F64 { 7.0 * F64(text.char_count()) }
@@ -74,6 +76,35 @@ test "a repeated hour's labels differ in every wording" {
   expect autumn_night(220.0) == "00:00, 01:00A, 01:00B, 02:00, 03:00"
   expect autumn_night(160.0) == "00:00, 01A, 01B, 02, 03"
   expect autumn_night(360.0) == "00:00, :30, 01:00A, :30A, :00B, :30B, 02:00, :30, 03:00"
+}
+
+// Lays out two hours with a table that's made for just those hours.
+fn two_hours_in(place: zone.Zone, start: Moment) -> Text {
+  offsets = Offsets.of_zone(place, start, start + 2h)
+  choose(start, start + 2h, 180.0, offsets, seven_each, Options { gap: 40.0 })?.texts() else ""
+}
+
+test "a span in the middle of a repeated day is marked" {
+  sitka = tzdata.load("America/Sitka") else panic("no such zone")
+  change = sitka.next_change(moment("1867-10-01T00:00:00Z")) else panic("no change")
+  expect two_hours_in(sitka, change - 12h) == "04:00A, 05:00A"
+  expect two_hours_in(sitka, change + 12h) == "04:00B, 05:00B"
+}
+
+test "both ends of the longest repeat that a table can hold are marked" {
+  change = moment("2027-03-02T00:00:00Z")
+  place = zone.Zone.from_changes(zone.Offset { seconds: 86_399, name: "East" }, [
+    (change, zone.Offset { seconds: -86_399, name: "West" }),
+  ])
+
+  // The clock goes back by two seconds less than two days.
+  repeat = 48h - 2s
+  first = change - repeat
+  last = change + repeat - 1ms
+  early = choose(first - 1ms, first, 200.0, Offsets.of_zone(place, first - 1ms, first), seven_each)
+  late = choose(last, last + 1ms, 200.0, Offsets.of_zone(place, last, last + 1ms), seven_each)
+  expect early?.texts() == "00:00:00.999, 00:00:01.000 East"
+  expect late?.texts() == "23:59:58.999 West, 23:59:59.000"
 }
 
 test "minor ticks are the finest that have room, and skip the labeled ones" {
