@@ -80,6 +80,7 @@ pub fn choose(
   measure: fn(Str) -> F64,
   options: Options = Options {},
 ) -> Axis? fails BadArgument | BadWidth {
+  spec span = Scale { start: start.micros(), end: end.micros(), length }
   claim terminates
   claim if succeeds and result is some(axis) { labels.are_apart(axis.labeled, options.gap) }
   claim if succeeds and result is some(axis) {
@@ -90,6 +91,15 @@ pub fn choose(
       start.micros(),
       end.micros() + 1,
     )
+  }
+
+  // Each tick is at its instant's position, and its label is centered there at the measured width.
+  claim if succeeds and result is some(axis) {
+    every each in axis.labeled { span.places(offsets, each.tick) }
+  }
+
+  claim if succeeds and result is some(axis) {
+    every each in axis.labeled { labels.is_centered(each.label, each.tick.position, measure) }
   }
 
   claim if succeeds and result is some(axis) {

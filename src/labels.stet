@@ -26,6 +26,7 @@ pub data Style { grid: Grid, kind: Kind, wording: Wording, gap: F64 }
 
 pub fn width_of(text: Str, gap: F64, measure: fn(Str) -> F64) -> F64 fails BadWidth {
   claim if succeeds { result.is_finite() and result >= 0.0 }
+  claim if succeeds { identical(result, measure(text)) }
 
   width = measure(text)
   if not (width.is_finite() and width >= 0.0 and width + gap > 0.0) {
@@ -40,6 +41,12 @@ pub fn centered(text: Str, width: F64, middle: F64) -> Label {
   claim not (result.right < result.left)
 
   Label { text, left: middle - width / 2.0, right: middle + width / 2.0 }
+}
+
+// Says whether the label reaches half of its text's width to each side of the middle.
+pub spec fn is_centered(label: Label, middle: F64, measure: fn(Str) -> F64) -> Bool {
+  half = measure(label.text) / 2.0
+  identical(label.left, middle - half) and identical(label.right, middle + half)
 }
 
 // Says whether each label ends at least the gap before any later one starts.
@@ -78,6 +85,14 @@ pub fn label_ticks(
     has_ticks(row, offsets, style.grid, scale.start, scale.end + 1)
   }
 
+  claim if succeeds and result is some(row) {
+    every each in row { scale.places(offsets, each.tick) }
+  }
+
+  claim if succeeds and result is some(row) {
+    every each in row { is_centered(each.label, each.tick.position, measure) }
+  }
+
   var row = List<LabeledTick>(), next = scale.tick_after(offsets, style.grid, none)
   while next is some(tick) {
     // No label is inside out, so it's enough to compare each with the one before it.
@@ -86,6 +101,7 @@ pub fn label_ticks(
     invariant if next is some(coming) {
       scale.start <= coming.at.micros() <= scale.end
         and is_tick(offsets, style.grid, coming.at.micros())
+        and scale.places(offsets, coming)
     }
 
     decreases scale.end + 1 - (next?.at.micros() else scale.end + 1)

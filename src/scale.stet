@@ -42,6 +42,12 @@ pub proof fn later_is_further(scale: Scale, earlier: Instant, later: Instant) {
   claim scale.position(earlier) <= scale.position(later)
 }
 
+// Says whether the tick has the position and the offset of its instant.
+pub spec fn Scale.places(self, offsets: Offsets, tick: Tick) -> Bool {
+  identical(tick.position, @position(tick.at.micros()))
+    and tick.offset.micros() == offsets.shift_at(tick.at.micros())
+}
+
 // Returns the tick that comes after another, or the first one. Both ends of the span can have one.
 pub fn Scale.tick_after(self, offsets: Offsets, grid: Grid, previous: Tick?) -> Tick? {
   spec from = if previous is some(tick) { tick.at.micros() + 1 } else { @start }
@@ -49,6 +55,7 @@ pub fn Scale.tick_after(self, offsets: Offsets, grid: Grid, previous: Tick?) -> 
     from <= tick.at.micros() <= @end and is_tick(offsets, grid, tick.at.micros())
   }
 
+  claim if result is some(tick) { @places(offsets, tick) }
   claim every at: Instant {
     if from <= at < (result?.at.micros() else @end + 1) { not is_tick(offsets, grid, at) }
   }
