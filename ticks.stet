@@ -93,6 +93,27 @@ pub fn choose(
     )
   }
 
+  // The labels are those of the unit and the wording, and they fit.
+  claim if succeeds and result is some(axis) {
+    style = style_of(axis.unit, axis.wording, options)
+    labels.are_in_order(axis.labeled)
+      and labels.has_labels(axis.labeled, span, offsets, style, measure)
+      and labels.fits(span, offsets, style, measure)
+  }
+
+  // No finer unit fits, and no fuller wording of this one. If anything fits, there's an axis.
+  claim if succeeds {
+    every unit: Unit {
+      every wording: Wording {
+        if labels.fits(span, offsets, style_of(unit, wording, options), measure) {
+          result is some(axis)
+            and (Int(axis.unit) < Int(unit)
+              or (axis.unit == unit and Int(axis.wording) <= Int(wording)))
+        }
+      }
+    }
+  }
+
   // Each tick is at its instant's position, and its label is centered there at the measured width.
   claim if succeeds and result is some(axis) {
     every each in axis.labeled { span.places(offsets, each.tick) }
@@ -119,9 +140,23 @@ pub fn choose(
   scale = Scale { start: start.micros(), end: end.micros(), length }
 
   // A coarser unit doesn't always fit when a finer one does, so this can't be a binary search.
-  for unit in Unit.all {
+  for tried, unit in Unit.all {
+    invariant every finer: Unit {
+      every wording: Wording {
+        if Int(finer) < tried {
+          not labels.fits(scale, offsets, style_of(finer, wording, options), measure)
+        }
+      }
+    }
+
     grid = units.grid_of(unit, options.week_start)
-    for wording in Wording.all {
+    for shortened, wording in Wording.all {
+      invariant every fuller: Wording {
+        if Int(fuller) < shortened {
+          not labels.fits(scale, offsets, style_of(unit, fuller, options), measure)
+        }
+      }
+
       style = Style { grid, kind: unit.kind, wording, gap: options.gap }
       labeled = labels.label_ticks(scale, offsets, style, measure) else continue
       (minor_unit, minor) =
@@ -136,6 +171,15 @@ pub fn choose(
   }
 
   none
+}
+
+spec fn style_of(unit: Unit, wording: Wording, options: Options) -> Style {
+  Style {
+    grid: units.grid_of(unit, options.week_start),
+    kind: unit.kind,
+    wording,
+    gap: options.gap,
+  }
 }
 
 // This is inline so that the guards in `choose` can rely on what it checks.

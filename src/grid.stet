@@ -37,6 +37,7 @@ pub spec fn Grid.is_boundary(self, reading: Boundary) -> Bool {
 // Returns the period that a reading is in.
 pub fn Grid.period(self, reading: Reading) -> Period {
   claim never panics
+  claim terminates
   claim result.start <= reading < result.end
   claim @is_boundary(result.start) and @is_boundary(result.end)
   claim every inside: Boundary {

@@ -1,4 +1,6 @@
 // Measures labels, and places a row of them on a unit's ticks.
+part fitting
+
 import ./boundaries { is_tick }
 import ./grid { Grid }
 import ./offsets { Instant, Offsets }
@@ -49,6 +51,12 @@ pub spec fn is_centered(label: Label, middle: F64, measure: fn(Str) -> F64) -> B
   identical(label.left, middle - half) and identical(label.right, middle + half)
 }
 
+pub spec fn are_in_order(row: [LabeledTick]) -> Bool {
+  every later in 0..row.size {
+    every earlier in 0..later { row[earlier].tick.at < row[later].tick.at }
+  }
+}
+
 // Says whether each label ends at least the gap before any later one starts.
 pub spec fn are_apart(row: [LabeledTick], gap: F64) -> Bool {
   every later in 0..row.size {
@@ -93,25 +101,57 @@ pub fn label_ticks(
     every each in row { is_centered(each.label, each.tick.position, measure) }
   }
 
+  claim if succeeds and result is some(row) { are_in_order(row) }
+  claim if succeeds and result is some(row) { has_labels(row, scale, offsets, style, measure) }
+  claim if succeeds and result is not none { fits(scale, offsets, style, measure) }
+  claim if succeeds and result is none { not fits(scale, offsets, style, measure) }
+
   var row = List<LabeledTick>(), next = scale.tick_after(offsets, style.grid, none)
   while next is some(tick) {
     // No label is inside out, so it's enough to compare each with the one before it.
     invariant every each in row { not (each.label.right < each.label.left) }
     invariant has_ticks(row, offsets, style.grid, scale.start, next?.at.micros() else scale.end + 1)
     invariant if next is some(coming) {
-      scale.start <= coming.at.micros() <= scale.end
-        and is_tick(offsets, style.grid, coming.at.micros())
-        and scale.places(offsets, coming)
+      scale.has_tick(offsets, style.grid, coming.at.micros()) and scale.places(offsets, coming)
     }
 
+    invariant are_in_order(row)
+    invariant are_apart(row, style.gap)
+    invariant has_labels(row, scale, offsets, style, measure)
+    invariant every each in row { not (measure(each.label.text) > scale.length) }
+    invariant every each in row { scale.places(offsets, each.tick) }
+    invariant every each in row { is_centered(each.label, each.tick.position, measure) }
     decreases scale.end + 1 - (next?.at.micros() else scale.end + 1)
 
+    at = tick.at.micros()
     after = scale.tick_after(offsets, style.grid, tick)
-    text = label_text(offsets, style, row.last()?.tick, tick, after)
+    proof last_is_before(row, scale, offsets, style.grid, at)
+    proof next_is_after(scale, offsets, style.grid, at, after?.at.micros())
+    text = label_text(offsets, style, row.last()?.tick.at.micros(), at, after?.at.micros())
     width = width_of(text, style.gap, measure)
     label = centered(text, width, tick.position)
-    if width > scale.length { return none }
+    prove identical(label, label_at(scale, offsets, style, at, measure)) by {
+      unfold label_at(scale, offsets, style, at, measure)
+    }
+
+    if width > scale.length {
+      prove not fits(scale, offsets, style, measure) by {
+        unfold fits(scale, offsets, style, measure)
+      }
+
+      return none
+    }
+
     if row.last() is some(previous) and not (previous.label.right + style.gap <= label.left) {
+      prove scale.has_tick(offsets, style.grid, previous.tick.at.micros())
+      prove identical(
+        previous.label,
+        label_at(scale, offsets, style, previous.tick.at.micros(), measure),
+      )
+      prove not fits(scale, offsets, style, measure) by {
+        unfold fits(scale, offsets, style, measure)
+      }
+
       return none
     }
 
@@ -120,22 +160,29 @@ pub fn label_ticks(
     next = after
   }
 
-  if row.is_empty() { none } else { row }
+  if row.is_empty() { return none }
+  proof whole_row_fits(row, scale, offsets, style, measure)
+  row
 }
 
-fn label_text(offsets: Offsets, style: Style, before: Tick?, tick: Tick, after: Tick?) -> Text {
+fn label_text(
+  offsets: Offsets,
+  style: Style,
+  before: Instant?,
+  at: Instant,
+  after: Instant?,
+) -> Text {
   // A terse row spells out each tick that starts a new month, hour, minute or second. It spells out
   // its first tick too, unless it's about to spell out the second, which would crowd it.
   is_spelled_out = if before is some(previous) {
-    not continues(offsets, style.kind, previous, tick)
+    not continues(offsets, style.kind, previous, at)
   } else if after is some(following) {
-    continues(offsets, style.kind, tick, following)
+    continues(offsets, style.kind, at, following)
   } else {
     true
   }
 
   wording: Wording = if style.wording == :terse and is_spelled_out { :short } else { style.wording }
-  at = tick.at.micros()
   text = tick_text(style.kind, wording, offsets.reading(at))
   match style.grid {
     :clock(_) => text + repeats.mark(offsets, at, wording)
@@ -143,8 +190,8 @@ fn label_text(offsets: Offsets, style: Style, before: Tick?, tick: Tick, after: 
   }
 }
 
-fn continues(offsets: Offsets, kind: Kind, one: Tick, other: Tick) -> Bool {
-  shares_context(kind, offsets.reading(one.at.micros()), offsets.reading(other.at.micros()))
+fn continues(offsets: Offsets, kind: Kind, one: Instant, other: Instant) -> Bool {
+  shares_context(kind, offsets.reading(one), offsets.reading(other))
 }
 
 // A label that clears the last one in the row clears them all.

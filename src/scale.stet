@@ -42,6 +42,10 @@ pub proof fn later_is_further(scale: Scale, earlier: Instant, later: Instant) {
   claim scale.position(earlier) <= scale.position(later)
 }
 
+pub spec fn Scale.has_tick(self, offsets: Offsets, grid: Grid, at: Instant) -> Bool {
+  @start <= at <= @end and is_tick(offsets, grid, at)
+}
+
 // Says whether the tick has the position and the offset of its instant.
 pub spec fn Scale.places(self, offsets: Offsets, tick: Tick) -> Bool {
   identical(tick.position, @position(tick.at.micros()))
