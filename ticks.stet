@@ -82,6 +82,11 @@ pub fn choose(
 ) -> Axis? fails BadArgument | BadWidth {
   spec span = Scale { start: start.micros(), end: end.micros(), length }
   claim terminates
+
+  // It fails only for a bad argument or a bad width.
+  claim (fails BadArgument) == not are_valid(start, end, length, options)
+  claim if fails BadWidth(problem) { problem.is_fair(options.gap, measure) }
+
   claim if succeeds and result is some(axis) { labels.are_apart(axis.labeled, options.gap) }
   claim if succeeds and result is some(axis) {
     labels.has_ticks(
@@ -171,6 +176,13 @@ pub fn choose(
   }
 
   none
+}
+
+spec fn are_valid(start: Moment, end: Moment, length: F64, options: Options) -> Bool {
+  start < end
+    and Scale { start: start.micros(), end: end.micros(), length }.is_valid()
+    and 0.0 <= options.gap < F64.infinity()
+    and 0.0 < options.minor_spacing < F64.infinity()
 }
 
 spec fn style_of(unit: Unit, wording: Wording, options: Options) -> Style {

@@ -54,6 +54,8 @@ pub fn bands_of(
     every band in result { is_in_one(band, offsets, context) and holds_label(band, gap) }
   }
 
+  claim if gap >= 0.0 and fails problem { problem.is_fair(gap, measure) }
+
   blank = divide(scale, offsets, context)
 
   // Whole days or years share a wording, so that the row looks even. A band that's cut short, by an

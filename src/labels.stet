@@ -26,9 +26,16 @@ pub BadWidth is Shown {
 // One way to label an axis.
 pub data Style { grid: Grid, kind: Kind, wording: Wording, gap: F64 }
 
+// Says whether the measuring function really gave this width, and it can't be used.
+pub spec fn BadWidth.is_fair(self, gap: F64, measure: fn(Str) -> F64) -> Bool {
+  identical(@width, measure(@text))
+    and (not @width.is_finite() or @width < 0.0 or (@width == 0.0 and gap == 0.0))
+}
+
 pub fn width_of(text: Str, gap: F64, measure: fn(Str) -> F64) -> F64 fails BadWidth {
   claim if succeeds { result.is_finite() and result >= 0.0 }
   claim if succeeds { identical(result, measure(text)) }
+  claim if gap >= 0.0 and fails problem { problem.is_fair(gap, measure) }
 
   width = measure(text)
   if not (width.is_finite() and width >= 0.0 and width + gap > 0.0) {
@@ -105,6 +112,7 @@ pub fn label_ticks(
   claim if succeeds and result is some(row) { has_labels(row, scale, offsets, style, measure) }
   claim if succeeds and result is not none { fits(scale, offsets, style, measure) }
   claim if succeeds and result is none { not fits(scale, offsets, style, measure) }
+  claim if fails problem { problem.is_fair(style.gap, measure) }
 
   var row = List<LabeledTick>(), next = scale.tick_after(offsets, style.grid, none)
   while next is some(tick) {
