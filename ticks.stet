@@ -119,6 +119,9 @@ pub fn choose(
     }
   }
 
+  // When the clocks go back, no two showings of a time have the same label.
+  claim if succeeds and result is some(axis) { labels.are_told_apart(axis.labeled, offsets) }
+
   // Each tick is at its instant's position, and its label is centered there at the measured width.
   claim if succeeds and result is some(axis) {
     every each in axis.labeled { span.places(offsets, each.tick) }

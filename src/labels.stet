@@ -1,5 +1,5 @@
 // Measures labels, and places a row of them on a unit's ticks.
-part fitting
+part fitting, proofs/told_apart
 
 import ./boundaries { is_tick }
 import ./grid { Grid }
@@ -71,6 +71,16 @@ pub spec fn are_apart(row: [LabeledTick], gap: F64) -> Bool {
   }
 }
 
+// Says whether two ticks at which the clock shows the same always have different labels.
+pub spec fn are_told_apart(row: [LabeledTick], offsets: Offsets) -> Bool {
+  every later in 0..row.size {
+    every earlier in 0..later {
+      offsets.reading(row[earlier].tick.at.micros()) != offsets.reading(row[later].tick.at.micros())
+        or row[earlier].label.text != row[later].label.text
+    }
+  }
+}
+
 // Says whether the row has all of the grid's ticks from the start of the span to just before `end`,
 // and no others.
 pub spec fn has_ticks(
@@ -109,6 +119,7 @@ pub fn label_ticks(
   }
 
   claim if succeeds and result is some(row) { are_in_order(row) }
+  claim if succeeds and result is some(row) { are_told_apart(row, offsets) }
   claim if succeeds and result is some(row) { has_labels(row, scale, offsets, style, measure) }
   claim if succeeds and result is not none { fits(scale, offsets, style, measure) }
   claim if succeeds and result is none { not fits(scale, offsets, style, measure) }
@@ -124,6 +135,10 @@ pub fn label_ticks(
     }
 
     invariant are_in_order(row)
+    invariant every each in row {
+      is_marked(each.label.text, offsets, style, each.tick.at.micros())
+    }
+
     invariant are_apart(row, style.gap)
     invariant has_labels(row, scale, offsets, style, measure)
     invariant every each in row { not (measure(each.label.text) > scale.length) }
@@ -169,6 +184,7 @@ pub fn label_ticks(
   }
 
   if row.is_empty() { return none }
+  proof row_is_told_apart(row, offsets, style)
   proof whole_row_fits(row, scale, offsets, style, measure)
   row
 }
@@ -180,6 +196,8 @@ fn label_text(
   at: Instant,
   after: Instant?,
 ) -> Text {
+  claim is_marked(result, offsets, style, at) by { unfold is_marked(result, offsets, style, at) }
+
   // A terse row spells out each tick that starts a new month, hour, minute or second. It spells out
   // its first tick too, unless it's about to spell out the second, which would crowd it.
   is_spelled_out = if before is some(previous) {

@@ -31,6 +31,7 @@ pub type Shift = Int where -day < it < day
 
 // An offset that has been checked.
 type Setting { shift: Shift, name: Text }
+  claim @shift % second == 0
 
 // A checked table of clock changes. Make it once, and use it for any number of axes.
 pub type Offsets { first: Setting, changes: List<(Instant, Setting)> }
@@ -93,6 +94,8 @@ fn Offsets.changes_by(self, at: NearInstant) -> Size {
 }
 
 internal fn Offsets.shift_at(self, at: NearInstant) -> Shift {
+  claim result % second == 0
+
   count = @changes_by(at)
   if count == 0 { @first.shift } else { @changes[count - 1].1.shift }
 }

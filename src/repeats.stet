@@ -1,4 +1,6 @@
 // Tells apart the instants at which a clock that went back shows the same time.
+part proofs/marks
+
 import ./grid { day, hour, minute, second }
 import ./offsets { Instant, NearInstant, Offsets, Shift }
 import ./wording { Wording }
@@ -32,6 +34,8 @@ fn showings(offsets: Offsets, at: Instant) -> List<NearInstant> {
     result.has(other) == (offsets.reading(other) == offsets.reading(at))
   }
 
+  claim result.strictly_sorted((a, b) => a < b)
+
   // Two offsets are less than two days apart, so there's nothing to find further out.
   end = at + 2 * day
   var found = List<NearInstant>(), from: NearInstant = at - 2 * day
@@ -40,6 +44,7 @@ fn showings(offsets: Offsets, at: Instant) -> List<NearInstant> {
       found.has(other) == (other < from and offsets.reading(other) == offsets.reading(at))
     }
 
+    invariant found.strictly_sorted((a, b) => a < b)
     decreases end - from
 
     until = offsets.steady_until(from, end)
@@ -52,7 +57,13 @@ fn showings(offsets: Offsets, at: Instant) -> List<NearInstant> {
 }
 
 fn offset_text(shift: Shift) -> Text {
+  claim not result.has(' ')
+  claim if shift % second == 0 { read_offset(result) == shift } by { unfold read_offset(result) }
+
   size = shift.abs()
+  proof has_two_digits(size / hour)
+  proof has_two_digits(size % hour / minute)
+  proof has_two_digits(size % minute / second)
   var text = "UTC{if shift < 0 { "-" } else { "+" }}{size / hour}"
   if size % hour != 0 { text.add(":{(size % hour / minute).zero_pad(2)}") }
   if size % minute != 0 { text.add(":{(size % minute / second).zero_pad(2)}") }

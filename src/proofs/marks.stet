@@ -1,0 +1,87 @@
+// Proves that two showings of one time never get the same mark.
+part of repeats
+
+// A terse row spells out some of its labels, so two short marks may follow different texts.
+pub proof fn marks_differ(
+  offsets: Offsets,
+  one: Instant,
+  one_wording: Wording,
+  one_text: [u8],
+  other: Instant,
+  other_wording: Wording,
+  other_text: [u8],
+) {
+  require one < other, offsets.reading(one) == offsets.reading(other)
+  require (one_wording == other_wording and one_text == other_text)
+    or (one_wording is :short | :terse and other_wording is :short | :terse)
+  claim one_text + mark(offsets, one, one_wording)
+    != other_text + mark(offsets, other, other_wording)
+
+  all = showings(offsets, one)
+  same_members_sorted(all, showings(offsets, other), (a, b) => a < b)
+  prove all.has(one) and all.has(other) and all.size > 1
+  one_mark = mark(offsets, one, one_wording)
+  other_mark = mark(offsets, other, other_wording)
+  one_offset = offset_text(offsets.shift_at(one))
+  other_offset = offset_text(offsets.shift_at(other))
+  prove offsets.shift_at(one) % second == 0 and offsets.shift_at(other) % second == 0
+  prove one_offset != other_offset
+  last_words_differ(one_text, one_offset, other_text, other_offset)
+
+  if one_wording is :short | :terse {
+    if all.size <= 26 {
+      earlier_has_fewer(all, one, other)
+      prove one_mark.size == 1 and other_mark.size == 1 and one_mark[0] != other_mark[0]
+      prove (one_text + one_mark)[one_text.size] != (other_text + other_mark)[other_text.size]
+    } else {
+      prove one_mark == " " + one_offset and other_mark == " " + other_offset
+    }
+  } else {
+    prove one_mark != other_mark
+  }
+}
+
+proof fn earlier_has_fewer(all: [Int], one: Int, other: Int) {
+  require one < other
+  claim all.count(each => each < one) + (if all.has(one) { 1 } else { 0 })
+    <= all.count(each => each < other)
+}
+
+proof fn last_words_differ(one_text: [u8], one_word: [u8], other_text: [u8], other_word: [u8]) {
+  require one_word != other_word, not one_word.has(' '), not other_word.has(' ')
+  claim one_text + " " + one_word != other_text + " " + other_word
+
+  one = one_text + " " + one_word
+  other = other_text + " " + other_word
+  prove one[one_text.size] == ' ' and other[other_text.size] == ' '
+  prove one[one_text.size + 1..] == one_word and other[other_text.size + 1..] == other_word
+  prove every i in one_text.size + 1..one.size { one[i] != ' ' }
+  prove every i in other_text.size + 1..other.size { other[i] != ' ' }
+}
+
+// Reads an offset such as "UTC-4" or "UTC+10:05:30".
+spec fn read_offset(text: [u8]) -> Int {
+  opaque
+  digits = (text.size - 4) % 3
+  hours = if digits == 1 { digit_at(text, 4) } else { two_digits_at(text, 4) }
+  size = hours * hour
+    + two_digits_at(text, digits + 5) * minute
+    + two_digits_at(text, digits + 8) * second
+  if text.get(3) == '-' { -size } else { size }
+}
+
+spec fn two_digits_at(text: [u8], at: Int) -> Int {
+  10 * digit_at(text, at) + digit_at(text, at + 1)
+}
+
+spec fn digit_at(text: [u8], at: Int) -> Int {
+  if 0 <= at < text.size { text[at] - '0' } else { 0 }
+}
+
+proof fn has_two_digits(n: Int) {
+  require 0 <= n < 100
+  claim zero_padded(n, 2) == [u8(48 + n / 10), u8(48 + n % 10)]
+  claim signed_decimal(n) == if n < 10 { [u8(48 + n)] } else { [u8(48 + n / 10), u8(48 + n % 10)] }
+
+  unfold decimal(n) 2
+}
