@@ -7,7 +7,6 @@ pub module
 must only panic explicitly
 
 import ./src/bands as banding
-import ./src/boundaries { is_tick }
 import ./src/calendar
 import ./src/labels { Style }
 import ./src/minor as minors
@@ -131,10 +130,37 @@ pub fn choose(
     every each in axis.labeled { labels.is_centered(each.label, each.tick.position, measure) }
   }
 
+  // The minor ticks are those of the minor unit that have no label, and they have room.
   claim if succeeds and result is some(axis) {
-    every tick in axis.minor {
-      axis.minor_unit is some(unit)
-        and is_tick(offsets, units.grid_of(unit, options.week_start), tick.at.micros())
+    match axis.minor_unit {
+      some(unit) => {
+        grid = units.grid_of(unit, options.week_start)
+        units.subdivides(unit, axis.unit)
+          and minors.are_minor(
+            axis.minor,
+            span,
+            offsets,
+            grid,
+            units.grid_of(axis.unit, options.week_start),
+          )
+          and minors.has_room(span, offsets, grid, options.minor_spacing)
+      }
+      none => axis.minor.is_empty()
+    }
+  }
+
+  // No finer unit that subdivides the labeled one has room.
+  claim if succeeds and result is some(axis) {
+    every finer: Unit {
+      if units.subdivides(finer, axis.unit)
+          and minors.has_room(
+            span,
+            offsets,
+            units.grid_of(finer, options.week_start),
+            options.minor_spacing,
+          ) {
+        axis.minor_unit is some(unit) and Int(unit) <= Int(finer)
+      }
     }
   }
 

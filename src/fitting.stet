@@ -32,8 +32,8 @@ pub spec fn label_at(
   measure: fn(Str) -> F64,
 ) -> Label {
   opaque
-  before = tick_before(scale, offsets, style.grid, at)
-  text = label_text(offsets, style, before, at, tick_after(scale, offsets, style.grid, at))
+  before = last_tick_before(scale, offsets, style.grid, at)
+  text = label_text(offsets, style, before, at, first_tick_after(scale, offsets, style.grid, at))
   half = measure(text) / 2.0
   Label { text, left: scale.position(at) - half, right: scale.position(at) + half }
 }
@@ -51,36 +51,6 @@ pub spec fn has_labels(
   }
 }
 
-// Returns the span's last tick before an instant.
-spec fn tick_before(scale: Scale, offsets: Offsets, grid: Grid, at: Instant) -> Instant? {
-  opaque
-
-  decreases at - scale.start
-  claim if result is some(tick) { tick < at and scale.has_tick(offsets, grid, tick) }
-  claim every other: Instant {
-    if (result else scale.start - 1) < other < at { not scale.has_tick(offsets, grid, other) }
-  }
-
-  if at <= scale.start { return none }
-  if scale.has_tick(offsets, grid, at - 1) { return at - 1 }
-  tick_before(scale, offsets, grid, at - 1)
-}
-
-// Returns the span's first tick after an instant.
-spec fn tick_after(scale: Scale, offsets: Offsets, grid: Grid, at: Instant) -> Instant? {
-  opaque
-
-  decreases scale.end - at
-  claim if result is some(tick) { at < tick and scale.has_tick(offsets, grid, tick) }
-  claim every other: Instant {
-    if at < other < (result else scale.end + 1) { not scale.has_tick(offsets, grid, other) }
-  }
-
-  if at >= scale.end { return none }
-  if scale.has_tick(offsets, grid, at + 1) { return at + 1 }
-  tick_after(scale, offsets, grid, at + 1)
-}
-
 proof fn last_is_before(
   row: [LabeledTick],
   scale: Scale,
@@ -89,28 +59,9 @@ proof fn last_is_before(
   at: Instant,
 ) {
   require at <= scale.end, are_in_order(row), has_ticks(row, offsets, grid, scale.start, at)
-  claim row.last()?.tick.at.micros() == tick_before(scale, offsets, grid, at)
-}
+  claim row.last()?.tick.at.micros() == last_tick_before(scale, offsets, grid, at)
 
-proof fn next_is_after(scale: Scale, offsets: Offsets, grid: Grid, at: Instant, next: Instant?) {
-  require scale.start <= at
-  require if next is some(tick) { at < tick <= scale.end and is_tick(offsets, grid, tick) }
-  require every other: Instant {
-    if at < other < (next else scale.end + 1) { not is_tick(offsets, grid, other) }
-  }
-
-  claim next == tick_after(scale, offsets, grid, at)
-
-  first = tick_after(scale, offsets, grid, at)
-  if next is some(tick) {
-    prove scale.has_tick(offsets, grid, tick)
-    prove (first else scale.end + 1) <= tick
-  }
-
-  if first is some(tick) {
-    prove at < tick <= scale.end and is_tick(offsets, grid, tick)
-    prove (next else scale.end + 1) <= tick
-  }
+  is_before(scale, offsets, grid, row.last()?.tick.at.micros(), at)
 }
 
 proof fn whole_row_fits(

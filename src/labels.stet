@@ -5,7 +5,7 @@ import ./boundaries { is_tick }
 import ./grid { Grid }
 import ./offsets { Instant, Offsets }
 import ./repeats
-import ./scale { Scale, Tick }
+import ./scale { Scale, Tick, is_after, is_before, first_tick_after, last_tick_before }
 import ./units { Kind }
 import ./wording { Wording, shares_context, tick_text }
 
@@ -149,7 +149,7 @@ pub fn label_ticks(
     at = tick.at.micros()
     after = scale.tick_after(offsets, style.grid, tick)
     proof last_is_before(row, scale, offsets, style.grid, at)
-    proof next_is_after(scale, offsets, style.grid, at, after?.at.micros())
+    proof is_after(scale, offsets, style.grid, at, after?.at.micros())
     text = label_text(offsets, style, row.last()?.tick.at.micros(), at, after?.at.micros())
     width = width_of(text, style.gap, measure)
     label = centered(text, width, tick.position)

@@ -1,4 +1,6 @@
 // Lays a span of time along an axis.
+part neighbors
+
 import ./boundaries { is_tick }
 import ./grid { Grid }
 import ./offsets { Instant, Offsets }

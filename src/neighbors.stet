@@ -1,0 +1,76 @@
+// Defines the ticks on each side of an instant, for claims, by looking at every microsecond.
+part of scale
+
+// Returns the span's last tick before an instant.
+pub spec fn last_tick_before(scale: Scale, offsets: Offsets, grid: Grid, at: Instant) -> Instant? {
+  opaque
+
+  decreases at - scale.start
+  claim if result is some(tick) { tick < at and scale.has_tick(offsets, grid, tick) }
+  claim every other: Instant {
+    if (result else scale.start - 1) < other < at { not scale.has_tick(offsets, grid, other) }
+  }
+
+  if at <= scale.start { return none }
+  if scale.has_tick(offsets, grid, at - 1) { return at - 1 }
+  last_tick_before(scale, offsets, grid, at - 1)
+}
+
+// Returns the span's first tick after an instant.
+pub spec fn first_tick_after(scale: Scale, offsets: Offsets, grid: Grid, at: Instant) -> Instant? {
+  opaque
+
+  decreases scale.end - at
+  claim if result is some(tick) { at < tick and scale.has_tick(offsets, grid, tick) }
+  claim every other: Instant {
+    if at < other < (result else scale.end + 1) { not scale.has_tick(offsets, grid, other) }
+  }
+
+  if at >= scale.end { return none }
+  if scale.has_tick(offsets, grid, at + 1) { return at + 1 }
+  first_tick_after(scale, offsets, grid, at + 1)
+}
+
+pub proof fn is_before(
+  scale: Scale,
+  offsets: Offsets,
+  grid: Grid,
+  previous: Instant?,
+  at: Instant,
+) {
+  require at <= scale.end
+  require if previous is some(tick) { tick < at and scale.has_tick(offsets, grid, tick) }
+  require every other: Instant {
+    if (previous else scale.start - 1) < other < at { not is_tick(offsets, grid, other) }
+  }
+
+  claim previous == last_tick_before(scale, offsets, grid, at)
+
+  last = last_tick_before(scale, offsets, grid, at)
+  if previous is some(tick) { prove (last else scale.start - 1) >= tick }
+  if last is some(tick) {
+    prove scale.start <= tick < at and is_tick(offsets, grid, tick)
+    prove (previous else scale.start - 1) >= tick
+  }
+}
+
+pub proof fn is_after(scale: Scale, offsets: Offsets, grid: Grid, at: Instant, next: Instant?) {
+  require scale.start <= at
+  require if next is some(tick) { at < tick <= scale.end and is_tick(offsets, grid, tick) }
+  require every other: Instant {
+    if at < other < (next else scale.end + 1) { not is_tick(offsets, grid, other) }
+  }
+
+  claim next == first_tick_after(scale, offsets, grid, at)
+
+  first = first_tick_after(scale, offsets, grid, at)
+  if next is some(tick) {
+    prove scale.has_tick(offsets, grid, tick)
+    prove (first else scale.end + 1) <= tick
+  }
+
+  if first is some(tick) {
+    prove at < tick <= scale.end and is_tick(offsets, grid, tick)
+    prove (next else scale.end + 1) <= tick
+  }
+}
