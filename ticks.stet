@@ -170,6 +170,18 @@ pub fn choose(
     }
   }
 
+  // Each band is as long as it can be, and its label names its own day or year.
+  claim if succeeds and result is some(axis) and units.context_of(axis.unit.kind) is some(context) {
+    every band in axis.bands {
+      banding.is_placed(band, span, offsets, context) and banding.is_named(band, offsets, context)
+    }
+  }
+
+  claim if succeeds and result is some(axis) { banding.labels_are_apart(axis.bands) }
+  claim if succeeds and result is some(axis) {
+    every band in axis.bands { banding.centers_label(band, measure) }
+  }
+
   check_arguments(start, end, length, options)
   scale = Scale { start: start.micros(), end: end.micros(), length }
 

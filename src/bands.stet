@@ -1,8 +1,10 @@
 // The second row, whose bands name the day or the year that the ticks are in.
+part proofs/bands_apart
+
 import ./grid { Grid, Period }
-import ./labels { BadWidth, Label, centered, width_of }
+import ./labels { BadWidth, Label, centered, is_centered, width_of }
 import ./offsets { Instant, Offsets }
-import ./scale { Scale, moment_of }
+import ./scale { Scale, later_is_further, moment_of }
 import ./units { Context }
 import ./wording { Wording, band_text }
 
@@ -33,12 +35,51 @@ pub spec fn is_in_one(band: Band, offsets: Offsets, context: Context) -> Bool {
   }
 }
 
+// Says whether the band lasts as long as the clock stays in its day or year, and its edges are at
+// its own instants.
+pub spec fn is_placed(band: Band, scale: Scale, offsets: Offsets, context: Context) -> Bool {
+  start = band.start.micros()
+  end = band.end.micros()
+  scale.start <= start < end <= scale.end
+    and (end == scale.end
+      or not grid_of(context).period(offsets.reading(start)).has(offsets.reading(end)))
+    and identical(band.left, scale.position(start))
+    and identical(band.right, scale.position(end))
+}
+
+// Says whether the band's label, if it has one, names the band's own day or year.
+pub spec fn is_named(band: Band, offsets: Offsets, context: Context) -> Bool {
+  band.label is none or any wording: Wording {
+    band.label?.text == band_text(context, wording, offsets.reading(band.start.micros()))
+  }
+}
+
+// Says whether the band's label, if it has one, is in the middle, at its measured width.
+pub spec fn centers_label(band: Band, measure: fn(Str) -> F64) -> Bool {
+  if band.label is some(label) {
+    is_centered(label, (band.left + band.right) / 2.0, measure)
+  } else {
+    true
+  }
+}
+
 // Says whether the band's label, if it has one, keeps half the gap from each of its edges.
 pub spec fn holds_label(band: Band, gap: F64) -> Bool {
   if band.label is some(label) {
     band.left + gap / 2.0 <= label.left and label.right + gap / 2.0 <= band.right
   } else {
     true
+  }
+}
+
+// Says whether no band's label reaches past the start of a later one's.
+pub spec fn labels_are_apart(bands: [Band]) -> Bool {
+  every later in 0..bands.size {
+    every earlier in 0..later {
+      if bands[earlier].label is some(one) and bands[later].label is some(other) {
+        one.right <= other.left
+      }
+    }
   }
 }
 
@@ -54,6 +95,19 @@ pub fn bands_of(
     every band in result { is_in_one(band, offsets, context) and holds_label(band, gap) }
   }
 
+  claim if succeeds {
+    every band in result { is_placed(band, scale, offsets, context) }
+  }
+
+  claim if succeeds {
+    every band in result { is_named(band, offsets, context) }
+  }
+
+  claim if succeeds {
+    every band in result { centers_label(band, measure) }
+  }
+
+  claim if succeeds and scale.is_valid() and gap >= 0.0 { labels_are_apart(result) }
   claim if gap >= 0.0 and fails problem { problem.is_fair(gap, measure) }
 
   blank = divide(scale, offsets, context)
@@ -73,12 +127,22 @@ pub fn bands_of(
   for done, band in blank {
     invariant bands.size == done
     invariant every i in 0..done {
-      bands[i].start == blank[i].start and bands[i].end == blank[i].end
+      bands[i].start == blank[i].start
+        and bands[i].end == blank[i].end
+        and identical(bands[i].left, blank[i].left)
+        and identical(bands[i].right, blank[i].right)
     }
+
+    invariant every each in bands { is_named(each, offsets, context) }
+    invariant every each in bands { centers_label(each, measure) }
+    invariant every each in bands { holds_label(each, gap) }
 
     bands.push(Band { ..band, label: label_for(band, offsets, context, shared, gap, measure)?.1 })
   }
 
+  prove every band in bands { is_placed(band, scale, offsets, context) }
+  prove cover(bands, scale.start, scale.end)
+  proof if scale.is_valid() and gap >= 0.0 { stay_apart(bands, scale, offsets, context, gap) }
   bands
 }
 
@@ -86,6 +150,7 @@ pub fn bands_of(
 fn divide(scale: Scale, offsets: Offsets, context: Context) -> List<Band> {
   claim cover(result, scale.start, scale.end)
   claim every band in result { is_in_one(band, offsets, context) }
+  claim every band in result { is_placed(band, scale, offsets, context) }
 
   var bands = List<Band>(), start = scale.start
   while start < scale.end {
@@ -144,6 +209,13 @@ fn label_for(
   measure: fn(Str) -> F64,
 ) -> (Wording, Label)? fails BadWidth {
   claim if succeeds and result is some((_, label)) { holds_label(Band { ..band, label }, gap) }
+  claim if succeeds and result is some((_, label)) {
+    centers_label(Band { ..band, label }, measure)
+  }
+
+  claim if succeeds and result is some((wording, label)) {
+    label.text == band_text(context, wording, offsets.reading(band.start.micros()))
+  }
 
   for wording in Wording.all[Int(fullest)..] {
     text = band_text(context, wording, offsets.reading(band.start.micros()))

@@ -1,0 +1,44 @@
+// Proves that the bands' labels don't overlap.
+part of bands
+
+// Each label is inside its band, and the bands are in order.
+proof fn stay_apart(bands: [Band], scale: Scale, offsets: Offsets, context: Context, gap: F64) {
+  require scale.is_valid(), gap >= 0.0, cover(bands, scale.start, scale.end)
+  require every band in bands { is_placed(band, scale, offsets, context) }
+  require every band in bands { holds_label(band, gap) }
+  claim labels_are_apart(bands)
+
+  prove every later in 0..bands.size {
+    every earlier in 0..later {
+      if bands[earlier].label is some(one) and bands[later].label is some(other) {
+        one.right <= other.left
+      }
+    }
+  } by {
+    are_in_order(bands, earlier, later)
+    later_is_further(scale, bands[earlier].end.micros(), bands[later].start.micros())
+    two_stay_apart(bands[earlier], bands[later], gap)
+  }
+}
+
+proof fn are_in_order(bands: [Band], earlier: Int, later: Int) {
+  require 0 <= earlier < later < bands.size
+  require every i in 1..bands.size { bands[i - 1].end == bands[i].start }
+  require every band in bands { band.start < band.end }
+  claim bands[earlier].end <= bands[later].start
+
+  if earlier + 1 < later { are_in_order(bands, earlier, later - 1) }
+}
+
+proof fn two_stay_apart(earlier: Band, later: Band, gap: F64) {
+  require gap >= 0.0,
+    earlier.right <= later.left,
+    holds_label(earlier, gap),
+    holds_label(later, gap)
+  claim if earlier.label is some(one) and later.label is some(other) { one.right <= other.left }
+
+  prove gap / 2.0 >= 0.0
+
+  if earlier.label is some(one) { prove one.right <= earlier.right }
+  if later.label is some(other) { prove later.left <= other.left }
+}
