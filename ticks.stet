@@ -177,6 +177,10 @@ pub fn choose(
     }
   }
 
+  claim if succeeds and result is some(axis) and units.context_of(axis.unit.kind) is some(context) {
+    banding.are_fully_worded(axis.bands, offsets, context, options.gap, measure)
+  }
+
   claim if succeeds and result is some(axis) { banding.labels_are_apart(axis.bands) }
   claim if succeeds and result is some(axis) {
     every band in axis.bands { banding.centers_label(band, measure) }

@@ -1,5 +1,5 @@
 // The second row, whose bands name the day or the year that the ticks are in.
-part proofs/bands_apart
+part band_wording, proofs/bands_apart
 
 import ./grid { Grid, Period }
 import ./labels { BadWidth, Label, centered, is_centered, width_of }
@@ -108,6 +108,7 @@ pub fn bands_of(
   }
 
   claim if succeeds and scale.is_valid() and gap >= 0.0 { labels_are_apart(result) }
+  claim if succeeds { are_fully_worded(result, offsets, context, gap, measure) }
   claim if gap >= 0.0 and fails problem { problem.is_fair(gap, measure) }
 
   blank = divide(scale, offsets, context)
@@ -117,6 +118,12 @@ pub fn bands_of(
   // others back.
   var shared = Wording.full
   for band in blank {
+    invariant every wording: Wording {
+      if suits_whole_bands(blank, wording, offsets, context, gap, measure) {
+        Int(shared) <= Int(wording)
+      }
+    }
+
     if is_whole(band, offsets, context)
         and label_for(band, offsets, context, shared, gap, measure) is some((wording, _)) {
       shared = wording
@@ -133,6 +140,14 @@ pub fn bands_of(
         and identical(bands[i].right, blank[i].right)
     }
 
+    invariant every each in bands {
+      every wording: Wording {
+        if Int(shared) <= Int(wording) and has_room(each, wording, offsets, context, gap, measure) {
+          is_at_least(each, wording, offsets, context)
+        }
+      }
+    }
+
     invariant every each in bands { is_named(each, offsets, context) }
     invariant every each in bands { centers_label(each, measure) }
     invariant every each in bands { holds_label(each, gap) }
@@ -141,6 +156,12 @@ pub fn bands_of(
   }
 
   prove every band in bands { is_placed(band, scale, offsets, context) }
+  prove every wording: Wording {
+    if suits_whole_bands(bands, wording, offsets, context, gap, measure) {
+      suits_whole_bands(blank, wording, offsets, context, gap, measure)
+    }
+  }
+
   prove cover(bands, scale.start, scale.end)
   proof if scale.is_valid() and gap >= 0.0 { stay_apart(bands, scale, offsets, context, gap) }
   bands
@@ -217,7 +238,21 @@ fn label_for(
     label.text == band_text(context, wording, offsets.reading(band.start.micros()))
   }
 
-  for wording in Wording.all[Int(fullest)..] {
+  claim if succeeds {
+    every wording: Wording {
+      if Int(fullest) <= Int(wording) and has_room(band, wording, offsets, context, gap, measure) {
+        result is some((chosen, _)) and Int(chosen) <= Int(wording)
+      }
+    }
+  }
+
+  for tried, wording in Wording.all[Int(fullest)..] {
+    invariant every fuller: Wording {
+      if Int(fullest) <= Int(fuller) < Int(fullest) + tried {
+        not has_room(band, fuller, offsets, context, gap, measure)
+      }
+    }
+
     text = band_text(context, wording, offsets.reading(band.start.micros()))
     label = centered(text, width_of(text, gap, measure), (band.left + band.right) / 2.0)
     if band.left + gap / 2.0 <= label.left and label.right + gap / 2.0 <= band.right {

@@ -1,0 +1,64 @@
+// What it means for the bands to have the fullest wording that fits.
+part of bands
+
+// If all the whole days or years have room for a wording, then every band that has room for it gets
+// that wording or a fuller one.
+pub spec fn are_fully_worded(
+  bands: [Band],
+  offsets: Offsets,
+  context: Context,
+  gap: F64,
+  measure: fn(Str) -> F64,
+) -> Bool {
+  every wording: Wording {
+    if suits_whole_bands(bands, wording, offsets, context, gap, measure) {
+      every band in bands {
+        if has_room(band, wording, offsets, context, gap, measure) {
+          is_at_least(band, wording, offsets, context)
+        }
+      }
+    }
+  }
+}
+
+spec fn suits_whole_bands(
+  bands: [Band],
+  wording: Wording,
+  offsets: Offsets,
+  context: Context,
+  gap: F64,
+  measure: fn(Str) -> F64,
+) -> Bool {
+  every band in bands {
+    if runs_through(band, offsets, context) {
+      has_room(band, wording, offsets, context, gap, measure)
+    }
+  }
+}
+
+// Says whether the band is a whole day or year.
+spec fn runs_through(band: Band, offsets: Offsets, context: Context) -> Bool {
+  period = grid_of(context).period(offsets.reading(band.start.micros()))
+  offsets.reading(band.start.micros() - 1) < period.start
+    and period.end <= offsets.reading(band.end.micros())
+}
+
+spec fn has_room(
+  band: Band,
+  wording: Wording,
+  offsets: Offsets,
+  context: Context,
+  gap: F64,
+  measure: fn(Str) -> F64,
+) -> Bool {
+  middle = (band.left + band.right) / 2.0
+  half = measure(band_text(context, wording, offsets.reading(band.start.micros()))) / 2.0
+  band.left + gap / 2.0 <= middle - half and middle + half + gap / 2.0 <= band.right
+}
+
+spec fn is_at_least(band: Band, wording: Wording, offsets: Offsets, context: Context) -> Bool {
+  any fuller: Wording {
+    Int(fuller) <= Int(wording)
+      and band.label?.text == band_text(context, fuller, offsets.reading(band.start.micros()))
+  }
+}
