@@ -42,8 +42,35 @@ pub type Offsets { first: Setting, changes: List<(Instant, Setting)> }
 // `first` applies before the earliest change, and the last change lasts forever. The changes may be
 // in any order.
 pub fn Offsets.new(first: Offset, changes: [Change] = []) -> Offsets fails BadTable {
+  claim if succeeds {
+    every at: NearInstant {
+      if every change in changes { at < change.at.micros() } { result.uses(first, at) }
+    }
+  }
+
+  claim if succeeds {
+    every change in changes {
+      every at: NearInstant {
+        if is_latest(change, changes, at) { result.uses(change.to, at) }
+      }
+    }
+  }
+
+  sorted = changes.sorted_by(each => each.at)
   var checked = List<(Instant, Setting)>()
-  for change in changes.sorted_by(each => each.at) {
+  for done, change in sorted {
+    invariant every i in 0..checked.size {
+      every j in 0..i { checked[j].0 < checked[i].0 }
+    }
+
+    invariant every i in 0..done {
+      any entry in checked { records(entry, sorted[i]) }
+    }
+
+    invariant every entry in checked {
+      any i in 0..done { records(entry, sorted[i]) }
+    }
+
     entry: (Instant, Setting) = (change.at.micros(), check_offset(change.to))
     if checked.last() is some(previous) and previous.0 >= entry.0 {
       if previous != entry { fail :two_changes_at(change.at) }
@@ -52,7 +79,58 @@ pub fn Offsets.new(first: Offset, changes: [Change] = []) -> Offsets fails BadTa
     }
   }
 
-  Offsets { first: check_offset(first), changes: checked }
+  prove every change in changes {
+    any entry in checked { records(entry, change) }
+  }
+
+  prove every entry in checked {
+    any change in changes { records(entry, change) }
+  }
+
+  offsets = Offsets { first: check_offset(first), changes: checked }
+  prove every change in changes {
+    every at: NearInstant {
+      if is_latest(change, changes, at) { offsets.uses(change.to, at) }
+    }
+  } by {
+    latest_applies(offsets, changes, change, at)
+  }
+
+  offsets
+}
+
+// Says whether the clocks have this offset and its name at an instant.
+spec fn Offsets.uses(self, offset: Offset, at: NearInstant) -> Bool {
+  @shift_at(at) == offset.from_utc.micros() and @name_at(at) == offset.name
+}
+
+// Says whether the change is the last one to have taken effect by an instant.
+spec fn is_latest(change: Change, changes: [Change], at: Int) -> Bool {
+  change.at.micros() <= at
+    and every other in changes { not (change.at.micros() < other.at.micros() <= at) }
+}
+
+spec fn records(entry: (Instant, Setting), change: Change) -> Bool {
+  entry.0 == change.at.micros()
+    and entry.1.shift == change.to.from_utc.micros()
+    and entry.1.name == change.to.name
+}
+
+proof fn latest_applies(offsets: Offsets, changes: [Change], change: Change, at: NearInstant) {
+  require any entry in offsets.changes { records(entry, change) }
+  require every entry in offsets.changes {
+    any other in changes { records(entry, other) }
+  }
+
+  claim if is_latest(change, changes, at) { offsets.uses(change.to, at) }
+
+  if is_latest(change, changes, at)
+      and offsets.changes.find_where(entry => records(entry, change)) is some(i) {
+    count = offsets.changes_by(at)
+    prove i < count
+    prove offsets.changes[count - 1].0 <= change.at.micros()
+    prove count == i + 1
+  }
 }
 
 pub fn Offsets.utc() -> Offsets {
