@@ -1,4 +1,6 @@
 // The table of clock changes, which turns an instant into what the local clock shows.
+part proofs/tables
+
 import zone
 import ./grid { Reading, day, second }
 
@@ -110,29 +112,6 @@ spec fn is_latest(change: Change, changes: [Change], at: Int) -> Bool {
     and every other in changes { not (change.at.micros() < other.at.micros() <= at) }
 }
 
-spec fn records(entry: (Instant, Setting), change: Change) -> Bool {
-  entry.0 == change.at.micros()
-    and entry.1.shift == change.to.from_utc.micros()
-    and entry.1.name == change.to.name
-}
-
-proof fn latest_applies(offsets: Offsets, changes: [Change], change: Change, at: NearInstant) {
-  require any entry in offsets.changes { records(entry, change) }
-  require every entry in offsets.changes {
-    any other in changes { records(entry, other) }
-  }
-
-  claim if is_latest(change, changes, at) { offsets.uses(change.to, at) }
-
-  if is_latest(change, changes, at)
-      and offsets.changes.find_where(entry => records(entry, change)) is some(i) {
-    count = offsets.changes_by(at)
-    prove i < count
-    prove offsets.changes[count - 1].0 <= change.at.micros()
-    prove count == i + 1
-  }
-}
-
 pub fn Offsets.utc() -> Offsets {
   Offsets { first: Setting { shift: 0, name: "UTC" }, changes: [] }
 }
@@ -140,16 +119,37 @@ pub fn Offsets.utc() -> Offsets {
 // Makes the table for any axis from `start` to `end`, or within that span, in one of lib/zone's
 // zones.
 pub fn Offsets.of_zone(place: zone.Zone, start: Moment, end: Moment) -> Offsets fails BadTable {
+  claim if succeeds {
+    every at: Moment {
+      if start - 48h <= at <= end + 48h { result.uses(zone_offset(place, at), at.micros()) }
+    }
+  }
+
   // A change just outside the span can make a time inside it a repeated one. Two offsets are less
   // than two days apart, so one that's further out can't.
   earliest = start - 48h
   var changes = List<Change>(), after = earliest
   while place.next_change(after) is some(at) and at <= end + 48h {
+    invariant earliest <= after
+    invariant follows_zone(changes, place, earliest, after)
+
+    proof still_follows(changes, place, earliest, after, Change { at, to: zone_offset(place, at) })
     changes.push(Change { at, to: zone_offset(place, at) })
     after = at
   }
 
-  Offsets.new(zone_offset(place, earliest), changes)
+  prove every moment: Moment {
+    if after <= moment <= end + 48h { place.offset_at(moment) == place.offset_at(after) }
+  }
+
+  offsets = Offsets.new(zone_offset(place, earliest), changes)
+  prove every moment: Moment {
+    if earliest <= moment <= end + 48h { offsets.uses(zone_offset(place, moment), moment.micros()) }
+  } by {
+    has_zone_offset(changes, place, earliest, after, moment)
+  }
+
+  offsets
 }
 
 fn zone_offset(place: zone.Zone, at: Moment) -> Offset {
