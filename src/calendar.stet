@@ -72,3 +72,10 @@ pub fn weekday_of(day: DayNumber) -> Weekday {
   // Day 0 was a Thursday.
   Weekday.all[(day + Int(Weekday.thursday)).floor_mod(7)]
 }
+
+// These two facts determine `weekday_of` for every day.
+pub proof fn weekdays_go_round(day: DayNumber) {
+  require day < 30_000_000
+  claim weekday_of(0) == :thursday
+  claim Int(weekday_of(day + 1)) == (Int(weekday_of(day)) + 1) % 7
+}

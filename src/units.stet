@@ -1,6 +1,6 @@
 // The units that an axis can be marked in.
 import ./calendar { Weekday }
-import ./grid { Grid, day, hour, millisecond, minute, second }
+import ./grid { Boundary, Grid, day, hour, millisecond, minute, second }
 
 // Half months start on the 1st and the 15th.
 pub type Kind = millisecond | second | minute | hour | day | week | half_month | month | year
@@ -73,6 +73,16 @@ pub fn grid_of(unit: Unit, week_start: Weekday) -> Grid {
 pub fn subdivides(finer: Unit, coarser: Unit) -> Bool {
   if Int(finer) >= Int(coarser) or finer is :two_days | :week { return false }
   finer.kind != coarser.kind or coarser.count % finer.count == 0
+}
+
+pub proof fn subdivisions_line_up(
+  finer: Unit,
+  coarser: Unit,
+  week_start: Weekday,
+  reading: Boundary,
+) {
+  require subdivides(finer, coarser), grid_of(coarser, week_start).is_boundary(reading)
+  claim grid_of(finer, week_start).is_boundary(reading) by { cases finer }
 }
 
 // What a band names.
