@@ -148,21 +148,9 @@ pub fn bands_of(
       }
     }
 
-    invariant every each in bands { is_named(each, offsets, context) }
-    invariant every each in bands { centers_label(each, measure) }
-    invariant every each in bands { holds_label(each, gap) }
-
     bands.push(Band { ..band, label: label_for(band, offsets, context, shared, gap, measure)?.1 })
   }
 
-  prove every band in bands { is_placed(band, scale, offsets, context) }
-  prove every wording: Wording {
-    if suits_whole_bands(bands, wording, offsets, context, gap, measure) {
-      suits_whole_bands(blank, wording, offsets, context, gap, measure)
-    }
-  }
-
-  prove cover(bands, scale.start, scale.end)
   proof if scale.is_valid() and gap >= 0.0 { stay_apart(bands, scale, offsets, context, gap) }
   bands
 }

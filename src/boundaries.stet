@@ -47,6 +47,8 @@ fn next_showing(offsets: Offsets, grid: Grid, first: Instant, last: Instant) -> 
   var from: NearInstant = first
   while from <= last {
     invariant first <= from
+
+    // The search hasn't passed a boundary.
     invariant every at: Instant {
       if first <= at < from { not grid.is_boundary(offsets.reading(at)) }
     }

@@ -77,6 +77,5 @@ proof fn whole_row_fits(
   require every each in row { not (measure(each.label.text) > scale.length) }
   claim fits(scale, offsets, style, measure)
 
-  unfold fits(scale, offsets, style, measure)
   prove scale.has_tick(offsets, style.grid, row[0].tick.at.micros())
 }

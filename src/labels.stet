@@ -134,16 +134,6 @@ pub fn label_ticks(
       scale.has_tick(offsets, style.grid, coming.at.micros()) and scale.places(offsets, coming)
     }
 
-    invariant are_in_order(row)
-    invariant every each in row {
-      is_marked(each.label.text, offsets, style, each.tick.at.micros())
-    }
-
-    invariant are_apart(row, style.gap)
-    invariant has_labels(row, scale, offsets, style, measure)
-    invariant every each in row { not (measure(each.label.text) > scale.length) }
-    invariant every each in row { scale.places(offsets, each.tick) }
-    invariant every each in row { is_centered(each.label, each.tick.position, measure) }
     decreases scale.end + 1 - (next?.at.micros() else scale.end + 1)
 
     at = tick.at.micros()
@@ -153,28 +143,11 @@ pub fn label_ticks(
     text = label_text(offsets, style, row.last()?.tick.at.micros(), at, after?.at.micros())
     width = width_of(text, style.gap, measure)
     label = centered(text, width, tick.position)
-    prove identical(label, label_at(scale, offsets, style, at, measure)) by {
-      unfold label_at(scale, offsets, style, at, measure)
-    }
+    prove identical(label, label_at(scale, offsets, style, at, measure))
 
-    if width > scale.length {
-      prove not fits(scale, offsets, style, measure) by {
-        unfold fits(scale, offsets, style, measure)
-      }
-
-      return none
-    }
+    if width > scale.length { return none }
 
     if row.last() is some(previous) and not (previous.label.right + style.gap <= label.left) {
-      prove scale.has_tick(offsets, style.grid, previous.tick.at.micros())
-      prove identical(
-        previous.label,
-        label_at(scale, offsets, style, previous.tick.at.micros(), measure),
-      )
-      prove not fits(scale, offsets, style, measure) by {
-        unfold fits(scale, offsets, style, measure)
-      }
-
       return none
     }
 
@@ -196,7 +169,7 @@ fn label_text(
   at: Instant,
   after: Instant?,
 ) -> Text {
-  claim is_marked(result, offsets, style, at) by { unfold is_marked(result, offsets, style, at) }
+  claim is_marked(result, offsets, style, at)
 
   // A terse row spells out each tick that starts a new month, hour, minute or second. It spells out
   // its first tick too, unless it's about to spell out the second, which would crowd it.

@@ -110,9 +110,7 @@ fn spaced_ticks(
   spacing: F64,
 ) -> List<Tick>? {
   claim if result is some(ticks) { are_minor(ticks, scale, offsets, grid, labeled) }
-  claim (result is not none) == has_room(scale, offsets, grid, spacing) by {
-    unfold has_room(scale, offsets, grid, spacing)
-  }
+  claim (result is not none) == has_room(scale, offsets, grid, spacing)
 
   var ticks = List<Tick>(), previous: Tick? = none
   while scale.tick_after(offsets, grid, previous) is some(tick) {
@@ -123,10 +121,6 @@ fn spaced_ticks(
     }
 
     invariant has_unlabeled(ticks, scale, offsets, grid, labeled, reached)
-    invariant every each in ticks { each.at.micros() < reached and scale.places(offsets, each) }
-    invariant every later in 0..ticks.size {
-      every earlier in 0..later { ticks[earlier].at < ticks[later].at }
-    }
 
     invariant every at: Instant {
       if at < reached { has_room_at(scale, offsets, grid, spacing, at) }

@@ -81,14 +81,6 @@ pub fn Offsets.new(first: Offset, changes: [Change] = []) -> Offsets fails BadTa
     }
   }
 
-  prove every change in changes {
-    any entry in checked { records(entry, change) }
-  }
-
-  prove every entry in checked {
-    any change in changes { records(entry, change) }
-  }
-
   offsets = Offsets { first: check_offset(first), changes: checked }
   prove every change in changes {
     every at: NearInstant {
@@ -133,21 +125,11 @@ pub fn Offsets.of_zone(place: zone.Zone, start: Moment, end: Moment) -> Offsets 
     invariant earliest <= after
     invariant follows_zone(changes, place, earliest, after)
 
-    proof still_follows(changes, place, earliest, after, Change { at, to: zone_offset(place, at) })
     changes.push(Change { at, to: zone_offset(place, at) })
     after = at
   }
 
-  prove every moment: Moment {
-    if after <= moment <= end + 48h { place.offset_at(moment) == place.offset_at(after) }
-  }
-
   offsets = Offsets.new(zone_offset(place, earliest), changes)
-  prove every moment: Moment {
-    if earliest <= moment <= end + 48h { offsets.uses(zone_offset(place, moment), moment.micros()) }
-  } by {
-    has_zone_offset(changes, place, earliest, after, moment)
-  }
 
   offsets
 }

@@ -44,7 +44,6 @@ fn showings(offsets: Offsets, at: Instant) -> List<NearInstant> {
       found.has(other) == (other < from and offsets.reading(other) == offsets.reading(at))
     }
 
-    invariant found.strictly_sorted((a, b) => a < b)
     decreases end - from
 
     until = offsets.steady_until(from, end)
@@ -58,7 +57,7 @@ fn showings(offsets: Offsets, at: Instant) -> List<NearInstant> {
 
 fn offset_text(shift: Shift) -> Text {
   claim not result.has(' ')
-  claim if shift % second == 0 { read_offset(result) == shift } by { unfold read_offset(result) }
+  claim if shift % second == 0 { read_offset(result) == shift }
 
   size = shift.abs()
   proof has_two_digits(size / hour)

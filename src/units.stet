@@ -82,7 +82,7 @@ pub proof fn subdivisions_line_up(
   reading: Boundary,
 ) {
   require subdivides(finer, coarser), grid_of(coarser, week_start).is_boundary(reading)
-  claim grid_of(finer, week_start).is_boundary(reading) by { cases finer }
+  claim grid_of(finer, week_start).is_boundary(reading)
 }
 
 // What a band names.

@@ -15,19 +15,9 @@ proof fn stay_apart(bands: [Band], scale: Scale, offsets: Offsets, context: Cont
       }
     }
   } by {
-    are_in_order(bands, earlier, later)
     later_is_further(scale, bands[earlier].end.micros(), bands[later].start.micros())
     two_stay_apart(bands[earlier], bands[later], gap)
   }
-}
-
-proof fn are_in_order(bands: [Band], earlier: Int, later: Int) {
-  require 0 <= earlier < later < bands.size
-  require every i in 1..bands.size { bands[i - 1].end == bands[i].start }
-  require every band in bands { band.start < band.end }
-  claim bands[earlier].end <= bands[later].start
-
-  if earlier + 1 < later { are_in_order(bands, earlier, later - 1) }
 }
 
 proof fn two_stay_apart(earlier: Band, later: Band, gap: F64) {
@@ -36,9 +26,4 @@ proof fn two_stay_apart(earlier: Band, later: Band, gap: F64) {
     holds_label(earlier, gap),
     holds_label(later, gap)
   claim if earlier.label is some(one) and later.label is some(other) { one.right <= other.left }
-
-  prove gap / 2.0 >= 0.0
-
-  if earlier.label is some(one) { prove one.right <= earlier.right }
-  if later.label is some(other) { prove later.left <= other.left }
 }

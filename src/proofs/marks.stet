@@ -17,46 +17,20 @@ pub proof fn marks_differ(
   claim one_text + mark(offsets, one, one_wording)
     != other_text + mark(offsets, other, other_wording)
 
+  // Both marks come from one list of showings, so they're both names, both letters or both offsets.
   all = showings(offsets, one)
   same_members_sorted(all, showings(offsets, other), (a, b) => a < b)
   prove all.has(one) and all.has(other) and all.size > 1
-  one_mark = mark(offsets, one, one_wording)
-  other_mark = mark(offsets, other, other_wording)
+
+  // Two offsets differ, since each reads back, and neither can be the end of the other's label.
   one_offset = offset_text(offsets.shift_at(one))
   other_offset = offset_text(offsets.shift_at(other))
-  prove offsets.shift_at(one) % second == 0 and offsets.shift_at(other) % second == 0
-  prove one_offset != other_offset
   last_words_differ(one_text, one_offset, other_text, other_offset)
-
-  if one_wording is :short | :terse {
-    if all.size <= 26 {
-      earlier_has_fewer(all, one, other)
-      prove one_mark.size == 1 and other_mark.size == 1 and one_mark[0] != other_mark[0]
-      prove (one_text + one_mark)[one_text.size] != (other_text + other_mark)[other_text.size]
-    } else {
-      prove one_mark == " " + one_offset and other_mark == " " + other_offset
-    }
-  } else {
-    prove one_mark != other_mark
-  }
-}
-
-proof fn earlier_has_fewer(all: [Int], one: Int, other: Int) {
-  require one < other
-  claim all.count(each => each < one) + (if all.has(one) { 1 } else { 0 })
-    <= all.count(each => each < other)
 }
 
 proof fn last_words_differ(one_text: [u8], one_word: [u8], other_text: [u8], other_word: [u8]) {
   require one_word != other_word, not one_word.has(' '), not other_word.has(' ')
   claim one_text + " " + one_word != other_text + " " + other_word
-
-  one = one_text + " " + one_word
-  other = other_text + " " + other_word
-  prove one[one_text.size] == ' ' and other[other_text.size] == ' '
-  prove one[one_text.size + 1..] == one_word and other[other_text.size + 1..] == other_word
-  prove every i in one_text.size + 1..one.size { one[i] != ' ' }
-  prove every i in other_text.size + 1..other.size { other[i] != ' ' }
 }
 
 // Reads an offset such as "UTC-4" or "UTC+10:05:30".
@@ -82,6 +56,4 @@ proof fn has_two_digits(n: Int) {
   require 0 <= n < 100
   claim zero_padded(n, 2) == [u8(48 + n / 10), u8(48 + n % 10)]
   claim signed_decimal(n) == if n < 10 { [u8(48 + n)] } else { [u8(48 + n / 10), u8(48 + n % 10)] }
-
-  unfold decimal(n) 2
 }

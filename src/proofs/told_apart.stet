@@ -53,8 +53,6 @@ proof fn showings_differ(
   require is_marked(one_text, offsets, style, one), is_marked(other_text, offsets, style, other)
   claim offsets.reading(one) != offsets.reading(other) or one_text != other_text
 
-  unfold is_marked(one_text, offsets, style, one)
-  unfold is_marked(other_text, offsets, style, other)
   reading = offsets.reading(one)
   if style.grid is :clock(_) and reading == offsets.reading(other) {
     one_wording: Wording = if is_worded(one_text, offsets, style.kind, style.wording, one) {
