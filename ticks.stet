@@ -86,6 +86,7 @@ pub fn choose(
   claim (fails BadArgument) == not are_valid(start, end, length, options)
   claim if fails BadWidth(problem) { problem.is_fair(options.gap, measure) }
 
+  // The labels keep the gap, and are on all of the unit's ticks and no others.
   claim if succeeds and result is some(axis) { labels.are_apart(axis.labeled, options.gap) }
   claim if succeeds and result is some(axis) {
     labels.has_ticks(
@@ -164,6 +165,7 @@ pub fn choose(
     }
   }
 
+  // The bands cover the span, and each is within one day or year.
   claim if succeeds and result is some(axis) and units.context_of(axis.unit.kind) is some(context) {
     banding.cover(axis.bands, start.micros(), end.micros()) and every band in axis.bands {
       banding.is_in_one(band, offsets, context) and banding.holds_label(band, options.gap)
@@ -177,10 +179,12 @@ pub fn choose(
     }
   }
 
+  // Only its own width or a whole day's can shorten a band's wording.
   claim if succeeds and result is some(axis) and units.context_of(axis.unit.kind) is some(context) {
     banding.are_fully_worded(axis.bands, offsets, context, options.gap, measure)
   }
 
+  // The bands' labels don't overlap, and each is centered at its measured width.
   claim if succeeds and result is some(axis) { banding.labels_are_apart(axis.bands) }
   claim if succeeds and result is some(axis) {
     every band in axis.bands { banding.centers_label(band, measure) }

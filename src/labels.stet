@@ -144,9 +144,7 @@ pub fn label_ticks(
     width = width_of(text, style.gap, measure)
     label = centered(text, width, tick.position)
     prove identical(label, label_at(scale, offsets, style, at, measure))
-
     if width > scale.length { return none }
-
     if row.last() is some(previous) and not (previous.label.right + style.gap <= label.left) {
       return none
     }

@@ -129,9 +129,7 @@ pub fn Offsets.of_zone(place: zone.Zone, start: Moment, end: Moment) -> Offsets 
     after = at
   }
 
-  offsets = Offsets.new(zone_offset(place, earliest), changes)
-
-  offsets
+  Offsets.new(zone_offset(place, earliest), changes)
 }
 
 fn zone_offset(place: zone.Zone, at: Moment) -> Offset {
