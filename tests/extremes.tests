@@ -1,5 +1,5 @@
 // Inputs that generated tests are unlikely to reach.
-import ticks { Axis, Offset, Offsets, Options }
+import ticks { Axis, Change, Offset, Offsets, Options }
 
 fn seven_each(text: Str) -> F64 { 7.0 * F64(text.size) }
 
@@ -62,9 +62,21 @@ test "a failure says what was wrong" {
   _ = ticks.choose(start, start, 9.0, Offsets.utc(), seven_each) catch e { said.push("{e}") }
   _ = ticks.choose(start, start + 1s, 9.0, Offsets.utc(), _ => -1.0) catch e { said.push("{e}") }
   _ = Offsets.new(Offset { from_utc: 25h }) catch e { said.push("{e}") }
+
+  disagreeing: List<Change> =
+    [1h, 2h].map(from_utc => Change { at: start, to: Offset { from_utc } })
+  _ = Offsets.new(Offset { from_utc: 0s }, disagreeing) catch e { said.push("{e}") }
+  for problem in [ticks.BadArgument.bad_length, :bad_gap, :bad_minor_spacing] {
+    said.push("{problem}")
+  }
+
   expect said.join("\n") == """
     the span must end after it starts
     the label "00:00:00.000" can't have a width of -1
     an offset must be whole seconds and under a day, but one is 90000s
+    the clocks change to two different offsets at 1970-01-01T00:00:00.000Z
+    the length must be a finite number, and not negative
+    the gap must be a finite number, and not negative
+    the minor spacing must be a finite number above 0
     """
 }
