@@ -77,24 +77,44 @@ A time that the clock shows twice is marked, as `01:30 EDT` and `01:30 EST`, or 
 finer rules.
 
 ## What's proved
-For any span, table and measured widths, when `choose` returns an axis:
-- Every tick, labeled or minor, is at an instant when the local clock shows a boundary of its unit. The
-  one exception is a day whose midnight was skipped, whose tick is at the jump. No boundary of the
-  labeled unit within the span is left out. Months have their Gregorian lengths, with leap days.
-- Each tick label's right edge is at least the gap before the left edge of every later one, and each
-  band's label is inside its band's edges.
-- If the unit has bands, they cover the span with no gap, and each stays within one local day or year.
+These hold for any span, table and options. Those that speak of a width or of fitting are for any
+measuring function that always gives a text the same width. Most of the claims are on `choose`, in
+ticks.stet.
 
-It's also proved that `choose` ends, and that the package's own code has no overflow or bad index.
+- **Boundaries.** Every tick, labeled or minor, is at an instant when the local clock shows a boundary
+  of its unit. The one exception is a day whose midnight was skipped, whose tick is at the jump. No
+  boundary of either unit within the span is left out, and no instant has two ticks. Months have
+  their Gregorian lengths, with leap days, and weekdays follow in order.
+- **Positions.** A tick has its instant's offset and position. Positions never go backward, the span's
+  ends are at exactly 0 and the length, and nothing is outside them. For a length from 1e-9 to 1e30,
+  a position is in proportion to its time, to within 1e-14 of the length.
+- **No overlap.** A label reaches half its measured width to each side of its tick, or of its band's
+  middle. Tick labels keep the gap from each other. A band's label keeps half the gap from its band's
+  edges, and overlaps no other band's.
+- **The finest that fits.** The chosen unit and wording fit, no earlier unit in the package's table fits
+  in any wording, and no fuller wording of the chosen unit does. The result is none only if nothing
+  fits. To fit, the span has to have a tick, no label may be wider than the axis, and every two have to
+  keep the gap (src/fitting.stet). The minor unit is the first in the table that may subdivide the
+  labeled one and has room.
+- **Repeated times.** Two labeled ticks at which the clock shows the same never have the same text,
+  whatever the offsets are named and however often the time is shown.
+- **Bands.** If the unit has bands, they cover the span with no gap. Each lasts as long as the clock
+  stays in one day or year, and its label is written from that day or year. If all the whole days have
+  room for a wording, every band that has room for it gets that one or a fuller one.
+- **Tables.** A table from `Offsets.new` gives the offset and name of the latest change. One from
+  `Offsets.of_zone` gives the zone's, from two days before the span to two days after.
+- **Failures.** `choose` ends, and fails only for a bad argument or a width that it can't use. It always
+  refuses a bad argument. The package's own code has no overflow or bad index.
+
+The proofs rely on the claims of std and of lib/zone. They take the table of units, and the functions
+that write a label's text, as they are.
 
 ## What's only tested
 These are compared with a slow model, on made-up clocks and on real ones such as Samoa's lost day:
-- The finest unit and the fullest wording that fit are the ones chosen, and the result is none only if
-  nothing fits. The proofs say nothing about when there is an axis.
-- What labels and bands say, and that the labels of a repeated hour differ.
-- Positions, and that a label's edges are as far apart as its text is wide.
-- That no minor tick is left out, and that the bands' labels keep the gap between them.
-- What the proofs take as given: how long each unit is, which weekday a date is, and that `Offsets`
-  gives the offsets of the table that it was made from.
+- That the units are those in the table above, finest first, and which of them may subdivide which or
+  have bands.
+- What labels and bands say: their spelling, which ticks a terse row spells out, and which mark a
+  repeated time gets. That includes marking a time whose other showing is outside the span.
+- That whole days share one wording, and that the bands' labels keep the whole gap between them.
 
-Which minor unit is chosen, and which wording a band gets, are tested by examples.
+Examples test that a good table is accepted and a bad one refused, and what each failure says.
