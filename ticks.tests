@@ -50,6 +50,20 @@ test "a terse row spells out its first tick, unless it spells out the second" {
     == "31, 1 Apr, 2, 3, 4"
 }
 
+test "a first tick isn't left terse if the clock jumps before the second" {
+  (place, start, span, length, expected) = each(
+    // ":30, 03:00" would be read as 02:30, which the clock skipped.
+    ("America/New_York", "2027-03-14T01:20:00-05:00", 150m, 205.0, "03:00, 04:00"),
+    // ":45A, 01:00:00B" would be read as 00:59:45.
+    ("America/New_York", "2027-11-07T01:59:40-04:00", 1m, 240.0, "01:00:00 EST, 01:00:30 EST"),
+    // This clock goes from 02:45 to 03:45, so ":30, 03:45" would be read as 03:30.
+    ("Pacific/Chatham", "2027-09-26T02:25:00+12:45", 1h, 160.0, "02:30, 04:00"),
+  )
+
+  axis = choose(moment(start), moment(start) + span, length, table_of(place), seven_each)
+  expect axis?.texts() == expected
+}
+
 test "labels fit with nothing to spare, and not with less" {
   start = "2027-01-01T00:00:00Z"
   end = "2027-01-01T07:00:00Z"
