@@ -40,6 +40,7 @@ fn check_rules(scene: Scene) {
     == scene.minor(layout)
   check_ticks(scene, axis)
   check_labels(scene, axis)
+  check_reading(scene, axis)
   check_bands(scene, axis)
 }
 
@@ -67,6 +68,31 @@ fn check_labels(scene: Scene, axis: Axis) {
   // Two ticks at which the clock shows the same never have the same label.
   shown = axis.labeled.map(each => (each.tick.at + each.tick.offset, each.label.text))
   expect Set.of(shown).size == shown.size
+}
+
+// A label such as ":30" has to mean its tick's time to someone who sees only the row. They take the
+// rest of it from the label before. If there's none, they count back from the label after.
+fn check_reading(scene: Scene, axis: Axis) {
+  left_out = match axis.unit.kind {
+    :millisecond => 1s.ms()
+    :second => 1m.ms()
+    :minute => 1h.ms()
+    else => return
+  }
+
+  shown = axis.labeled.map(each => scene.reading(each.tick.at.ms()))
+  for i, each in axis.labeled {
+    if each.label.text[0].is_digit() { continue }
+    written = shown[i].floor_mod(left_out)
+    understood = if i > 0 {
+      shown[i - 1].floor_div(left_out) * left_out + written
+    } else {
+      expect axis.labeled[1].label.text[0].is_digit()
+      (shown[1] - 1 - written).floor_div(left_out) * left_out + written
+    }
+
+    expect understood == shown[i]
+  }
 }
 
 fn check_bands(scene: Scene, axis: Axis) {
@@ -166,6 +192,26 @@ test "the rules hold on made-up clocks" (
     first: grain.setting(first),
     changes: changes.map((at, setting) => (at, setting)).sorted_by(change => change.0),
   })
+}
+
+type Sixtieths = Int where 0 <= it < 60
+type Jump = Int where -120 <= it <= 120
+
+// The clock jumps just after the span starts, and the lengths pass through each unit's wordings.
+test "the rules hold when the clock jumps between the first ticks" (
+  minute: Sixtieths,
+  jump_minutes: Jump,
+  lead: Sixtieths,
+) {
+  set_time_limit(120s)
+  at = moment("2027-03-14T02:00:00Z").ms() + (minute * 1m).ms()
+  changes: List<(Int, Setting)> = [(at, Setting { offset: (jump_minutes * 1m).ms() })]
+  for span in [600ms, 1m, 1h] {
+    start = at - (span * lead / 200).ms()
+    for length in [160.0, 250.0] {
+      check_rules(Scene { start, end: start + span.ms(), length, gap: 8.0, changes })
+    }
+  }
 }
 
 test "the package has the model's units, in the same order" {
