@@ -29,7 +29,8 @@
   15th. Quarters start in January, and multiples of years count from the year 0.
 - The calendar is Gregorian at all times, with a year 0 and negative years, and no leap seconds.
 - The shortest wording spells out each tick that starts a new month, hour, minute or second, where
-  it would otherwise leave that out. It spells out the first tick too, unless it spells out the second.
+  it would otherwise leave that out. It spells out the first tick too, unless it spells out the second
+  and the clock neither skips a tick nor goes back between the two.
 - A repeated time is marked even if its other showing is outside the span. Minor ticks have no text,
   and are told apart by their `offset`.
 - The minor unit is the finest that has a boundary wherever the labeled unit does, and whose ticks

@@ -170,11 +170,13 @@ fn label_text(
   claim is_marked(result, offsets, style, at)
 
   // A terse row spells out each tick that starts a new month, hour, minute or second. It spells out
-  // its first tick too, unless it's about to spell out the second, which would crowd it.
+  // its first tick too, unless it's about to spell out the second, which would crowd it. The reader
+  // then counts back from the second, which only works if the clock didn't jump in between.
   is_spelled_out = if before is some(previous) {
     not continues(offsets, style.kind, previous, at)
   } else if after is some(following) {
     continues(offsets, style.kind, at, following)
+      or not comes_next(offsets, style.grid, at, following)
   } else {
     true
   }
@@ -189,6 +191,11 @@ fn label_text(
 
 fn continues(offsets: Offsets, kind: Kind, one: Instant, other: Instant) -> Bool {
   shares_context(kind, offsets.reading(one), offsets.reading(other))
+}
+
+// Says whether the clock shows the very next period at the other instant.
+fn comes_next(offsets: Offsets, grid: Grid, one: Instant, other: Instant) -> Bool {
+  grid.period(offsets.reading(one)).end == grid.period(offsets.reading(other)).start
 }
 
 // A label that clears the last one in the row clears them all.

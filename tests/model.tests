@@ -57,8 +57,7 @@ pub fn Scene.layout(self) -> Layout? {
   for unit in units {
     instants = @ticks(unit, @gap) else continue
     for wording in wordings {
-      labels =
-        List.filled_by(instants.size, i => (instants[i], @label(unit.kind, wording, instants, i)))
+      labels = List.filled_by(instants.size, i => (instants[i], @label(unit, wording, instants, i)))
       if @fits(labels) { return Layout { unit, wording, labels } }
     }
   }
@@ -150,13 +149,16 @@ fn Scene.starts_on(self, unit: Unit, date: time.Date) -> Bool {
   }
 }
 
-fn Scene.label(self, kind: Kind, wording: Wording, instants: [Int], i: Int) -> Text {
+fn Scene.label(self, unit: Unit, wording: Wording, instants: [Int], i: Int) -> Text {
+  kind = unit.kind
   var used = wording
   if wording == :terse {
     is_new = if i > 0 {
       @context(kind, instants[i - 1]) != @context(kind, instants[i])
     } else {
-      instants.size == 1 or @context(kind, instants[0]) == @context(kind, instants[1])
+      instants.size == 1
+        or @context(kind, instants[0]) == @context(kind, instants[1])
+        or @jumps(unit, instants[0], instants[1])
     }
 
     if is_new { used = :short }
@@ -179,6 +181,16 @@ fn Scene.label(self, kind: Kind, wording: Wording, instants: [Int], i: Int) -> T
   offset = @reading(at) - at
   clock = zone.format("%-H:%M:%S", Moment.from_ms(offset.abs()))
   "{text} UTC{if offset < 0 { "-" } else { "+" }}{clock.trim_suffix(":00").trim_suffix(":00")}"
+}
+
+// Says whether the clock skips a tick or goes back, on its way from one tick to the next.
+fn Scene.jumps(self, unit: Unit, one: Int, next: Int) -> Bool {
+  if is_time_of_day(unit.kind) {
+    return @reading(next) - @reading(one) != unit.count * longest_ms(unit.kind)
+  }
+
+  dates = date_at(@reading(one)).through(date_at(@reading(next)))
+  dates[1..].count(date => @starts_on(unit, date)) != 1
 }
 
 fn Scene.context(self, kind: Kind, at: Int) -> Text {
