@@ -71,6 +71,16 @@ test "labels fit with nothing to spare, and not with less" {
   expect axis_in("UTC", start, end, 7.0 * 43.0 - 0.001).wording == :terse
 }
 
+test "what fits with nothing to spare still fits while the axis is panned" {
+  start = moment("2027-03-01T09:00:00Z") + 1ms * each(0..20)
+
+  // A second is 64 long, and "09:00:01" and the gap take 56 + 8.
+  expect choose(start, start + 10s, 640.0, Offsets.utc(), seven_each)?.wording == :full
+
+  // A minute is 8 long, which is the minor spacing.
+  expect choose(start, start + 1h, 480.0, Offsets.utc(), seven_each)?.minor_unit == :minute
+}
+
 test "weeks start on the day that's asked for" {
   start = "2027-03-01T00:00:00Z"
   end = "2027-03-29T00:00:00Z"
