@@ -53,6 +53,16 @@ pub fn Scene.reading(self, at: Int) -> Int { at + @setting(at).offset }
 
 pub fn Scene.position(self, at: Int) -> F64 { F64(at - @start) * @length / F64(@end - @start) }
 
+// Says whether two instants are at least this far apart on the axis. Nothing is rounded.
+fn Scene.has_room(self, from: Int, to: Int, needed: F64) -> Bool {
+  i128(to - from) * halves(@length) >= i128(@end - @start) * halves(needed)
+}
+
+fn halves(distance: F64) -> i128 {
+  require (2.0 * distance).floor() == 2.0 * distance
+  (2.0 * distance).to_int() else panic("a scene's distances are small")
+}
+
 pub fn Scene.layout(self) -> Layout? {
   for unit in units {
     instants = @ticks(unit, @gap) else continue
@@ -68,8 +78,8 @@ pub fn Scene.layout(self) -> Layout? {
 fn Scene.fits(self, labels: [(Int, Text)]) -> Bool {
   if labels.is_empty() or labels.any(label => measure(label.1) > @length) { return false }
   for i in 1..labels.size {
-    right = @position(labels[i - 1].0) + measure(labels[i - 1].1) / 2.0
-    if right + @gap > @position(labels[i].0) - measure(labels[i].1) / 2.0 { return false }
+    needed = measure(labels[i - 1].1) / 2.0 + @gap + measure(labels[i].1) / 2.0
+    if not @has_room(labels[i - 1].0, labels[i].0, needed) { return false }
   }
 
   true
@@ -81,7 +91,7 @@ pub fn Scene.minor(self, layout: Layout) -> (Unit?, List<Int>) {
     if unit == layout.unit { break }
     if not subdivides(unit, layout.unit) { continue }
     all = @ticks(unit, @minor_spacing) else continue
-    if every i in 1..all.size { @position(all[i]) - @position(all[i - 1]) >= @minor_spacing } {
+    if every i in 1..all.size { @has_room(all[i - 1], all[i], @minor_spacing) } {
       return (unit, all.filter(at => not layout.labels.any(label => label.0 == at)))
     }
   }
@@ -226,10 +236,7 @@ fn Scene.is_whole(self, band: (Int, Int)) -> Bool {
 }
 
 fn Scene.holds(self, band: (Int, Int), format: Str) -> Bool {
-  (left, right) = (@position(band.0), @position(band.1))
-  middle = (left + right) / 2.0
-  half = measure(@written(format, band.0)) / 2.0
-  left + @gap / 2.0 <= middle - half and middle + half + @gap / 2.0 <= right
+  @has_room(band.0, band.1, measure(@written(format, band.0)) + @gap)
 }
 
 pub fn Scene.written(self, format: Str, at: Int) -> Text {

@@ -214,6 +214,34 @@ test "the rules hold when the clock jumps between the first ticks" (
   }
 }
 
+type Hundreds = Int where 1 <= it <= 12
+
+// Round spans on round lengths put ticks a round distance apart. Each gap or spacing that's tried
+// here is all the room that the first layout had.
+test "the rules hold when there's nothing to spare" (start: Start, hundreds: Hundreds) {
+  set_time_limit(120s)
+  for span in [10s, 50m, 120h] {
+    scene = Scene { start, end: start + span.ms(), length: 100.0 * F64(hundreds), gap: 8.0 }
+    axis = lay_out(scene) else continue
+    if least_room(axis.minor.map(tick => (tick.position, tick.position))) is some(minor_spacing) {
+      check_rules(Scene { ..scene, minor_spacing })
+    }
+
+    for row in [axis.labeled.map(each => each.label), axis.bands.filter_map(band => band.label)] {
+      if least_room(row.map(label => (label.left, label.right))) is some(gap) {
+        check_rules(Scene { ..scene, gap })
+      }
+    }
+  }
+}
+
+// Returns the least room between one extent and the next, to the nearest half.
+fn least_room(extents: [(F64, F64)]) -> F64? {
+  if extents.size < 2 { return none }
+  least = try List.filled_by(extents.size - 1, i => extents[i + 1].0 - extents[i].1).min()
+  (2.0 * least).round() / 2.0
+}
+
 test "the package has the model's units, in the same order" {
   expect ticks.Unit.all.map(described) == model.units
 }
