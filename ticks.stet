@@ -247,9 +247,7 @@ spec fn style_of(unit: Unit, wording: Wording, options: Options) -> Style {
 inline fn check_arguments(start: Moment, end: Moment, length: F64, options: Options)
     fails BadArgument {
   if end <= start { fail :empty_span }
-
-  // Finding a position multiplies the length by a time, and that mustn't overflow either.
-  if not (length >= 0.0 and (length * F64((end - start).micros())).is_finite()) { fail :bad_length }
+  if not (length >= 0.0 and length.is_finite()) { fail :bad_length }
   if not (options.gap >= 0.0 and options.gap.is_finite()) { fail :bad_gap }
   if not (options.minor_spacing > 0.0 and options.minor_spacing.is_finite()) {
     fail :bad_minor_spacing

@@ -1,5 +1,5 @@
 // Lays a span of time along an axis.
-part neighbors
+part neighbors, proofs/positions
 
 import ./boundaries { is_tick }
 import ./grid { Grid }
@@ -12,9 +12,7 @@ pub data Tick { at: Moment, position: F64, offset: Duration }
 pub data Scale { start: Instant, end: Instant, length: F64 } where start < end
 
 // Says whether the length is one that `choose` accepts.
-pub spec fn Scale.is_valid(self) -> Bool {
-  @length >= 0.0 and (@length * F64(@end - @start)).is_finite()
-}
+pub spec fn Scale.is_valid(self) -> Bool { @length >= 0.0 and @length.is_finite() }
 
 pub fn Scale.position(self, at: Instant) -> F64 {
   claim if @is_valid() and @start <= at <= @end { 0.0 <= result <= @length }
@@ -26,22 +24,44 @@ pub fn Scale.position(self, at: Instant) -> F64 {
     (result - F64(at - @start) / F64(@end - @start) * @length).abs() <= 1e-14 * @length
   }
 
-  // Multiplying first keeps round numbers exact, so labels that fit with nothing to spare do fit.
-  // The other cases keep a rounding error from moving a tick off the end.
-  if at == @end { return @length }
-  prove F64(@end - @start) >= 1.0
-  prove F64(@end - @start).is_finite()
-  prove if @start <= at { F64(at - @start) >= 0.0 }
-  prove if @start <= at <= @end { F64(at - @start) <= F64(@end - @start) }
-  prove if @is_valid() { @length.is_finite() }
-  prove if @is_valid() and @start <= at { F64(at - @start) * @length >= 0.0 }
-  prove if @is_valid() and @start <= at { F64(at - @start) * @length / F64(@end - @start) >= 0.0 }
-  min(F64(at - @start) * @length / F64(@end - @start), @length)
+  if at <= @start { return 0.0 }
+  if at >= @end { return @length }
+
+  // A position is a whole number of steps, which is found in exact arithmetic. So two ticks that
+  // are exactly 8 apart get positions that are too, wherever the span starts, and what fits with
+  // nothing to spare does fit.
+  steps = steps_in(@length)
+  taken = steps.mul_div(at - @start, @end - @start, :half_up) else never
+  proof if 1e-9 <= @length <= 1e30 {
+    share_is_near(taken, steps, at - @start, @end - @start)
+    position_is_near(F64(taken), F64(steps), F64(at - @start) / F64(@end - @start), @length)
+  }
+
+  min(F64(taken) * (@length / F64(steps)), @length)
+}
+
+// Returns the length's significand. That many steps of its last bit make up the length, and a float
+// can hold any smaller number of them exactly.
+fn steps_in(length: F64) -> Int {
+  claim 1 << 52 <= result < 1 << 53
+
+  (1 << 52) + Int(length.bits() % (1 << 52))
 }
 
 pub proof fn later_is_further(scale: Scale, earlier: Instant, later: Instant) {
   require scale.is_valid(), scale.start <= earlier <= later <= scale.end
   claim scale.position(earlier) <= scale.position(later)
+
+  if scale.start < earlier and later < scale.end {
+    steps = steps_in(scale.length)
+    whole = scale.end - scale.start
+    fewer = steps.mul_div(earlier - scale.start, whole, :half_up) else 0
+    more = steps.mul_div(later - scale.start, whole, :half_up) else 0
+    step = scale.length / F64(steps)
+    prove 0 <= fewer <= more <= 1 << 53
+    prove step >= 0.0 and step.is_finite()
+    prove F64(fewer) * step <= F64(more) * step
+  }
 }
 
 pub spec fn Scale.has_tick(self, offsets: Offsets, grid: Grid, at: Instant) -> Bool {

@@ -29,14 +29,10 @@ test "a span under a millisecond has a layout only if it holds a tick" {
   expect ticks.choose(micros(1), micros(999), 400.0, Offsets.utc(), seven_each) is none
 }
 
-test "a length that would overflow a position is refused" {
-  expect ticks.choose(
-    micros(0),
-    micros(9),
-    F64.max_value(),
-    Offsets.utc(),
-    seven_each,
-  ) fails :bad_length
+test "a huge length doesn't overflow a position" {
+  length = (1.0).ldexp(1023)
+  axis = ticks.choose(micros(0), micros(2000), length, Offsets.utc(), seven_each)
+  expect axis?.labeled.map(each => each.tick.position) == [0.0, length / 2.0, length]
 }
 
 test "a tiny gap doesn't make the search measure every millisecond" {

@@ -60,6 +60,7 @@ fn Scene.has_room(self, from: Int, to: Int, needed: F64) -> Bool {
 
 fn halves(distance: F64) -> i128 {
   require (2.0 * distance).floor() == 2.0 * distance
+
   (2.0 * distance).to_int() else panic("a scene's distances are small")
 }
 
