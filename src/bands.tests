@@ -48,3 +48,17 @@ test "nor does the second band of a day that the clock goes back into" {
   expect row("America/St_Johns", :day, start, "2010-11-08T00:00:00-03:30", 2940.0)
     == "Saturday 6 November 2010 (1440), ? (1), 6 Nov (59), Sunday 7 November 2010 (1440)"
 }
+
+test "whole days share a wording even if a shorter one is wider than a fuller one" {
+  scale = Scale {
+    start: moment("2027-03-01T00:00:00Z").micros(),
+    end: moment("2027-03-04T00:00:00Z").micros(),
+    length: 400.0,
+  }
+
+  // Only Monday has room for the full wording, and only Monday has none for the next.
+  widths = Map.of_pairs([("Monday 1 March 2027", 100.0), ("Mon 1 Mar 2027", 200.0)])
+  bands =
+    bands_of(scale, Offsets.utc(), :day, 8.0, text => widths.get(text) else (7.0 * F64(text.size)))
+  expect bands.filter_map(band => band.label?.text) == ["1 Mar 2027", "2 Mar 2027", "3 Mar 2027"]
+}
