@@ -179,9 +179,10 @@ pub fn choose(
     }
   }
 
-  // Only its own width or a whole day's can shorten a band's wording.
+  // Whole days share a wording, and only its own width or a whole day's can shorten a band's.
   claim if succeeds and result is some(axis) and units.context_of(axis.unit.kind) is some(context) {
     banding.are_fully_worded(axis.bands, offsets, context, options.gap, measure)
+      and banding.share_a_wording(axis.bands, offsets, context, options.gap, measure)
   }
 
   // The bands' labels don't overlap, and each is centered at its measured width.

@@ -1,8 +1,8 @@
 // What it means for the bands to have the fullest wording that fits.
 part of bands
 
-// If all the whole days or years have room for a wording, then every band that has room for it gets
-// that wording or a fuller one.
+// If a wording suits the whole days or years, then every band that has room for it gets that
+// wording or a fuller one.
 pub spec fn are_fully_worded(
   bands: [Band],
   offsets: Offsets,
@@ -21,6 +21,26 @@ pub spec fn are_fully_worded(
   }
 }
 
+// If any wording suits the whole days or years, then they all get the same one.
+pub spec fn share_a_wording(
+  bands: [Band],
+  offsets: Offsets,
+  context: Context,
+  gap: F64,
+  measure: fn(Str) -> F64,
+) -> Bool {
+  (every wording: Wording {
+    not suits_whole_bands(bands, wording, offsets, context, gap, measure)
+  })
+    or any shared: Wording {
+      every band in bands {
+        if has_a_say(band, offsets, context, gap, measure) {
+          band.label?.text == band_text(context, shared, offsets.reading(band.start.micros()))
+        }
+      }
+    }
+}
+
 spec fn suits_whole_bands(
   bands: [Band],
   wording: Wording,
@@ -30,10 +50,22 @@ spec fn suits_whole_bands(
   measure: fn(Str) -> F64,
 ) -> Bool {
   every band in bands {
-    if runs_through(band, offsets, context) {
+    if has_a_say(band, offsets, context, gap, measure) {
       has_room(band, wording, offsets, context, gap, measure)
     }
   }
+}
+
+// A band that's cut short, or that's too narrow for any wording, doesn't hold the others back.
+spec fn has_a_say(
+  band: Band,
+  offsets: Offsets,
+  context: Context,
+  gap: F64,
+  measure: fn(Str) -> F64,
+) -> Bool {
+  runs_through(band, offsets, context)
+    and any wording: Wording { has_room(band, wording, offsets, context, gap, measure) }
 }
 
 // Says whether the band is a whole day or year.

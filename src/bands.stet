@@ -109,6 +109,7 @@ pub fn bands_of(
 
   claim if succeeds and scale.is_valid() and gap >= 0.0 { labels_are_apart(result) }
   claim if succeeds { are_fully_worded(result, offsets, context, gap, measure) }
+  claim if succeeds { share_a_wording(result, offsets, context, gap, measure) }
   claim if gap >= 0.0 and fails problem { problem.is_fair(gap, measure) }
 
   blank = divide(scale, offsets, context)
