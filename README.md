@@ -99,8 +99,9 @@ ticks.stet.
 - **Repeated times.** Two labeled ticks at which the clock shows the same never have the same text,
   whatever the offsets are named and however often the time is shown.
 - **Bands.** If the unit has bands, they cover the span with no gap. Each lasts as long as the clock
-  stays in one day or year, and its label is written from that day or year. If all the whole days have
-  room for a wording, every band that has room for it gets that one or a fuller one.
+  stays in one day or year, and its label is written from that day or year. If a wording fits all the
+  whole days, leaving out any that are too narrow for every wording, then those days share one, and
+  every band that has room for it gets that wording or a fuller one.
 - **Tables.** A table from `Offsets.new` gives the offset and name of the latest change. One from
   `Offsets.of_zone` gives the zone's, from two days before the span to two days after.
 - **Failures.** `choose` ends, and fails only for a bad argument or a width that it can't use. It always
@@ -115,6 +116,6 @@ These are compared with a slow model, on made-up clocks and on real ones such as
   have bands.
 - What labels and bands say: their spelling, which ticks a terse row spells out, and which mark a
   repeated time gets. That includes marking a time whose other showing is outside the span.
-- That whole days share one wording, and that the bands' labels keep the whole gap between them.
+- That the bands' labels keep the whole gap between them.
 
 Examples test that a good table is accepted and a bad one refused, and what each failure says.

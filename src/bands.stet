@@ -1,5 +1,5 @@
 // The second row, whose bands name the day or the year that the ticks are in.
-part band_wording, proofs/bands_apart
+part band_wording, proofs/bands_apart, proofs/shared_wording
 
 import ./grid { Grid, Period }
 import ./labels { BadWidth, Label, centered, is_centered, width_of }
@@ -113,24 +113,7 @@ pub fn bands_of(
   claim if gap >= 0.0 and fails problem { problem.is_fair(gap, measure) }
 
   blank = divide(scale, offsets, context)
-
-  // Whole days or years share a wording, so that the row looks even. A band that's cut short, by an
-  // end of the span or by a clock that goes back, may need a shorter one, but it doesn't hold the
-  // others back.
-  var shared = Wording.full
-  for band in blank {
-    invariant every wording: Wording {
-      if suits_whole_bands(blank, wording, offsets, context, gap, measure) {
-        Int(shared) <= Int(wording)
-      }
-    }
-
-    if is_whole(band, offsets, context)
-        and label_for(band, offsets, context, shared, gap, measure) is some((wording, _)) {
-      shared = wording
-    }
-  }
-
+  shared = shared_wording(blank, offsets, context, gap, measure)
   var bands = List<Band>()
   for done, band in blank {
     invariant bands.size == done
@@ -149,9 +132,17 @@ pub fn bands_of(
       }
     }
 
+    invariant every each in bands {
+      if has_room(each, shared, offsets, context, gap, measure) {
+        each.label?.text == band_text(context, shared, offsets.reading(each.start.micros()))
+      }
+    }
+
     bands.push(Band { ..band, label: label_for(band, offsets, context, shared, gap, measure)?.1 })
   }
 
+  proof same_wordings_suit(blank, bands, offsets, context, gap, measure)
+  proof is_shared(shared, bands, offsets, context, gap, measure)
   proof if scale.is_valid() and gap >= 0.0 { stay_apart(bands, scale, offsets, context, gap) }
   bands
 }
@@ -201,6 +192,72 @@ fn leaves(offsets: Offsets, period: Period, start: Instant, limit: Instant) -> I
   from
 }
 
+// Returns the fullest wording that the whole days or years can share, so that the row looks even.
+// If there's none, each band is left to its own.
+fn shared_wording(
+  bands: [Band],
+  offsets: Offsets,
+  context: Context,
+  gap: F64,
+  measure: fn(Str) -> F64,
+) -> Wording fails BadWidth {
+  claim if succeeds {
+    every wording: Wording {
+      if suits_whole_bands(bands, wording, offsets, context, gap, measure) {
+        Int(result) <= Int(wording)
+          and suits_whole_bands(bands, result, offsets, context, gap, measure)
+      }
+    }
+  }
+
+  claim if gap >= 0.0 and fails problem { problem.is_fair(gap, measure) }
+
+  for tried, wording in Wording.all {
+    invariant every fuller: Wording {
+      if Int(fuller) < tried {
+        not suits_whole_bands(bands, fuller, offsets, context, gap, measure)
+      }
+    }
+
+    if can_share(bands, wording, offsets, context, gap, measure) { return wording }
+  }
+
+  :full
+}
+
+// A band that's cut short, by an end of the span or by a clock that goes back, may need a shorter
+// wording, but it doesn't hold the others back. Nor does one that's too narrow for any.
+fn can_share(
+  bands: [Band],
+  wording: Wording,
+  offsets: Offsets,
+  context: Context,
+  gap: F64,
+  measure: fn(Str) -> F64,
+) -> Bool fails BadWidth {
+  claim if succeeds {
+    result == suits_whole_bands(bands, wording, offsets, context, gap, measure)
+  }
+
+  claim if gap >= 0.0 and fails problem { problem.is_fair(gap, measure) }
+
+  for done, band in bands {
+    invariant every i in 0..done {
+      if has_a_say(bands[i], offsets, context, gap, measure) {
+        has_room(bands[i], wording, offsets, context, gap, measure)
+      }
+    }
+
+    if is_whole(band, offsets, context)
+        and label_for(band, offsets, context, wording, gap, measure)?.0 != wording
+        and label_for(band, offsets, context, :full, gap, measure) is not none {
+      return false
+    }
+  }
+
+  true
+}
+
 // Says whether the clock comes into the band from an earlier day or year, and leaves it for a later
 // one. A clock that goes back across midnight makes two bands for which it doesn't.
 fn is_whole(band: Band, offsets: Offsets, context: Context) -> Bool {
@@ -226,6 +283,12 @@ fn label_for(
   claim if succeeds and result is some((wording, label)) {
     label.text == band_text(context, wording, offsets.reading(band.start.micros()))
   }
+
+  claim if succeeds and result is some((wording, _)) {
+    Int(fullest) <= Int(wording) and has_room(band, wording, offsets, context, gap, measure)
+  }
+
+  claim if gap >= 0.0 and fails problem { problem.is_fair(gap, measure) }
 
   claim if succeeds {
     every wording: Wording {
