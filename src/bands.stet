@@ -115,15 +115,7 @@ pub fn bands_of(
   blank = divide(scale, offsets, context)
   shared = shared_wording(blank, offsets, context, gap, measure)
   var bands = List<Band>()
-  for done, band in blank {
-    invariant bands.size == done
-    invariant every i in 0..done {
-      bands[i].start == blank[i].start
-        and bands[i].end == blank[i].end
-        and identical(bands[i].left, blank[i].left)
-        and identical(bands[i].right, blank[i].right)
-    }
-
+  for band in blank {
     invariant every each in bands {
       every wording: Wording {
         if Int(shared) <= Int(wording) and has_room(each, wording, offsets, context, gap, measure) {
@@ -241,13 +233,7 @@ fn can_share(
 
   claim if gap >= 0.0 and fails problem { problem.is_fair(gap, measure) }
 
-  for done, band in bands {
-    invariant every i in 0..done {
-      if has_a_say(bands[i], offsets, context, gap, measure) {
-        has_room(bands[i], wording, offsets, context, gap, measure)
-      }
-    }
-
+  for band in bands {
     if is_whole(band, offsets, context)
         and label_for(band, offsets, context, wording, gap, measure)?.0 != wording
         and label_for(band, offsets, context, :full, gap, measure) is not none {

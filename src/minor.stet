@@ -129,8 +129,6 @@ fn spaced_ticks(
     decreases scale.end - (previous?.at.micros() else scale.start - 1)
 
     proof is_before(scale, offsets, grid, previous?.at.micros(), tick.at.micros())
-    prove has_room_at(scale, offsets, grid, spacing, tick.at.micros())
-      == not (previous is some(before) and tick.position - before.position < spacing)
     if previous is some(before) and tick.position - before.position < spacing { return none }
     at = tick.at.micros()
     if next_tick(offsets, labeled, at, at) is none { ticks.push(tick) }

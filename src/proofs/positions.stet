@@ -7,6 +7,7 @@ proof fn share_is_near(taken: Int, steps: Int, elapsed: Int, whole: Int) {
   claim (F64(taken) / F64(steps) - F64(elapsed) / F64(whole)).abs() <= 2e-15
   claim 0.0 <= F64(elapsed) / F64(whole) <= 1.0
 
+  // Converting to floats keeps the order, so the share can't pass 1.
   prove 1.0 <= F64(elapsed) <= F64(whole)
   prove F64(whole).is_finite()
 }
