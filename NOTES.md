@@ -7,9 +7,18 @@
 - **Must a label stay within the axis?** A label is centered on its tick, so one near an end may
   hang over it by up to half its width. Only a label that is wider than the whole axis is refused.
 - **Does a unit with no tick in the span "fit"?** No. If no unit has labels that fit, the result is
-  none, and not a failure, since a chart may be resized to nothing.
+  none, and not a failure, since a chart may be resized to nothing. That can also happen with room
+  for a label: 2 to 7 March 2027, on 250 pixels with a gap of 80, has too many two-day ticks and no
+  coarser one. Keeping just some of a unit's ticks would avoid it, but would break rule 1.
 - **Does a finer unit beat a fuller wording?** Yes, so `13 14 15` is chosen over `12:00 14:00`. A
   larger gap gives a sparser axis.
+- **Should a repeated time get two labels in a unit of several hours?** It does, and they're only an
+  hour apart, which can rule the unit out. Where midnight repeats, as in Havana and the Azores each
+  autumn, it rules them all out. A day on 500 pixels then has one label, `Sunday 31 October`, where
+  other days have 13. Labeling only the first showing would avoid that, but would break rule 1.
+- **Should `choose` refuse a span that its table wasn't made for?** It doesn't, since a table doesn't
+  record its span. One from `Offsets.of_zone` for January in New York labels July an hour early, with
+  no warning. Refusing would need a new failure, which every caller that pans would have to handle.
 
 ## What must always hold
 1. Every tick is exactly on a boundary of the local calendar, across leap days and clock changes,
@@ -31,6 +40,8 @@
 - The shortest wording spells out each tick that starts a new month, hour, minute or second, where
   it would otherwise leave that out. It spells out the first tick too, unless it spells out the second
   and the clock neither skips a tick nor goes back between the two.
+- What fits with nothing to spare does fit, if the widths, the gap and the spacing are numbers that
+  a float holds exactly, such as 56 or 7.5. With one such as 7.2, rounding decides.
 - A repeated time is marked even if its other showing is outside the span. Minor ticks have no text,
   and are told apart by their `offset`.
 - The minor unit is the finest that has a boundary wherever the labeled unit does, and whose ticks

@@ -45,6 +45,7 @@ fn main() {
 
 For a named zone, write `Offsets.of_zone(place, start, end)`, with a zone from `tzdata.load`. For UTC,
 write `Offsets.utc()`. A table can be reused while you pan and zoom within the span that it covers.
+Outside that span it misses the zone's changes, and `choose` can't tell.
 
 - **Positions** run from 0 to the length, in whatever you measure in. A label is centered on its tick,
   so leave a margin of half a label at each end.
@@ -83,8 +84,9 @@ ticks.stet.
 
 - **Boundaries.** Every tick, labeled or minor, is at an instant when the local clock shows a boundary
   of its unit. The one exception is a day whose midnight was skipped, whose tick is at the jump. No
-  boundary of either unit within the span is left out, and no instant has two ticks. Months have
-  their Gregorian lengths, with leap days, and weekdays follow in order.
+  boundary of either unit within the span is left out, though a day starts only once even if its
+  midnight is shown twice. No instant has two ticks. Months have their Gregorian lengths, with leap
+  days, and weekdays follow in order.
 - **Positions.** A tick has its instant's offset and position. Positions never go backward, the span's
   ends are at exactly 0 and the length, and nothing is outside them. For a length from 1e-9 to 1e30,
   a position is in proportion to its time, to within 1e-14 of the length.
@@ -95,7 +97,7 @@ ticks.stet.
   in any wording, and no fuller wording of the chosen unit does. The result is none only if nothing
   fits. To fit, the span has to have a tick, no label may be wider than the axis, and every two have to
   keep the gap (src/fitting.stet). The minor unit is the first in the table that may subdivide the
-  labeled one and has room.
+  labeled one and has room. All of this is judged on the positions as they're returned.
 - **Repeated times.** Two labeled ticks at which the clock shows the same never have the same text,
   whatever the offsets are named and however often the time is shown.
 - **Bands.** If the unit has bands, they cover the span with no gap. Each lasts as long as the clock
@@ -116,6 +118,8 @@ These are compared with a slow model, on made-up clocks and on real ones such as
   have bands.
 - What labels and bands say: their spelling, which ticks a terse row spells out, and which mark a
   repeated time gets. That includes marking a time whose other showing is outside the span.
+- That a label such as `:30` can be read as the right time from the labels beside it.
+- That what fits with nothing to spare isn't refused because of how a position was rounded.
 - That the bands' labels keep the whole gap between them.
 
 Examples test that a good table is accepted and a bad one refused, and what each failure says.
