@@ -1,0 +1,42 @@
+// A table from `Offsets.of_zone`, inside and outside the span that it was made for.
+import ticks { Offsets }
+import tzdata
+import zone
+import ../src/samples { moment }
+
+fn seven_each(text: Str) -> F64 { 7.0 * F64(text.size) }
+
+fn zone_of(name: Str) -> zone.Zone { tzdata.load(name) else panic("no such zone") }
+
+fn new_york(start: Moment, end: Moment) -> Offsets {
+  Offsets.of_zone(zone_of("America/New_York"), start, end)
+}
+
+// Returns the labels and then the bands, or what the failure says.
+fn outcome(offsets: Offsets, start: Moment, end: Moment, length: F64) -> Text {
+  found = ticks.choose(start, end, length, offsets, seven_each) catch e { return "{e}" }
+  axis = found else return "nothing fits"
+  labels = axis.labeled.map(each => each.label.text).join(", ")
+  "{labels} | {axis.bands.filter_map(band => band.label?.text).join(", ")}"
+}
+
+const january = moment("2027-01-01T00:00:00-05:00")
+const february = moment("2027-02-01T00:00:00-05:00")
+const july = moment("2027-07-01T00:00:00-04:00")
+const november = moment("2027-11-01T00:00:00-04:00")
+
+// The clocks go back two hours after this.
+const long_night = moment("2027-11-07T00:00:00-04:00")
+
+const only_january: Str = "the table was made for 2027-01-01T05:00:00.000Z to 2027-02-01T05:00:00.000Z, and doesn't cover this span"
+
+test "January's table doesn't label July" {
+  expect outcome(new_york(july, july + 3h), july, july + 3h, 225.0)
+    == "00:00, :30, 01:00, :30, 02:00, :30, 03:00 | Thursday 1 July 2027"
+  expect outcome(new_york(january, february), july, july + 3h, 225.0) == only_january
+}
+
+test "a table for 1 November doesn't hide the repeated hour of the 7th" {
+  expect outcome(new_york(november, november + 24h), long_night, long_night + 3h, 225.0)
+    == "the table was made for 2027-11-01T04:00:00.000Z to 2027-11-02T04:00:00.000Z, and doesn't cover this span"
+}
