@@ -112,11 +112,7 @@ pub fn Offsets.utc() -> Offsets {
 // Makes the table for any axis from `start` to `end`, or within that span, in one of lib/zone's
 // zones.
 pub fn Offsets.of_zone(place: zone.Zone, start: Moment, end: Moment) -> Offsets fails BadTable {
-  claim if succeeds {
-    every at: Moment {
-      if start - 48h <= at <= end + 48h { result.uses(zone_offset(place, at), at.micros()) }
-    }
-  }
+  claim if succeeds { matches_zone(result, place, start, end) }
 
   // A change just outside the span can make a time inside it a repeated one. Two offsets are less
   // than two days apart, so one that's further out can't.
@@ -131,6 +127,14 @@ pub fn Offsets.of_zone(place: zone.Zone, start: Moment, end: Moment) -> Offsets 
   }
 
   Offsets.new(zone_offset(place, earliest), changes)
+}
+
+// Says whether the table has the zone's offsets and names, from two days before a span to two days
+// after it.
+pub spec fn matches_zone(offsets: Offsets, place: zone.Zone, start: Moment, end: Moment) -> Bool {
+  every at: Moment {
+    if start - 48h <= at <= end + 48h { offsets.uses(zone_offset(place, at), at.micros()) }
+  }
 }
 
 fn zone_offset(place: zone.Zone, at: Moment) -> Offset {

@@ -2,7 +2,7 @@
 import ticks { Offsets }
 import tzdata
 import zone
-import ../src/samples { moment }
+import ../src/samples { moment, table_of }
 
 fn seven_each(text: Str) -> F64 { 7.0 * F64(text.size) }
 
@@ -39,4 +39,56 @@ test "January's table doesn't label July" {
 test "a table for 1 November doesn't hide the repeated hour of the 7th" {
   expect outcome(new_york(november, november + 24h), long_night, long_night + 3h, 225.0)
     == "the table was made for 2027-11-01T04:00:00.000Z to 2027-11-02T04:00:00.000Z, and doesn't cover this span"
+}
+
+// How far a table reaches past an end of the axis, or falls short of it.
+table Reach   | past: Duration {
+  exact       | 0s
+  barely_over | 1us
+  days_over   | 72h
+  months_over | 4800h
+  barely_shy  | -1us
+  hour_shy    | -1h
+  days_shy    | -72h
+  months_shy  | -4800h
+}
+
+table Span | lasts: Duration {
+  seconds  | 10s
+  hours    | 3h
+  days     | 120h
+  year     | 9000h
+}
+
+// Each is a zone, and a moment at which its clocks change. Tokyo's don't.
+table Event | zone_name: Str        | at: Str {
+  forward   | "America/New_York"    | "2027-03-14T07:00:00Z"
+  back      | "America/New_York"    | "2027-11-07T06:00:00Z"
+  half_hour | "Australia/Lord_Howe" | "2027-04-03T15:00:00Z"
+  midnight  | "America/Havana"      | "2027-11-07T05:00:00Z"
+  lost_day  | "Pacific/Apia"        | "2011-12-30T10:00:00Z"
+  steady    | "Asia/Tokyo"          | "2027-07-01T00:00:00Z"
+}
+
+// The axis starts this many quarters of its span after the change.
+type Quarters = Int where -6 <= it <= 2
+
+test "a zone's table gives the zone's own axis within its span, and fails outside it" (
+  event: Event,
+  span: Span,
+  quarters: Quarters,
+  before: Reach,
+  after: Reach,
+) {
+  set_time_limit(120s)
+  start = moment(event.at) + span.lasts * quarters / 4
+  end = start + span.lasts
+  offsets = Offsets.of_zone(zone_of(event.zone_name), start - before.past, end + after.past)
+  if before.past >= 0s and after.past >= 0s {
+    expect ticks.choose(start, end, 500.0, offsets, seven_each)
+      == ticks.choose(start, end, 500.0, table_of(event.zone_name), seven_each)
+  } else {
+    expect outcome(offsets, start, end, 500.0)
+      == "the table was made for {start - before.past} to {end + after.past}, and doesn't cover this span"
+  }
 }
