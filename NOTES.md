@@ -16,9 +16,6 @@
   hour apart, which can rule the unit out. Where midnight repeats, as in Havana and the Azores each
   autumn, it rules them all out. A day on 500 pixels then has one label, `Sunday 31 October`, where
   other days have 13. Labeling only the first showing would avoid that, but would break rule 1.
-- **Should `choose` refuse a span that its table wasn't made for?** It doesn't, since a table doesn't
-  record its span. One from `Offsets.of_zone` for January in New York labels July an hour early, with
-  no warning. Refusing would need a new failure, which every caller that pans would have to handle.
 
 ## What must always hold
 1. Every tick is exactly on a boundary of the local calendar, across leap days and clock changes,
@@ -27,6 +24,9 @@
 3. I get the finest unit whose labels fit, in the fullest wording that fits.
 4. When the clocks go back, I can tell the ticks of the repeated hour apart.
 5. The bands cover the whole axis, and each names the day or year that its part really lies in.
+6. With a table made from a named zone, I get that zone's real local times or a failure, and never a
+   wrong time.
+7. A span within the one that the table was made for is never refused because of the table.
 
 ## Other rules
 - Both ends of the span can have a tick. A band includes its start and not its end.

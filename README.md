@@ -44,8 +44,8 @@ fn main() {
 ```
 
 For a named zone, write `Offsets.of_zone(place, start, end)`, with a zone from `tzdata.load`. For UTC,
-write `Offsets.utc()`. A table can be reused while you pan and zoom within the span that it covers.
-Outside that span it misses the zone's changes, and `choose` can't tell.
+write `Offsets.utc()`. A zone's table covers the span that it was made for, with both ends, and none
+if its end isn't after its start. Tables from `Offsets.new` and `Offsets.utc` cover all of time.
 
 - **Positions** run from 0 to the length, in whatever you measure in. A label is centered on its tick,
   so leave a margin of half a label at each end.
@@ -53,8 +53,10 @@ Outside that span it misses the zone's changes, and `choose` can't tell.
   (8) and the `week_start` (`:monday`). The two defaults suit pixels, so change them for other units.
 - **Failures.** `choose` fails if the span doesn't end after it starts, or if a length, gap, spacing or
   width is negative or not finite. The minor spacing can't be 0, and nor can a width if the gap is.
-  `Offsets.new` fails if an offset isn't whole seconds under a day, or if two changes at one moment
-  disagree.
+  It fails with `OutsideTable`, which has the table's `start` and `end`, if any part of the span is
+  outside those, even where the zone has no clock change or no labels would fit. A bad span, length,
+  gap or spacing is reported first. `Offsets.new` fails if an offset isn't whole seconds under a day,
+  or if two changes at one moment disagree.
 - **Cost** follows the number of ticks and of clock changes, and not the span. An axis of 1,000 pixels
   takes about 0.1 ms with a simple measuring function.
 
@@ -105,9 +107,13 @@ ticks.stet.
   whole days, leaving out any that are too narrow for every wording, then those days share one, and
   every band that has room for it gets that wording or a fuller one.
 - **Tables.** A table from `Offsets.new` gives the offset and name of the latest change. One from
-  `Offsets.of_zone` gives the zone's, from two days before the span to two days after.
-- **Failures.** `choose` ends, and fails only for a bad argument or a width that it can't use. It always
-  refuses a bad argument. The package's own code has no overflow or bad index.
+  `Offsets.of_zone` gives the zone's, from two days before the span to two days after. So
+  whatever span a zone's table was made for, every tick that you get has the offset that lib/zone
+  gives for its instant (proved.stet).
+- **Failures.** `choose` ends, and fails only for a bad argument, a span that the table doesn't cover
+  or a width that it can't use. It always refuses the first two, in that order. A zone's table covers
+  exactly the span that it was made for, which its failure carries, and the others cover all of time.
+  The package's own code has no overflow or bad index.
 
 The proofs rely on the claims of std and of lib/zone. They take the table of units, and the functions
 that write a label's text, as they are.

@@ -19,6 +19,7 @@ pub type Offset = clocks.Offset
 pub type Change = clocks.Change
 pub type Offsets = clocks.Offsets
 pub type BadTable = clocks.BadTable
+pub type OutsideTable = clocks.OutsideTable
 
 pub type Unit = units.Unit
 pub type Kind = units.Kind
@@ -71,6 +72,8 @@ pub BadArgument is Shown {
 //
 // The result has the finest unit whose labels fit, in the fullest wording that fits. It's none if
 // the axis is so short that no unit has both a tick in the span and room for its labels.
+//
+// A table from `Offsets.of_zone` has to cover the whole span, or this fails with `OutsideTable`.
 pub fn choose(
   start: Moment,
   end: Moment,
@@ -78,12 +81,15 @@ pub fn choose(
   offsets: Offsets,
   measure: fn(Str) -> F64,
   options: Options = Options {},
-) -> Axis? fails BadArgument | BadWidth {
+) -> Axis? fails BadArgument | OutsideTable | BadWidth {
   spec span = Scale { start: start.micros(), end: end.micros(), length }
   claim terminates
 
-  // It fails only for a bad argument or a bad width.
+  // It fails only for a bad argument, a span that the table doesn't cover or a bad width.
   claim (fails BadArgument) == not are_valid(start, end, length, options)
+  claim (fails OutsideTable)
+    == (are_valid(start, end, length, options) and not clocks.covers(offsets, start, end))
+  claim if fails OutsideTable(problem) { problem.describes(offsets) }
   claim if fails BadWidth(problem) { problem.is_fair(options.gap, measure) }
 
   // The labels keep the gap, and are on all of the unit's ticks and no others.
@@ -192,6 +198,7 @@ pub fn choose(
   }
 
   check_arguments(start, end, length, options)
+  clocks.check_covers(offsets, start, end)
   scale = Scale { start: start.micros(), end: end.micros(), length }
 
   // A coarser unit doesn't always fit when a finer one does, so this can't be a binary search.

@@ -28,6 +28,15 @@ pub BadTable is Shown {
   }
 }
 
+// Part of an axis is outside the span that its table was made for, which is `start` to `end`.
+pub data OutsideTable { start: Moment, end: Moment }
+
+pub OutsideTable is Shown {
+  fn text(self) -> Text {
+    "the table was made for {@start} to {@end}, and doesn't cover this span"
+  }
+}
+
 // An offset in microseconds.
 pub type Shift = Int where -day < it < day
 
@@ -35,8 +44,13 @@ pub type Shift = Int where -day < it < day
 type Setting { shift: Shift, name: Text }
   claim @shift % second == 0
 
-// A checked table of clock changes. Make it once, and use it for any number of axes.
-pub type Offsets { first: Setting, changes: List<(Instant, Setting)> }
+// A checked table of clock changes. Make it once, and use it for any number of axes that it covers.
+pub type Offsets {
+  first: Setting,
+  changes: List<(Instant, Setting)>,
+  // The start and end that the table was made for, or none if it covers all of time.
+  span: (Moment, Moment)? = none,
+}
   claim every i in 0..@changes.size {
     every j in 0..i { @changes[j].0 < @changes[i].0 }
   }
@@ -44,6 +58,7 @@ pub type Offsets { first: Setting, changes: List<(Instant, Setting)> }
 // `first` applies before the earliest change, and the last change lasts forever. The changes may be
 // in any order.
 pub fn Offsets.new(first: Offset, changes: [Change] = []) -> Offsets fails BadTable {
+  claim if succeeds { result.span is none }
   claim if succeeds {
     every at: NearInstant {
       if every change in changes { at < change.at.micros() } { result.uses(first, at) }
@@ -106,13 +121,16 @@ spec fn is_latest(change: Change, changes: [Change], at: Int) -> Bool {
 }
 
 pub fn Offsets.utc() -> Offsets {
+  claim result.span is none
+
   Offsets { first: Setting { shift: 0, name: "UTC" }, changes: [] }
 }
 
 // Makes the table for any axis from `start` to `end`, or within that span, in one of lib/zone's
-// zones.
+// zones. `choose` refuses it for any other.
 pub fn Offsets.of_zone(place: zone.Zone, start: Moment, end: Moment) -> Offsets fails BadTable {
   claim if succeeds { matches_zone(result, place, start, end) }
+  claim if succeeds { result.span == (start, end) }
 
   // A change just outside the span can make a time inside it a repeated one. Two offsets are less
   // than two days apart, so one that's further out can't.
@@ -126,7 +144,25 @@ pub fn Offsets.of_zone(place: zone.Zone, start: Moment, end: Moment) -> Offsets 
     after = at
   }
 
-  Offsets.new(zone_offset(place, earliest), changes)
+  Offsets { ..Offsets.new(zone_offset(place, earliest), changes), span: (start, end) }
+}
+
+// Fails unless the table covers all of an axis. The changes that a zone's table has from just
+// outside its span don't extend it, since an axis out there would need others from further out.
+pub fn check_covers(offsets: Offsets, start: Moment, end: Moment) fails OutsideTable {
+  (first, last) = offsets.span else return
+  if start < first or last < end { fail OutsideTable { start: first, end: last } }
+}
+
+// Says whether the table is for all of time, or for a span that holds both of these.
+pub spec fn covers(offsets: Offsets, start: Moment, end: Moment) -> Bool {
+  (first, last) = offsets.span else return true
+  first <= start <= last and first <= end <= last
+}
+
+// Says whether the failure has the start and end that the table was made for.
+pub spec fn OutsideTable.describes(self, offsets: Offsets) -> Bool {
+  offsets.span == (@start, @end)
 }
 
 // Says whether the table has the zone's offsets and names, from two days before a span to two days

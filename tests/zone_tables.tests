@@ -1,5 +1,5 @@
 // A table from `Offsets.of_zone`, inside and outside the span that it was made for.
-import ticks { Offsets }
+import ticks { Offset, Offsets, Options, OutsideTable }
 import tzdata
 import zone
 import ../src/samples { moment, table_of }
@@ -39,6 +39,53 @@ test "January's table doesn't label July" {
 test "a table for 1 November doesn't hide the repeated hour of the 7th" {
   expect outcome(new_york(november, november + 24h), long_night, long_night + 3h, 225.0)
     == "the table was made for 2027-11-01T04:00:00.000Z to 2027-11-02T04:00:00.000Z, and doesn't cover this span"
+}
+
+test "a table covers both ends of its span, and not a microsecond more" {
+  offsets = new_york(january, february)
+  expect outcome(offsets, january, february, 300.0) == "4 Jan, 11 Jan, 18 Jan, 25 Jan, 1 Feb | 2027"
+  expect outcome(offsets, january - 1us, february, 300.0) == only_january
+  expect outcome(offsets, january, february + 1us, 300.0) == only_january
+}
+
+test "a bad argument is reported before the table, and the table before any label is tried" {
+  offsets = new_york(january, february)
+  end = july + 3h
+  expect ticks.choose(end, july, 225.0, offsets, seven_each) fails :empty_span
+  expect ticks.choose(july, end, -1.0, offsets, seven_each) fails :bad_length
+  expect ticks.choose(july, end, 225.0, offsets, seven_each, Options { gap: -1.0 }) fails :bad_gap
+  expect ticks.choose(july, end, 225.0, offsets, seven_each, Options {
+    minor_spacing: 0.0,
+  }) fails :bad_minor_spacing
+
+  expect outcome(offsets, july, end, 0.0) == only_january
+  expect ticks.choose(july, end, 225.0, offsets, _ => -1.0) fails OutsideTable {
+    start: january,
+    end: february,
+  }
+}
+
+test "a time is still marked if its second showing is outside the table's span" {
+  end = long_night + 90m
+  expect outcome(new_york(long_night, end), long_night, end, 250.0)
+    == "00:00, 00:30, 01:00 EDT, 01:30 EDT | Sunday 7 November 2027"
+}
+
+test "a table that doesn't end after it starts covers nothing" {
+  (start, end) = each(
+    (moment("2027-11-10T00:00:00-05:00"), november),
+    (long_night + 3h, long_night),
+    (long_night, long_night),
+  )
+
+  expect outcome(new_york(start, end), long_night, long_night + 3h, 225.0)
+    == "the table was made for {start} to {end}, and doesn't cover this span"
+}
+
+test "a table that isn't a zone's covers any span" {
+  offsets = Offsets.new(Offset { from_utc: -5h })
+  expect outcome(offsets, july, july + 3h, 225.0)
+    == "23:00, :30, 00:00, :30, 01:00, :30, 02:00 | 30 Jun, Thursday 1 July 2027"
 }
 
 // How far a table reaches past an end of the axis, or falls short of it.
