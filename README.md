@@ -60,6 +60,24 @@ if its end isn't after its start. Tables from `Offsets.new` and `Offsets.utc` co
 - **Cost** follows the number of ticks and of clock changes, and not the span. An axis of 1,000 pixels
   takes about 0.1 ms with a simple measuring function.
 
+## Panning without limit
+When the view leaves a zone's table, make a new one, with some to spare on each side so that it lasts
+a while. The second try is never refused because of the table.
+
+```stet
+import charts/ticks { Axis, Offsets, OutsideTable }
+import zone
+
+// The chart keeps `offsets` from one frame to the next.
+fn axis_for(place: zone.Zone, edit offsets: Offsets, start: Moment, end: Moment) -> Axis? {
+  ticks.choose(start, end, 800.0, offsets, width_of) catch OutsideTable(_) {
+    spare = end - start
+    offsets = Offsets.of_zone(place, start - spare, end + spare)
+    ticks.choose(start, end, 800.0, offsets, width_of)
+  }
+}
+```
+
 ## Units and wording
 The finest unit that fits in any wording wins, and then its fullest wording that fits. Labels are in
 English, on the 24-hour clock.
