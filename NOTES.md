@@ -48,6 +48,7 @@
   are all the minor spacing apart. It's never weeks or two days.
 - A day band is worded `Monday 1 March 2027`, `Mon 1 Mar 2027`, `1 Mar 2027` or `1 Mar`. Whole days
   share the fullest wording that fits them all, and a day that's cut short may have a shorter one.
+  If no one wording fits all the whole days, each band gets the fullest wording that fits it.
 - A band's label keeps half the gap from each edge. A band that's too narrow for any wording has none,
   and doesn't hold the others back.
 - If the clock goes back across midnight, the day that it goes back into gets a second band. That

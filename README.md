@@ -123,7 +123,8 @@ ticks.stet.
 - **Bands.** If the unit has bands, they cover the span with no gap. Each lasts as long as the clock
   stays in one day or year, and its label is written from that day or year. If a wording fits all the
   whole days, leaving out any that are too narrow for every wording, then those days share one, and
-  every band that has room for it gets that wording or a fuller one.
+  every band that has room for it gets that wording or a fuller one. If none fits them all, each band
+  gets the fullest wording that fits it.
 - **Tables.** A table from `Offsets.new` gives the offset and name of the latest change. One from
   `Offsets.of_zone` gives the zone's, from two days before the span to two days after. So
   whatever span a zone's table was made for, every tick that you get has the offset that lib/zone

@@ -191,6 +191,11 @@ pub fn choose(
       and banding.share_a_wording(axis.bands, offsets, context, options.gap, measure)
   }
 
+  // If the whole days can't share one, each band gets the fullest wording that fits it.
+  claim if succeeds and result is some(axis) and units.context_of(axis.unit.kind) is some(context) {
+    banding.are_worded_alone(axis.bands, offsets, context, options.gap, measure)
+  }
+
   // The bands' labels don't overlap, and each is centered at its measured width.
   claim if succeeds and result is some(axis) { banding.labels_are_apart(axis.bands) }
   claim if succeeds and result is some(axis) {

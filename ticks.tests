@@ -152,6 +152,22 @@ test "a repeated hour's minor ticks have different offsets" {
   expect axis.minor.map(tick => tick.offset) == [-4h, -4h, -4h, -5h, -5h]
 }
 
+test "if no wording fits all the whole days, each band gets the fullest that fits it" {
+  // Monday has room for only the full wording, and Tuesday for any but that.
+  widths = Map.of_pairs([
+    ("Monday 1 March 2027", 100.0),
+    ("Mon 1 Mar 2027", 200.0),
+    ("1 Mar 2027", 200.0),
+    ("1 Mar", 200.0),
+  ])
+
+  start = moment("2027-03-01T00:00:00Z")
+  axis =
+    choose(start, start + 48h, 266.0, Offsets.utc(), text => widths.get(text) else seven_each(text))
+  expect axis?.bands.filter_map(band => band.label?.text)
+    == ["Monday 1 March 2027", "Tue 2 Mar 2027"]
+}
+
 test "an axis that's narrower than any label has no layout" {
   start = moment("2027-01-01T00:00:00Z")
   expect choose(start, start + 24h, each(0.0, 20.0), Offsets.utc(), seven_each) is none

@@ -29,16 +29,47 @@ pub spec fn share_a_wording(
   gap: F64,
   measure: fn(Str) -> F64,
 ) -> Bool {
-  (every wording: Wording {
-    not suits_whole_bands(bands, wording, offsets, context, gap, measure)
-  })
-    or any shared: Wording {
-      every band in bands {
-        if has_a_say(band, offsets, context, gap, measure) {
-          band.label?.text == band_text(context, shared, offsets.reading(band.start.micros()))
+  no_wording_suits(bands, offsets, context, gap, measure) or any shared: Wording {
+    every band in bands {
+      if has_a_say(band, offsets, context, gap, measure) {
+        band.label?.text == band_text(context, shared, offsets.reading(band.start.micros()))
+      }
+    }
+  }
+}
+
+// If no wording suits the whole days or years, then each band gets the fullest that it has room
+// for.
+pub spec fn are_worded_alone(
+  bands: [Band],
+  offsets: Offsets,
+  context: Context,
+  gap: F64,
+  measure: fn(Str) -> F64,
+) -> Bool {
+  if no_wording_suits(bands, offsets, context, gap, measure) {
+    every band in bands {
+      every wording: Wording {
+        if has_room(band, wording, offsets, context, gap, measure) {
+          is_at_least(band, wording, offsets, context)
         }
       }
     }
+  } else {
+    true
+  }
+}
+
+spec fn no_wording_suits(
+  bands: [Band],
+  offsets: Offsets,
+  context: Context,
+  gap: F64,
+  measure: fn(Str) -> F64,
+) -> Bool {
+  every wording: Wording {
+    not suits_whole_bands(bands, wording, offsets, context, gap, measure)
+  }
 }
 
 spec fn suits_whole_bands(

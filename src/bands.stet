@@ -110,6 +110,7 @@ pub fn bands_of(
   claim if succeeds and scale.is_valid() and gap >= 0.0 { labels_are_apart(result) }
   claim if succeeds { are_fully_worded(result, offsets, context, gap, measure) }
   claim if succeeds { share_a_wording(result, offsets, context, gap, measure) }
+  claim if succeeds { are_worded_alone(result, offsets, context, gap, measure) }
   claim if gap >= 0.0 and fails problem { problem.is_fair(gap, measure) }
 
   blank = divide(scale, offsets, context)
@@ -202,6 +203,7 @@ fn shared_wording(
     }
   }
 
+  claim if succeeds and no_wording_suits(bands, offsets, context, gap, measure) { result == :full }
   claim if gap >= 0.0 and fails problem { problem.is_fair(gap, measure) }
 
   for tried, wording in Wording.all {
