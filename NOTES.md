@@ -1,22 +1,5 @@
 # Notes
 
-## Open questions about the spec
-- **What encloses a tick that is a year or more?** The spec's bands name "the enclosing day or
-  year". Units under a day get day bands, and units under a year get year bands. An axis in years
-  gets none, since its labels already say everything.
-- **Must a label stay within the axis?** A label is centered on its tick, so one near an end may
-  hang over it by up to half its width. Only a label that is wider than the whole axis is refused.
-- **Does a unit with no tick in the span "fit"?** No. If no unit has labels that fit, the result is
-  none, and not a failure, since a chart may be resized to nothing. That can also happen with room
-  for a label: 2 to 7 March 2027, on 250 pixels with a gap of 80, has too many two-day ticks and no
-  coarser one. Keeping just some of a unit's ticks would avoid it, but would break rule 1.
-- **Does a finer unit beat a fuller wording?** Yes, so `13 14 15` is chosen over `12:00 14:00`. A
-  larger gap gives a sparser axis.
-- **Should a repeated time get two labels in a unit of several hours?** It does, and they're only an
-  hour apart, which can rule the unit out. Where midnight repeats, as in Havana and the Azores each
-  autumn, it rules them all out. A day on 500 pixels then has one label, `Sunday 31 October`, where
-  other days have 13. Labeling only the first showing would avoid that, but would break rule 1.
-
 ## What must always hold
 1. Every tick is exactly on a boundary of the local calendar, across leap days and clock changes,
    and no boundary of the chosen unit is left out.
@@ -29,9 +12,16 @@
 7. A span within the one that the table was made for is never refused because of the table.
 
 ## Other rules
+- Units under a day have day bands, and units under a year have year bands. An axis in years has none.
+- A label is centered on its tick, so it may hang over an end of the axis by up to half its width. One
+  that's wider than the whole axis doesn't fit.
+- The result is none, and not a failure, if no unit has both a tick in the span and room for all its
+  labels. That can happen with room for a label: 2 to 7 March 2027, on 250 pixels with a gap of 80, has
+  too many two-day ticks and no coarser one.
+- A finer unit beats a fuller wording, so `13 14 15` is chosen over `12:00 14:00`.
 - Both ends of the span can have a tick. A band includes its start and not its end.
 - A time of day has a tick each time the clock shows it, so a skipped time has none and a repeated
-  one has two.
+  one has two. It keeps both in a unit of several hours too, even if that rules the unit out.
 - A day, week, month or year has one tick, at the first instant that the clock reaches it, even if
   midnight is skipped or repeated. A day that's skipped entirely has none.
 - Two-day ticks are on odd dates, apart from a month's last day. Half months start on the 1st and the

@@ -94,8 +94,12 @@ English, on the 24-hour clock.
 
 The shortest wording still spells out a label where the reader needs it, as in `29 Mar, 30, 31, 1 Apr`.
 A time that the clock shows twice is marked, as `01:30 EDT` and `01:30 EST`, or with less room as
-`01:30A` and `01:30B`. If the offsets have no names that differ, it's `01:30 UTC-4`. NOTES.md has the
-finer rules.
+`01:30A` and `01:30B`. If the offsets have no names that differ, it's `01:30 UTC-4`.
+
+A repeated time keeps both its ticks even in a unit of several hours. They're usually an hour apart, so
+this can force a coarser unit. Where midnight repeats, as in Havana and the Azores each autumn, it can
+rule out every unit of hours, and the labels are then in days. Noon to noon over that night, on 500
+pixels, has the one label `Sunday 7 November`. NOTES.md has the finer rules.
 
 ## What's proved
 These hold for any span, table and options. Those that speak of a width or of fitting are for any

@@ -102,6 +102,15 @@ test "a repeated hour's labels differ in every wording" {
   expect autumn_night(360.0) == "00:00, :30, 01:00A, :30A, :00B, :30B, 02:00, :30, 03:00"
 }
 
+test "a repeated midnight can rule out every unit of hours" {
+  havana = tzdata.load("America/Havana") else panic("no such zone")
+  start = moment("2027-11-06T12:00:00-04:00")
+  end = moment("2027-11-07T12:00:00-05:00")
+  axis = choose(start, end, 500.0, Offsets.of_zone(havana, start, end), seven_each)
+  expect axis?.texts() == "Sunday 7 November"
+  expect axis?.bands.filter_map(band => band.label?.text) == ["2027"]
+}
+
 // Lays out two hours with a table that's made for just those hours.
 fn two_hours_in(place: zone.Zone, start: Moment) -> Text {
   offsets = Offsets.of_zone(place, start, start + 2h)
@@ -171,6 +180,12 @@ test "if no wording fits all the whole days, each band gets the fullest that fit
 test "an axis that's narrower than any label has no layout" {
   start = moment("2027-01-01T00:00:00Z")
   expect choose(start, start + 24h, each(0.0, 20.0), Offsets.utc(), seven_each) is none
+}
+
+test "nor has one where each unit has either no tick or too many" {
+  start = moment("2027-03-02T00:00:00Z")
+  expect choose(start, start + 120h, 250.0, Offsets.utc(), seven_each, Options { gap: 80.0 })
+    is none
 }
 
 test "a bad argument is refused" {
