@@ -46,6 +46,7 @@ fn main() {
 For a named zone, write `Offsets.of_zone(place, start, end)`, with a zone from `tzdata.load`. For UTC,
 write `Offsets.utc()`. A zone's table covers the span that it was made for, with both ends, and none
 if its end isn't after its start. Tables from `Offsets.new` and `Offsets.utc` cover all of time.
+A zone's times are lib/zone's, whose clocks stop changing after the year 9999.
 
 - **Positions** run from 0 to the length, in whatever you measure in. A label is centered on its tick,
   so leave a margin of half a label at each end.
@@ -151,4 +152,6 @@ These are compared with a slow model, on made-up clocks and on real ones such as
 - That what fits with nothing to spare isn't refused because of how a position was rounded.
 - That the bands' labels keep the whole gap between them.
 
-Examples test that a good table is accepted and a bad one refused, and what each failure says.
+Examples test that a good table is accepted and a bad one refused, what each failure says, and the
+panning function above. It's only tested that a zone's table gives the very same axis as one that was
+made for a longer span.
