@@ -10,6 +10,9 @@
 6. With a table made from a named zone, I get that zone's real local times or a failure, and never a
    wrong time.
 7. A span within the one that the table was made for is never refused because of the table.
+8. On the 12-hour clock, I can tell from the row of labels alone whether each tick is before noon.
+9. All of these hold in every accepted locale, on that locale's own text.
+10. Without a locale, labels are in English, day first, on the 24-hour clock.
 
 ## Other rules
 - Units under a day have day bands, and units under a year have year bands. An axis in years has none.
@@ -28,19 +31,29 @@
   15th. Quarters start in January, and multiples of years count from the year 0.
 - The calendar is Gregorian at all times, with a year 0 and negative years, and no leap seconds.
 - The shortest wording spells out each tick that starts a new month, hour, minute or second, where
-  it would otherwise leave that out. It spells out the first tick too, unless it spells out the second
-  and the clock neither skips a tick nor goes back between the two.
+  it would otherwise leave that out. On the 12-hour clock, it also spells out each hour that's in
+  another morning or afternoon than the tick before it, even the same half of another day. It spells
+  out the first tick too, unless it spells out the second and that shows the unit's very next boundary.
 - What fits with nothing to spare does fit, if the widths, the gap and the spacing are numbers that
   a float holds exactly, such as 56 or 7.5. With one such as 7.2, rounding decides.
 - A repeated time is marked even if its other showing is outside the span. Minor ticks have no text,
   and are told apart by their `offset`.
 - The minor unit is the finest that has a boundary wherever the labeled unit does, and whose ticks
   are all the minor spacing apart. It's never weeks or two days.
-- A day band is worded `Monday 1 March 2027`, `Mon 1 Mar 2027`, `1 Mar 2027` or `1 Mar`. Whole days
-  share the fullest wording that fits them all, and a day that's cut short may have a shorter one.
-  If no one wording fits all the whole days, each band gets the fullest wording that fits it.
+- A day band is worded by one of the locale's four band patterns. Whole days share the fullest wording
+  that fits them all, and a day that's cut short may have a shorter one. If no one wording fits all
+  the whole days, each band gets the fullest wording that fits it.
 - A band's label keeps half the gap from each edge. A band that's too narrow for any wording has none,
   and doesn't hold the others back.
 - If the clock goes back across midnight, the day that it goes back into gets a second band. That
   band and the one before it count as cut short.
 - Clock changes may be listed in any order, and an exact duplicate is ignored.
+- A fuller wording is one that the locale lists earlier, even if a later one is wider.
+- On the 12-hour clock, a repeated time's short marks are `#1`, `#2` and so on, which never run out.
+  On the 24-hour clock, a time that's shown more than 26 times is marked with its offset.
+- Month ticks' own long and short names are each optional. Where a list is left out, they use the
+  locale's ordinary one of that length.
+- Names and 12-hour texts are compared exactly, so `Mai` and `mai` differ, and a space isn't empty.
+  Two lists may share a name.
+- In a pattern, `%e` or `%d` counts as the day, and `%B`, `%b` or `%m` as the month. `%%` is no field.
+- If several parts of a locale are wrong, the failure names the first, in `LocaleParts`' order.
