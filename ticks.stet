@@ -9,6 +9,7 @@ must only panic explicitly
 import ./src/bands as banding
 import ./src/calendar
 import ./src/labels { Style }
+import ./src/locale as locales
 import ./src/minor as minors
 import ./src/offsets as clocks
 import ./src/scale as scales { Scale }
@@ -20,6 +21,12 @@ pub type Change = clocks.Change
 pub type Offsets = clocks.Offsets
 pub type BadTable = clocks.BadTable
 pub type OutsideTable = clocks.OutsideTable
+
+pub type Locale = locales.Locale
+pub type LocaleParts = locales.LocaleParts
+pub type BadLocale = locales.BadLocale
+pub type LocalePart = locales.LocalePart
+pub type LocaleProblem = locales.LocaleProblem
 
 pub type Unit = units.Unit
 pub type Kind = units.Kind
@@ -38,6 +45,8 @@ pub data Options {
   // The least distance between two ticks of the minor unit.
   minor_spacing: F64 = 8.0,
   week_start: Weekday = :monday,
+  // The language and the clock that labels are written in.
+  locale: Locale = Locale.default(),
 }
 
 // Each list is in order of time.
@@ -181,19 +190,22 @@ pub fn choose(
   // Each band is as long as it can be, and its label names its own day or year.
   claim if succeeds and result is some(axis) and units.context_of(axis.unit.kind) is some(context) {
     every band in axis.bands {
-      banding.is_placed(band, span, offsets, context) and banding.is_named(band, offsets, context)
+      banding.is_placed(band, span, offsets, context)
+        and banding.is_named(band, offsets, context, options.locale)
     }
   }
 
   // Whole days share a wording, and only its own width or a whole day's can shorten a band's.
   claim if succeeds and result is some(axis) and units.context_of(axis.unit.kind) is some(context) {
-    banding.are_fully_worded(axis.bands, offsets, context, options.gap, measure)
-      and banding.share_a_wording(axis.bands, offsets, context, options.gap, measure)
+    banding.are_fully_worded(axis.bands, offsets, context, options.locale, options.gap, measure)
+      and banding.share_a_wording(
+        axis.bands, offsets, context, options.locale, options.gap, measure,
+      )
   }
 
   // If the whole days can't share one, each band gets the fullest wording that fits it.
   claim if succeeds and result is some(axis) and units.context_of(axis.unit.kind) is some(context) {
-    banding.are_worded_alone(axis.bands, offsets, context, options.gap, measure)
+    banding.are_worded_alone(axis.bands, offsets, context, options.locale, options.gap, measure)
   }
 
   // The bands' labels don't overlap, and each is centered at its measured width.
@@ -224,12 +236,13 @@ pub fn choose(
         }
       }
 
-      style = Style { grid, kind: unit.kind, wording, gap: options.gap }
+      style = Style { grid, kind: unit.kind, wording, locale: options.locale, gap: options.gap }
       labeled = labels.label_ticks(scale, offsets, style, measure) else continue
       (minor_unit, minor) =
         minors.subdivide(scale, offsets, unit, options.week_start, options.minor_spacing)
       bands: List<Band> = match units.context_of(unit.kind) {
-        some(context) => banding.bands_of(scale, offsets, context, options.gap, measure)
+        some(context) =>
+          banding.bands_of(scale, offsets, context, options.locale, options.gap, measure)
         none => []
       }
 
@@ -252,6 +265,7 @@ spec fn style_of(unit: Unit, wording: Wording, options: Options) -> Style {
     grid: units.grid_of(unit, options.week_start),
     kind: unit.kind,
     wording,
+    locale: options.locale,
     gap: options.gap,
   }
 }

@@ -7,14 +7,15 @@ pub spec fn are_fully_worded(
   bands: [Band],
   offsets: Offsets,
   context: Context,
+  locale: Locale,
   gap: F64,
   measure: fn(Str) -> F64,
 ) -> Bool {
   every wording: Wording {
-    if suits_whole_bands(bands, wording, offsets, context, gap, measure) {
+    if suits_whole_bands(bands, wording, offsets, context, locale, gap, measure) {
       every band in bands {
-        if has_room(band, wording, offsets, context, gap, measure) {
-          is_at_least(band, wording, offsets, context)
+        if has_room(band, wording, offsets, context, locale, gap, measure) {
+          is_at_least(band, wording, offsets, context, locale)
         }
       }
     }
@@ -26,13 +27,14 @@ pub spec fn share_a_wording(
   bands: [Band],
   offsets: Offsets,
   context: Context,
+  locale: Locale,
   gap: F64,
   measure: fn(Str) -> F64,
 ) -> Bool {
-  no_wording_suits(bands, offsets, context, gap, measure) or any shared: Wording {
+  no_wording_suits(bands, offsets, context, locale, gap, measure) or any shared: Wording {
     every band in bands {
-      if has_a_say(band, offsets, context, gap, measure) {
-        band.label?.text == band_text(context, shared, offsets.reading(band.start.micros()))
+      if has_a_say(band, offsets, context, locale, gap, measure) {
+        band.label?.text == band_text(context, shared, locale, offsets.reading(band.start.micros()))
       }
     }
   }
@@ -44,14 +46,15 @@ pub spec fn are_worded_alone(
   bands: [Band],
   offsets: Offsets,
   context: Context,
+  locale: Locale,
   gap: F64,
   measure: fn(Str) -> F64,
 ) -> Bool {
-  if no_wording_suits(bands, offsets, context, gap, measure) {
+  if no_wording_suits(bands, offsets, context, locale, gap, measure) {
     every band in bands {
       every wording: Wording {
-        if has_room(band, wording, offsets, context, gap, measure) {
-          is_at_least(band, wording, offsets, context)
+        if has_room(band, wording, offsets, context, locale, gap, measure) {
+          is_at_least(band, wording, offsets, context, locale)
         }
       }
     }
@@ -64,11 +67,12 @@ spec fn no_wording_suits(
   bands: [Band],
   offsets: Offsets,
   context: Context,
+  locale: Locale,
   gap: F64,
   measure: fn(Str) -> F64,
 ) -> Bool {
   every wording: Wording {
-    not suits_whole_bands(bands, wording, offsets, context, gap, measure)
+    not suits_whole_bands(bands, wording, offsets, context, locale, gap, measure)
   }
 }
 
@@ -77,12 +81,13 @@ spec fn suits_whole_bands(
   wording: Wording,
   offsets: Offsets,
   context: Context,
+  locale: Locale,
   gap: F64,
   measure: fn(Str) -> F64,
 ) -> Bool {
   every band in bands {
-    if has_a_say(band, offsets, context, gap, measure) {
-      has_room(band, wording, offsets, context, gap, measure)
+    if has_a_say(band, offsets, context, locale, gap, measure) {
+      has_room(band, wording, offsets, context, locale, gap, measure)
     }
   }
 }
@@ -92,11 +97,13 @@ spec fn has_a_say(
   band: Band,
   offsets: Offsets,
   context: Context,
+  locale: Locale,
   gap: F64,
   measure: fn(Str) -> F64,
 ) -> Bool {
-  runs_through(band, offsets, context)
-    and any wording: Wording { has_room(band, wording, offsets, context, gap, measure) }
+  runs_through(band, offsets, context) and any wording: Wording {
+    has_room(band, wording, offsets, context, locale, gap, measure)
+  }
 }
 
 // Says whether the band is a whole day or year.
@@ -111,17 +118,25 @@ spec fn has_room(
   wording: Wording,
   offsets: Offsets,
   context: Context,
+  locale: Locale,
   gap: F64,
   measure: fn(Str) -> F64,
 ) -> Bool {
   middle = (band.left + band.right) / 2.0
-  half = measure(band_text(context, wording, offsets.reading(band.start.micros()))) / 2.0
+  half = measure(band_text(context, wording, locale, offsets.reading(band.start.micros()))) / 2.0
   band.left + gap / 2.0 <= middle - half and middle + half + gap / 2.0 <= band.right
 }
 
-spec fn is_at_least(band: Band, wording: Wording, offsets: Offsets, context: Context) -> Bool {
+spec fn is_at_least(
+  band: Band,
+  wording: Wording,
+  offsets: Offsets,
+  context: Context,
+  locale: Locale,
+) -> Bool {
   any fuller: Wording {
     Int(fuller) <= Int(wording)
-      and band.label?.text == band_text(context, fuller, offsets.reading(band.start.micros()))
+      and band.label?.text
+        == band_text(context, fuller, locale, offsets.reading(band.start.micros()))
   }
 }

@@ -3,6 +3,7 @@ part band_wording, proofs/bands_apart, proofs/shared_wording
 
 import ./grid { Grid, Period }
 import ./labels { BadWidth, Label, centered, is_centered, width_of }
+import ./locale { Locale }
 import ./offsets { Instant, Offsets }
 import ./scale { Scale, later_is_further, moment_of }
 import ./units { Context }
@@ -48,9 +49,9 @@ pub spec fn is_placed(band: Band, scale: Scale, offsets: Offsets, context: Conte
 }
 
 // Says whether the band's label, if it has one, names the band's own day or year.
-pub spec fn is_named(band: Band, offsets: Offsets, context: Context) -> Bool {
+pub spec fn is_named(band: Band, offsets: Offsets, context: Context, locale: Locale) -> Bool {
   band.label is none or any wording: Wording {
-    band.label?.text == band_text(context, wording, offsets.reading(band.start.micros()))
+    band.label?.text == band_text(context, wording, locale, offsets.reading(band.start.micros()))
   }
 }
 
@@ -87,6 +88,7 @@ pub fn bands_of(
   scale: Scale,
   offsets: Offsets,
   context: Context,
+  locale: Locale,
   gap: F64,
   measure: fn(Str) -> F64,
 ) -> List<Band> fails BadWidth {
@@ -100,7 +102,7 @@ pub fn bands_of(
   }
 
   claim if succeeds {
-    every band in result { is_named(band, offsets, context) }
+    every band in result { is_named(band, offsets, context, locale) }
   }
 
   claim if succeeds {
@@ -108,34 +110,47 @@ pub fn bands_of(
   }
 
   claim if succeeds and scale.is_valid() and gap >= 0.0 { labels_are_apart(result) }
-  claim if succeeds { are_fully_worded(result, offsets, context, gap, measure) }
-  claim if succeeds { share_a_wording(result, offsets, context, gap, measure) }
-  claim if succeeds { are_worded_alone(result, offsets, context, gap, measure) }
+  claim if succeeds {
+    are_fully_worded(result, offsets, context, locale, gap, measure)
+  }
+
+  claim if succeeds {
+    share_a_wording(result, offsets, context, locale, gap, measure)
+  }
+
+  claim if succeeds {
+    are_worded_alone(result, offsets, context, locale, gap, measure)
+  }
+
   claim if gap >= 0.0 and fails problem { problem.is_fair(gap, measure) }
 
   blank = divide(scale, offsets, context)
-  shared = shared_wording(blank, offsets, context, gap, measure)
+  shared = shared_wording(blank, offsets, context, locale, gap, measure)
   var bands = List<Band>()
   for band in blank {
     invariant every each in bands {
       every wording: Wording {
-        if Int(shared) <= Int(wording) and has_room(each, wording, offsets, context, gap, measure) {
-          is_at_least(each, wording, offsets, context)
+        if Int(shared) <= Int(wording)
+            and has_room(each, wording, offsets, context, locale, gap, measure) {
+          is_at_least(each, wording, offsets, context, locale)
         }
       }
     }
 
     invariant every each in bands {
-      if has_room(each, shared, offsets, context, gap, measure) {
-        each.label?.text == band_text(context, shared, offsets.reading(each.start.micros()))
+      if has_room(each, shared, offsets, context, locale, gap, measure) {
+        each.label?.text == band_text(context, shared, locale, offsets.reading(each.start.micros()))
       }
     }
 
-    bands.push(Band { ..band, label: label_for(band, offsets, context, shared, gap, measure)?.1 })
+    bands.push(Band {
+      ..band,
+      label: label_for(band, offsets, context, locale, shared, gap, measure)?.1,
+    })
   }
 
-  proof same_wordings_suit(blank, bands, offsets, context, gap, measure)
-  proof is_shared(shared, bands, offsets, context, gap, measure)
+  proof same_wordings_suit(blank, bands, offsets, context, locale, gap, measure)
+  proof is_shared(shared, bands, offsets, context, locale, gap, measure)
   proof if scale.is_valid() and gap >= 0.0 { stay_apart(bands, scale, offsets, context, gap) }
   bands
 }
@@ -191,29 +206,33 @@ fn shared_wording(
   bands: [Band],
   offsets: Offsets,
   context: Context,
+  locale: Locale,
   gap: F64,
   measure: fn(Str) -> F64,
 ) -> Wording fails BadWidth {
   claim if succeeds {
     every wording: Wording {
-      if suits_whole_bands(bands, wording, offsets, context, gap, measure) {
+      if suits_whole_bands(bands, wording, offsets, context, locale, gap, measure) {
         Int(result) <= Int(wording)
-          and suits_whole_bands(bands, result, offsets, context, gap, measure)
+          and suits_whole_bands(bands, result, offsets, context, locale, gap, measure)
       }
     }
   }
 
-  claim if succeeds and no_wording_suits(bands, offsets, context, gap, measure) { result == :full }
+  claim if succeeds and no_wording_suits(bands, offsets, context, locale, gap, measure) {
+    result == :full
+  }
+
   claim if gap >= 0.0 and fails problem { problem.is_fair(gap, measure) }
 
   for tried, wording in Wording.all {
     invariant every fuller: Wording {
       if Int(fuller) < tried {
-        not suits_whole_bands(bands, fuller, offsets, context, gap, measure)
+        not suits_whole_bands(bands, fuller, offsets, context, locale, gap, measure)
       }
     }
 
-    if can_share(bands, wording, offsets, context, gap, measure) { return wording }
+    if can_share(bands, wording, offsets, context, locale, gap, measure) { return wording }
   }
 
   :full
@@ -226,19 +245,20 @@ fn can_share(
   wording: Wording,
   offsets: Offsets,
   context: Context,
+  locale: Locale,
   gap: F64,
   measure: fn(Str) -> F64,
 ) -> Bool fails BadWidth {
   claim if succeeds {
-    result == suits_whole_bands(bands, wording, offsets, context, gap, measure)
+    result == suits_whole_bands(bands, wording, offsets, context, locale, gap, measure)
   }
 
   claim if gap >= 0.0 and fails problem { problem.is_fair(gap, measure) }
 
   for band in bands {
     if is_whole(band, offsets, context)
-        and label_for(band, offsets, context, wording, gap, measure)?.0 != wording
-        and label_for(band, offsets, context, :full, gap, measure) is not none {
+        and label_for(band, offsets, context, locale, wording, gap, measure)?.0 != wording
+        and label_for(band, offsets, context, locale, :full, gap, measure) is not none {
       return false
     }
   }
@@ -259,6 +279,7 @@ fn label_for(
   band: Band,
   offsets: Offsets,
   context: Context,
+  locale: Locale,
   fullest: Wording,
   gap: F64,
   measure: fn(Str) -> F64,
@@ -269,18 +290,19 @@ fn label_for(
   }
 
   claim if succeeds and result is some((wording, label)) {
-    label.text == band_text(context, wording, offsets.reading(band.start.micros()))
+    label.text == band_text(context, wording, locale, offsets.reading(band.start.micros()))
   }
 
   claim if succeeds and result is some((wording, _)) {
-    Int(fullest) <= Int(wording) and has_room(band, wording, offsets, context, gap, measure)
+    Int(fullest) <= Int(wording) and has_room(band, wording, offsets, context, locale, gap, measure)
   }
 
   claim if gap >= 0.0 and fails problem { problem.is_fair(gap, measure) }
 
   claim if succeeds {
     every wording: Wording {
-      if Int(fullest) <= Int(wording) and has_room(band, wording, offsets, context, gap, measure) {
+      if Int(fullest) <= Int(wording)
+          and has_room(band, wording, offsets, context, locale, gap, measure) {
         result is some((chosen, _)) and Int(chosen) <= Int(wording)
       }
     }
@@ -289,11 +311,11 @@ fn label_for(
   for tried, wording in Wording.all[Int(fullest)..] {
     invariant every fuller: Wording {
       if Int(fullest) <= Int(fuller) < Int(fullest) + tried {
-        not has_room(band, fuller, offsets, context, gap, measure)
+        not has_room(band, fuller, offsets, context, locale, gap, measure)
       }
     }
 
-    text = band_text(context, wording, offsets.reading(band.start.micros()))
+    text = band_text(context, wording, locale, offsets.reading(band.start.micros()))
     label = centered(text, width_of(text, gap, measure), (band.left + band.right) / 2.0)
     if band.left + gap / 2.0 <= label.left and label.right + gap / 2.0 <= band.right {
       return (wording, label)

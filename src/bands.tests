@@ -3,7 +3,8 @@ import ./samples { moment, table_of }
 // Returns each band's label and its length in minutes. Every character is 7 wide, and the gap is 8.
 fn row(place: Str, context: Context, start: Str, end: Str, length: F64) -> Text {
   scale = Scale { start: moment(start).micros(), end: moment(end).micros(), length }
-  bands = bands_of(scale, table_of(place), context, 8.0, text => 7.0 * F64(text.size))
+  bands =
+    bands_of(scale, table_of(place), context, Locale.default(), 8.0, text => 7.0 * F64(text.size))
   bands.map(band => "{band.label?.text else "?"} ({(band.end - band.start) / 1m})").join(", ")
 }
 
@@ -58,7 +59,13 @@ test "whole days share a wording even if a shorter one is wider than a fuller on
 
   // Only Monday has room for the full wording, and only Monday has none for the next.
   widths = Map.of_pairs([("Monday 1 March 2027", 100.0), ("Mon 1 Mar 2027", 200.0)])
-  bands =
-    bands_of(scale, Offsets.utc(), :day, 8.0, text => widths.get(text) else (7.0 * F64(text.size)))
+  bands = bands_of(
+    scale,
+    Offsets.utc(),
+    :day,
+    Locale.default(),
+    8.0,
+    text => widths.get(text) else (7.0 * F64(text.size)),
+  )
   expect bands.filter_map(band => band.label?.text) == ["1 Mar 2027", "2 Mar 2027", "3 Mar 2027"]
 }

@@ -3,6 +3,7 @@ part fitting, proofs/told_apart
 
 import ./boundaries { is_tick }
 import ./grid { Grid }
+import ./locale { Locale }
 import ./offsets { Instant, Offsets }
 import ./repeats
 import ./scale { Scale, Tick, is_after, is_before, first_tick_after, last_tick_before }
@@ -24,7 +25,7 @@ pub BadWidth is Shown {
 }
 
 // One way to label an axis.
-pub data Style { grid: Grid, kind: Kind, wording: Wording, gap: F64 }
+pub data Style { grid: Grid, kind: Kind, wording: Wording, locale: read Locale, gap: F64 }
 
 // Says whether the measuring function really gave this width, and it can't be used.
 pub spec fn BadWidth.is_fair(self, gap: F64, measure: fn(Str) -> F64) -> Bool {
@@ -182,7 +183,7 @@ fn label_text(
   }
 
   wording: Wording = if style.wording == :terse and is_spelled_out { :short } else { style.wording }
-  text = tick_text(style.kind, wording, offsets.reading(at))
+  text = tick_text(style.kind, wording, style.locale, offsets.reading(at))
   match style.grid {
     :clock(_) => text + repeats.mark(offsets, at, wording)
     :dates(_) => text  // A day has only one tick.

@@ -1,14 +1,15 @@
-// Writes the text of labels, in English and on the 24-hour clock.
-import time { month_names }
-import ./calendar { Date, weekday_of }
+// Writes the text of labels, in the reader's language.
+import time
+import ./calendar { weekday_of }
 import ./grid { Grid, Reading, date_at, day, hour, millisecond, minute, second }
+import ./locale { Locale }
 import ./units { Context, Kind }
 
 // Fullest first. A day is "Monday 1 March", "Mon 1 Mar", "1 Mar" or "1". A terse label leaves out
 // the month, hour, minute or second that it shares with the label before it.
 pub type Wording = full | medium | short | terse
 
-pub fn tick_text(kind: Kind, wording: Wording, reading: Reading) -> Text {
+pub fn tick_text(kind: Kind, wording: Wording, locale: Locale, reading: Reading) -> Text {
   date = date_at(reading)
   clock = time.TimeOfDay.from_ms_since_midnight(reading.floor_mod(day) / millisecond)
   hours = clock.hour.zero_pad(2)
@@ -21,8 +22,9 @@ pub fn tick_text(kind: Kind, wording: Wording, reading: Reading) -> Text {
     :second => if is_terse { seconds } else { "{hours}{minutes}{seconds}" }
     :minute => if is_terse { minutes } else { "{hours}{minutes}" }
     :hour => if is_terse { hours } else { "{hours}{minutes}" }
-    :day | :week | :half_month => day_text(wording, reading)
-    :month => if wording == :full { month_name(date) } else { month_name(date)[..3] }
+    :day | :week | :half_month => day_text(wording, locale, reading)
+    :month if wording == :full => locale.long_month_ticks[date.month - 1]
+    :month => locale.short_month_ticks[date.month - 1]
     :year => "{date.year}"
   }
 }
@@ -40,25 +42,23 @@ pub fn shares_context(kind: Kind, one: Reading, other: Reading) -> Bool {
   context.period(one) == context.period(other)
 }
 
-pub fn band_text(context: Context, wording: Wording, reading: Reading) -> Text {
+pub fn band_text(context: Context, wording: Wording, locale: Locale, reading: Reading) -> Text {
   year = date_at(reading).year
   match context {
-    :day if wording == :terse => day_text(:short, reading)
-    :day => "{day_text(wording, reading)} {year}"
+    :day if wording == :terse => day_text(:short, locale, reading)
+    :day => "{day_text(wording, locale, reading)} {year}"
     :year => "{year}"
   }
 }
 
-fn day_text(wording: Wording, reading: Reading) -> Text {
+fn day_text(wording: Wording, locale: Locale, reading: Reading) -> Text {
   date = date_at(reading)
-  weekday = weekday_of(reading.floor_div(day)).title
-  month = month_name(date)
+  weekday = Int(weekday_of(reading.floor_div(day)))
+  month = date.month - 1
   match wording {
-    :full => "{weekday} {date.day} {month}"
-    :medium => "{weekday[..3]} {date.day} {month[..3]}"
-    :short => "{date.day} {month[..3]}"
+    :full => "{locale.long_weekdays[weekday]} {date.day} {locale.long_months[month]}"
+    :medium => "{locale.short_weekdays[weekday]} {date.day} {locale.short_months[month]}"
+    :short => "{date.day} {locale.short_months[month]}"
     :terse => "{date.day}"
   }
 }
-
-fn month_name(date: Date) -> Str { month_names[date.month - 1] }

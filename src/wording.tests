@@ -3,7 +3,7 @@ import ./samples { moment }
 fn reading(local: Str) -> Reading { moment("{local}Z").micros() }
 
 fn wordings(kind: Kind, local: Str) -> Text {
-  Wording.all.map(wording => tick_text(kind, wording, reading(local))).join(" / ")
+  Wording.all.map(wording => tick_text(kind, wording, Locale.default(), reading(local))).join(" / ")
 }
 
 test wordings {

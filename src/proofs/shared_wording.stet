@@ -7,6 +7,7 @@ proof fn same_wordings_suit(
   bands: [Band],
   offsets: Offsets,
   context: Context,
+  locale: Locale,
   gap: F64,
   measure: fn(Str) -> F64,
 ) {
@@ -16,20 +17,20 @@ proof fn same_wordings_suit(
   }
 
   claim every wording: Wording {
-    suits_whole_bands(bands, wording, offsets, context, gap, measure)
-      == suits_whole_bands(blank, wording, offsets, context, gap, measure)
+    suits_whole_bands(bands, wording, offsets, context, locale, gap, measure)
+      == suits_whole_bands(blank, wording, offsets, context, locale, gap, measure)
   }
 
   prove every i in 0..bands.size {
     every wording: Wording {
-      has_room(bands[i], wording, offsets, context, gap, measure)
-        == has_room(blank[i], wording, offsets, context, gap, measure)
+      has_room(bands[i], wording, offsets, context, locale, gap, measure)
+        == has_room(blank[i], wording, offsets, context, locale, gap, measure)
     }
   }
 
   prove every i in 0..bands.size {
-    has_a_say(bands[i], offsets, context, gap, measure)
-      == has_a_say(blank[i], offsets, context, gap, measure)
+    has_a_say(bands[i], offsets, context, locale, gap, measure)
+      == has_a_say(blank[i], offsets, context, locale, gap, measure)
   }
 }
 
@@ -38,27 +39,28 @@ proof fn is_shared(
   bands: [Band],
   offsets: Offsets,
   context: Context,
+  locale: Locale,
   gap: F64,
   measure: fn(Str) -> F64,
 ) {
   require every wording: Wording {
-    if suits_whole_bands(bands, wording, offsets, context, gap, measure) {
-      suits_whole_bands(bands, shared, offsets, context, gap, measure)
+    if suits_whole_bands(bands, wording, offsets, context, locale, gap, measure) {
+      suits_whole_bands(bands, shared, offsets, context, locale, gap, measure)
     }
   }
 
   require every band in bands {
-    if has_room(band, shared, offsets, context, gap, measure) {
-      band.label?.text == band_text(context, shared, offsets.reading(band.start.micros()))
+    if has_room(band, shared, offsets, context, locale, gap, measure) {
+      band.label?.text == band_text(context, shared, locale, offsets.reading(band.start.micros()))
     }
   }
 
-  claim share_a_wording(bands, offsets, context, gap, measure)
+  claim share_a_wording(bands, offsets, context, locale, gap, measure)
 
-  if suits_whole_bands(bands, shared, offsets, context, gap, measure) {
+  if suits_whole_bands(bands, shared, offsets, context, locale, gap, measure) {
     prove every band in bands {
-      if has_a_say(band, offsets, context, gap, measure) {
-        band.label?.text == band_text(context, shared, offsets.reading(band.start.micros()))
+      if has_a_say(band, offsets, context, locale, gap, measure) {
+        band.label?.text == band_text(context, shared, locale, offsets.reading(band.start.micros()))
       }
     }
   }

@@ -5,13 +5,21 @@ part of labels
 spec fn is_marked(text: [u8], offsets: Offsets, style: Style, at: Instant) -> Bool {
   opaque
   style.grid is :dates(_)
-    or is_worded(text, offsets, style.kind, style.wording, at)
-    or (style.wording == :terse and is_worded(text, offsets, style.kind, :short, at))
+    or is_worded(text, offsets, style, style.wording, at)
+    or (style.wording == :terse and is_worded(text, offsets, style, :short, at))
 }
 
-spec fn is_worded(text: [u8], offsets: Offsets, kind: Kind, wording: Wording, at: Instant) -> Bool {
+spec fn is_worded(
+  text: [u8],
+  offsets: Offsets,
+  style: Style,
+  wording: Wording,
+  at: Instant,
+) -> Bool {
   repeats.mark(offsets, at, wording) returns _
-    and text == tick_text(kind, wording, offsets.reading(at)) + repeats.mark(offsets, at, wording)
+    and text
+      == tick_text(style.kind, wording, style.locale, offsets.reading(at))
+        + repeats.mark(offsets, at, wording)
 }
 
 proof fn row_is_told_apart(row: [LabeledTick], offsets: Offsets, style: Style) {
@@ -55,13 +63,13 @@ proof fn showings_differ(
 
   reading = offsets.reading(one)
   if style.grid is :clock(_) and reading == offsets.reading(other) {
-    one_wording: Wording = if is_worded(one_text, offsets, style.kind, style.wording, one) {
+    one_wording: Wording = if is_worded(one_text, offsets, style, style.wording, one) {
       style.wording
     } else {
       :short
     }
 
-    other_wording: Wording = if is_worded(other_text, offsets, style.kind, style.wording, other) {
+    other_wording: Wording = if is_worded(other_text, offsets, style, style.wording, other) {
       style.wording
     } else {
       :short
@@ -71,10 +79,10 @@ proof fn showings_differ(
       offsets,
       one,
       one_wording,
-      tick_text(style.kind, one_wording, reading),
+      tick_text(style.kind, one_wording, style.locale, reading),
       other,
       other_wording,
-      tick_text(style.kind, other_wording, reading),
+      tick_text(style.kind, other_wording, style.locale, reading),
     )
   }
 }
