@@ -24,6 +24,7 @@ pub type OutsideTable = clocks.OutsideTable
 
 pub type Locale = locales.Locale
 pub type LocaleParts = locales.LocaleParts
+pub type DayPatterns = locales.DayPatterns
 pub type BadLocale = locales.BadLocale
 pub type LocalePart = locales.LocalePart
 pub type LocaleProblem = locales.LocaleProblem

@@ -1,8 +1,15 @@
 // The reader's language and clock, and the checks that they have to pass.
 import time { month_names }
 import ./calendar { Weekday }
+import ./pattern { Pattern }
+import ./wording { Wording }
 
-// What a locale is made from. The defaults are English.
+// A pattern for each wording. In a pattern, %A and %a are the long and short weekday, %B and %b the
+// long and short month, %e the day, %d and %m the day and month in two digits, %Y the year and %% a
+// percent sign. All else is copied.
+pub data DayPatterns { full: Text, medium: Text, short: Text, terse: Text }
+
+// What a locale is made from. The defaults are English, day first.
 pub data LocaleParts {
   // Months are listed from January, and weekdays from Monday.
   long_months: List<Text> = month_names.map(name => "{name}"),
@@ -13,6 +20,21 @@ pub data LocaleParts {
   // month ticks use the ones above.
   long_month_ticks: List<Text>? = none,
   short_month_ticks: List<Text>? = none,
+  // Week and half-month ticks use these too. A terse row spells ticks out with the short one.
+  day_ticks: DayPatterns = DayPatterns {
+    full: "%A %e %B",
+    medium: "%a %e %b",
+    short: "%e %b",
+    terse: "%e",
+  },
+  day_bands: DayPatterns = DayPatterns {
+    full: "%A %e %B %Y",
+    medium: "%a %e %b %Y",
+    short: "%e %b %Y",
+    terse: "%e %b",
+  },
+  // The pattern for year ticks and year bands.
+  year: Text = "%Y",
 }
 
 // Each is a field of `LocaleParts`.
@@ -23,28 +45,50 @@ pub type LocalePart =
   | short_weekdays
   | long_month_ticks
   | short_month_ticks
+  | day_ticks(Wording)
+  | day_bands(Wording)
+  | year
 
 pub type LocaleProblem =
   | wrong_count(Int, Int)  // How many names the list has, and how many it needs.
   | empty_name
   | repeated_name(Text)
+  | bad_percent(Text)  // The % and the character after it, if there is one.
+  | no_day
+  | no_month
+  | no_year
+  | other_than_year
 
 pub data BadLocale { part: LocalePart, problem: LocaleProblem }
 
 pub BadLocale is Shown {
   fn text(self) -> Text {
+    part = match @part {
+      :day_ticks(wording) => "day_ticks.{wording}"
+      :day_bands(wording) => "day_bands.{wording}"
+      else => "{@part}"
+    }
+
     why = match @problem {
       :wrong_count(found, needed) => "must have {needed} names, but has {found}"
       :empty_name => "has an empty name"
       :repeated_name(name) => "has the name \"{name}\" twice"
+      :bad_percent(text) => "has \"{text}\", but a % must be followed by one of AaBbedmY%"
+      :no_day => "must have the day, as %e or %d"
+      :no_month => "must have the month, as %B, %b or %m"
+      :no_year => "must have the year, as %Y"
+      :other_than_year => "must have no field but %Y"
     }
 
-    "the locale's {@part} {why}"
+    "the locale's {part} {why}"
   }
 }
 
 type Months = List<Text> where it.size == 12
 type Weekdays = List<Text> where it.size == 7
+
+// These are in the order of the wordings.
+type Patterns = List<Pattern> where it.size == 4
 
 // A checked locale. Make it once, and use it for any number of axes.
 pub type Locale {
@@ -54,6 +98,9 @@ pub type Locale {
   internal readonly short_weekdays: Weekdays,
   internal readonly long_month_ticks: Months,
   internal readonly short_month_ticks: Months,
+  internal readonly day_ticks: Patterns,
+  internal readonly day_bands: Patterns,
+  internal readonly year: Pattern,
 }
 
 // Callers can compare two sets of options.
@@ -75,6 +122,9 @@ pub fn Locale.new(parts: LocaleParts) -> Locale fails BadLocale {
       parts.short_month_ticks else parts.short_months,
       12,
     ),
+    day_ticks: check_days(parts.day_ticks, wording => :day_ticks(wording)),
+    day_bands: check_days(parts.day_bands, wording => :day_bands(wording)),
+    year: check_year(parts.year),
   }
 }
 
@@ -98,4 +148,37 @@ fn check_names(part: LocalePart, names: [Text], count: Int) -> List<Text> fails 
   }
 
   copy names
+}
+
+fn check_days(patterns: DayPatterns, part_for: fn(Wording) -> LocalePart) -> Patterns
+    fails BadLocale {
+  [
+    check_day(part_for(:full), patterns.full),
+    check_day(part_for(:medium), patterns.medium),
+    check_day(part_for(:short), patterns.short),
+    check_day(part_for(:terse), patterns.terse),
+  ]
+}
+
+fn check_day(part: LocalePart, text: Str) -> Pattern fails BadLocale {
+  day = check_pattern(part, text)
+  if not day.has_day() { fail BadLocale { part, problem: :no_day } }
+
+  // A terse tick takes its month from a tick that's spelled out.
+  if not day.has_month() and part != :day_ticks(:terse) {
+    fail BadLocale { part, problem: :no_month }
+  }
+
+  day
+}
+
+fn check_year(text: Str) -> Pattern fails BadLocale {
+  year = check_pattern(:year, text)
+  if not year.has_year() { fail BadLocale { part: :year, problem: :no_year } }
+  if year.has_other_than_year() { fail BadLocale { part: :year, problem: :other_than_year } }
+  year
+}
+
+fn check_pattern(part: LocalePart, text: Str) -> Pattern fails BadLocale {
+  Pattern.parse(text) catch bad { fail BadLocale { part, problem: :bad_percent(bad.text) } }
 }

@@ -3,10 +3,11 @@ import time
 import ./calendar { weekday_of }
 import ./grid { Grid, Reading, date_at, day, hour, millisecond, minute, second }
 import ./locale { Locale }
+import ./pattern { Pattern }
 import ./units { Context, Kind }
 
-// Fullest first. A day is "Monday 1 March", "Mon 1 Mar", "1 Mar" or "1". A terse label leaves out
-// the month, hour, minute or second that it shares with the label before it.
+// Fullest first. By default, a day is "Monday 1 March", "Mon 1 Mar", "1 Mar" or "1". A terse label
+// leaves out the month, hour, minute or second that it shares with the label before it.
 pub type Wording = full | medium | short | terse
 
 pub fn tick_text(kind: Kind, wording: Wording, locale: Locale, reading: Reading) -> Text {
@@ -22,10 +23,10 @@ pub fn tick_text(kind: Kind, wording: Wording, locale: Locale, reading: Reading)
     :second => if is_terse { seconds } else { "{hours}{minutes}{seconds}" }
     :minute => if is_terse { minutes } else { "{hours}{minutes}" }
     :hour => if is_terse { hours } else { "{hours}{minutes}" }
-    :day | :week | :half_month => day_text(wording, locale, reading)
+    :day | :week | :half_month => date_text(locale.day_ticks[Int(wording)], locale, reading)
     :month if wording == :full => locale.long_month_ticks[date.month - 1]
     :month => locale.short_month_ticks[date.month - 1]
-    :year => "{date.year}"
+    :year => date_text(locale.year, locale, reading)
   }
 }
 
@@ -43,22 +44,29 @@ pub fn shares_context(kind: Kind, one: Reading, other: Reading) -> Bool {
 }
 
 pub fn band_text(context: Context, wording: Wording, locale: Locale, reading: Reading) -> Text {
-  year = date_at(reading).year
   match context {
-    :day if wording == :terse => day_text(:short, locale, reading)
-    :day => "{day_text(wording, locale, reading)} {year}"
-    :year => "{year}"
+    :day => date_text(locale.day_bands[Int(wording)], locale, reading)
+    :year => date_text(locale.year, locale, reading)
   }
 }
 
-fn day_text(wording: Wording, locale: Locale, reading: Reading) -> Text {
+fn date_text(pattern: Pattern, locale: Locale, reading: Reading) -> Text {
   date = date_at(reading)
   weekday = Int(weekday_of(reading.floor_div(day)))
-  month = date.month - 1
-  match wording {
-    :full => "{locale.long_weekdays[weekday]} {date.day} {locale.long_months[month]}"
-    :medium => "{locale.short_weekdays[weekday]} {date.day} {locale.short_months[month]}"
-    :short => "{date.day} {locale.short_months[month]}"
-    :terse => "{date.day}"
+  var text = ""
+  for piece in pattern.pieces {
+    match piece {
+      :copied(copied) => text.add(copied)
+      :field(:long_weekday) => text.add(locale.long_weekdays[weekday])
+      :field(:short_weekday) => text.add(locale.short_weekdays[weekday])
+      :field(:long_month) => text.add(locale.long_months[date.month - 1])
+      :field(:short_month) => text.add(locale.short_months[date.month - 1])
+      :field(:two_digit_month) => text.add(date.month.zero_pad(2))
+      :field(:day) => text.add_int(date.day)
+      :field(:two_digit_day) => text.add(date.day.zero_pad(2))
+      :field(:year) => text.add_int(date.year)
+    }
   }
+
+  text
 }

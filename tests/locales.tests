@@ -1,5 +1,5 @@
 // Axes in other languages, and the locales that are refused.
-import ticks { Axis, BadLocale, Locale, LocaleParts, Offsets, Options }
+import ticks { Axis, BadLocale, DayPatterns, Locale, LocaleParts, Offsets, Options }
 import ../src/samples { moment }
 
 fn seven_each(text: Str) -> F64 { 7.0 * F64(text.char_count()) }
@@ -18,6 +18,76 @@ fn days(parts: LocaleParts, start: Str, end: Str, length: F64) -> Axis {
 
 fn Axis.texts(self) -> Text { @labeled.map(each => each.label.text).join(" | ") }
 
+fn Axis.band_texts(self) -> Text { @bands.map(band => band.label?.text else "?").join(" | ") }
+
+fn patterns(full: Str, medium: Str, short: Str, terse: Str) -> DayPatterns {
+  DayPatterns { full, medium, short, terse }
+}
+
+fn german() -> LocaleParts {
+  LocaleParts {
+    long_months: names("Januar Februar März April Mai Juni")
+      + names("Juli August September Oktober November Dezember"),
+    short_months: names("Jan Feb Mär Apr Mai Jun Jul Aug Sep Okt Nov Dez"),
+    long_weekdays: names("Montag Dienstag Mittwoch Donnerstag Freitag Samstag Sonntag"),
+    short_weekdays: names("Mo Di Mi Do Fr Sa So"),
+    day_ticks: patterns("%A, %e. %B", "%a, %e. %b", "%e. %b", "%e."),
+    day_bands: patterns("%A, %e. %B %Y", "%a, %e. %b %Y", "%d.%m.%Y", "%d.%m."),
+  }
+}
+
+test "German ticks are fitted by their own text" {
+  expect days(german(), "03-29", "04-02", 200.0).texts() == "29. Mär | 30. | 31. | 1. Apr | 2."
+  expect days(german(), "03-29", "04-02", 160.0).texts() == "Mo, 29. Mär | Do, 1. Apr"
+  expect days(LocaleParts {}, "03-29", "04-02", 160.0).labeled.size == 5
+}
+
+fn german_bands(length: F64) -> Text { days(german(), "03-01", "03-03", length).band_texts() }
+
+test german_bands {
+  330.0 => "Montag, 1. März 2027 | Dienstag, 2. März 2027"
+  200.0 => "01.03.2027 | 02.03.2027"
+  150.0 => "01.03. | 02.03."
+}
+
+fn chinese() -> LocaleParts {
+  months = List.filled_by(12, i => "{i + 1}月")
+  LocaleParts {
+    long_months: months,
+    short_months: months,
+    day_bands: patterns("%Y年%B%e日", "%Y年%b%e日", "%b%e日", "%m/%d"),
+    year: "%Y年",
+  }
+}
+
+fn two_years(parts: LocaleParts, length: F64) -> Axis {
+  axis_of(parts, moment("2026-01-01T00:00:00Z"), moment("2028-01-01T00:00:00Z"), length)
+}
+
+test "the year's pattern is for both ticks and bands" {
+  expect two_years(chinese(), 100.0).texts() == "1月 | 7月 | 1月 | 7月 | 1月"
+  expect two_years(chinese(), 100.0).band_texts() == "2026年 | 2027年"
+  expect two_years(chinese(), 80.0).texts() == "2026年 | 2028年"
+}
+
+test "a percent sign is written for %%, and one in a name is copied" {
+  expect days(LocaleParts { year: "%Y%%" }, "03-01", "03-15", 180.0).band_texts() == "2027%"
+
+  parts = LocaleParts {
+    long_months: List.filled_by(12, i => "%d{i + 1}"),
+    day_ticks: patterns("%%%e%%B%B", "%e %b", "%e %b", "%e"),
+  }
+
+  expect days(parts, "03-01", "03-15", 180.0).texts() == "%1%B%d3 | %8%B%d3 | %15%B%d3"
+}
+
+test "wordings are tried in their order, even if a later one is wider" {
+  rising = patterns("%e/%m", "%e %b", "%a %e %b", "%A %e %B")
+  parts = LocaleParts { day_ticks: rising, day_bands: rising }
+  expect days(parts, "03-01", "03-15", 180.0).texts() == "1/03 | 8/03 | 15/03"
+  expect days(parts, "03-01", "03-03", 330.0).band_texts() == "1/03 | 2/03"
+}
+
 fn polish() -> LocaleParts {
   short = names("sty lut mar kwi maj cze lip sie wrz paź lis gru")
   LocaleParts {
@@ -27,12 +97,14 @@ fn polish() -> LocaleParts {
     long_month_ticks: names("styczeń luty marzec kwiecień maj czerwiec")
       + names("lipiec sierpień wrzesień październik listopad grudzień"),
     short_month_ticks: short,
+    day_ticks: patterns("%e %B", "%e %b", "%e %b", "%e"),
   }
 }
 
 test "Polish month ticks have names of their own" {
   expect days(polish(), "02-01", "04-01", 120.0).texts() == "luty | marzec | kwiecień"
   expect days(polish(), "02-01", "04-01", 100.0).texts() == "lut | mar | kwi"
+  expect days(polish(), "03-01", "03-15", 180.0).texts() == "1 marca | 8 marca | 15 marca"
 }
 
 test "month ticks use the locale's ordinary names where they have none of their own" {
@@ -76,4 +148,29 @@ test "a bad list of names is refused" {
   expect Locale.new(LocaleParts {
     short_month_ticks: names("J F M A My Jn Jl Au S O N J"),
   }) fails BadLocale { part: :short_month_ticks, problem: :repeated_name("J") }
+}
+
+test "a bad day pattern is refused" {
+  usual = LocaleParts {}
+  expect refusal(LocaleParts { day_ticks: DayPatterns { ..usual.day_ticks, full: "%e %b %H" } })
+    == `the locale's day_ticks.full has "%H", but a % must be followed by one of AaBbedmY%`
+  expect Locale.new(LocaleParts {
+    day_ticks: DayPatterns { ..usual.day_ticks, full: "%e %b %" },
+  }) fails BadLocale { part: :day_ticks(:full), problem: :bad_percent("%") }
+
+  expect Locale.new(LocaleParts {
+    day_bands: DayPatterns { ..usual.day_bands, medium: "%e%b%年" },
+  }) fails BadLocale { part: :day_bands(:medium), problem: :bad_percent("%年") }
+
+  expect refusal(LocaleParts { day_ticks: DayPatterns { ..usual.day_ticks, terse: "%A" } })
+    == "the locale's day_ticks.terse must have the day, as %e or %d"
+  expect refusal(LocaleParts { day_ticks: DayPatterns { ..usual.day_ticks, short: "%e" } })
+    == "the locale's day_ticks.short must have the month, as %B, %b or %m"
+  expect refusal(LocaleParts { day_bands: DayPatterns { ..usual.day_bands, terse: "%e" } })
+    == "the locale's day_bands.terse must have the month, as %B, %b or %m"
+}
+
+test "a bad year pattern is refused" {
+  expect refusal(LocaleParts { year: "%b %Y" }) == "the locale's year must have no field but %Y"
+  expect refusal(LocaleParts { year: "%%Y" }) == "the locale's year must have the year, as %Y"
 }
