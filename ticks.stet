@@ -25,6 +25,8 @@ pub type OutsideTable = clocks.OutsideTable
 pub type Locale = locales.Locale
 pub type LocaleParts = locales.LocaleParts
 pub type DayPatterns = locales.DayPatterns
+pub type ClockStyle = locales.ClockStyle
+pub type HalfDays = locales.HalfDays
 pub type BadLocale = locales.BadLocale
 pub type LocalePart = locales.LocalePart
 pub type LocaleProblem = locales.LocaleProblem

@@ -170,14 +170,14 @@ fn label_text(
 ) -> Text {
   claim is_marked(result, offsets, style, at)
 
-  // A terse row spells out each tick that starts a new month, hour, minute or second. It spells out
-  // its first tick too, unless it's about to spell out the second, which would crowd it. The reader
-  // then counts back from the second, which only works if the clock didn't jump in between.
+  // A terse row spells out each tick that starts a new month, half day, hour, minute or second. It
+  // spells out its first tick too, unless it's about to spell out the second, which would crowd it.
+  // The reader then counts back from the second, which only works if the clock didn't jump in
+  // between.
   is_spelled_out = if before is some(previous) {
-    not continues(offsets, style.kind, previous, at)
+    not continues(offsets, style, previous, at)
   } else if after is some(following) {
-    continues(offsets, style.kind, at, following)
-      or not comes_next(offsets, style.grid, at, following)
+    continues(offsets, style, at, following) or not comes_next(offsets, style.grid, at, following)
   } else {
     true
   }
@@ -185,13 +185,13 @@ fn label_text(
   wording: Wording = if style.wording == :terse and is_spelled_out { :short } else { style.wording }
   text = tick_text(style.kind, wording, style.locale, offsets.reading(at))
   match style.grid {
-    :clock(_) => text + repeats.mark(offsets, at, wording)
+    :clock(_) => text + repeats.mark(offsets, at, wording, style.locale.clock)
     :dates(_) => text  // A day has only one tick.
   }
 }
 
-fn continues(offsets: Offsets, kind: Kind, one: Instant, other: Instant) -> Bool {
-  shares_context(kind, offsets.reading(one), offsets.reading(other))
+fn continues(offsets: Offsets, style: Style, one: Instant, other: Instant) -> Bool {
+  shares_context(style.kind, style.locale.clock, offsets.reading(one), offsets.reading(other))
 }
 
 // Says whether the clock shows the very next period at the other instant.

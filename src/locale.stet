@@ -9,7 +9,13 @@ import ./wording { Wording }
 // percent sign. All else is copied.
 pub data DayPatterns { full: Text, medium: Text, short: Text, terse: Text }
 
-// What a locale is made from. The defaults are English, day first.
+// The texts of a 12-hour clock, such as " AM" and " PM". They go directly after the time, or
+// directly before it, so they include any space.
+pub data HalfDays { before_noon: Text, from_noon: Text, is_before_time: Bool = false }
+
+pub type ClockStyle = twenty_four_hour | twelve_hour(HalfDays)
+
+// What a locale is made from. The defaults are English, day first, on the 24-hour clock.
 pub data LocaleParts {
   // Months are listed from January, and weekdays from Monday.
   long_months: List<Text> = month_names.map(name => "{name}"),
@@ -35,6 +41,20 @@ pub data LocaleParts {
   },
   // The pattern for year ticks and year bands.
   year: Text = "%Y",
+  clock: ClockStyle = :twenty_four_hour,
+}
+
+pub fn LocaleParts.us_english() -> LocaleParts {
+  LocaleParts {
+    day_ticks: DayPatterns { full: "%A, %B %e", medium: "%a, %b %e", short: "%b %e", terse: "%e" },
+    day_bands: DayPatterns {
+      full: "%A, %B %e, %Y",
+      medium: "%a, %b %e, %Y",
+      short: "%b %e, %Y",
+      terse: "%b %e",
+    },
+    clock: :twelve_hour(HalfDays { before_noon: " AM", from_noon: " PM" }),
+  }
 }
 
 // Each is a field of `LocaleParts`.
@@ -48,6 +68,7 @@ pub type LocalePart =
   | day_ticks(Wording)
   | day_bands(Wording)
   | year
+  | clock
 
 pub type LocaleProblem =
   | wrong_count(Int, Int)  // How many names the list has, and how many it needs.
@@ -58,6 +79,9 @@ pub type LocaleProblem =
   | no_month
   | no_year
   | other_than_year
+  | empty_text
+  | digit_in_text(Text)
+  | same_texts
 
 pub data BadLocale { part: LocalePart, problem: LocaleProblem }
 
@@ -78,6 +102,9 @@ pub BadLocale is Shown {
       :no_month => "must have the month, as %B, %b or %m"
       :no_year => "must have the year, as %Y"
       :other_than_year => "must have no field but %Y"
+      :empty_text => "has an empty text for before or after noon"
+      :digit_in_text(text) => "has a digit in its text \"{text}\""
+      :same_texts => "has the same text for before and after noon"
     }
 
     "the locale's {part} {why}"
@@ -101,6 +128,7 @@ pub type Locale {
   internal readonly day_ticks: Patterns,
   internal readonly day_bands: Patterns,
   internal readonly year: Pattern,
+  internal readonly clock: ClockStyle,
 }
 
 // Callers can compare two sets of options.
@@ -125,13 +153,18 @@ pub fn Locale.new(parts: LocaleParts) -> Locale fails BadLocale {
     day_ticks: check_days(parts.day_ticks, wording => :day_ticks(wording)),
     day_bands: check_days(parts.day_bands, wording => :day_bands(wording)),
     year: check_year(parts.year),
+    clock: check_clock(parts.clock),
   }
 }
 
 const default_locale: Locale = ready_made(LocaleParts {})
+const us_locale: Locale = ready_made(LocaleParts.us_english())
 
 // English, day first, on the 24-hour clock.
 pub fn Locale.default() -> Locale { default_locale }
+
+// English, month first, on the 12-hour clock.
+pub fn Locale.us_english() -> Locale { us_locale }
 
 fn ready_made(parts: LocaleParts) -> Locale {
   Locale.new(parts) catch _ { panic("a ready-made locale passes the checks") }
@@ -181,4 +214,24 @@ fn check_year(text: Str) -> Pattern fails BadLocale {
 
 fn check_pattern(part: LocalePart, text: Str) -> Pattern fails BadLocale {
   Pattern.parse(text) catch bad { fail BadLocale { part, problem: :bad_percent(bad.text) } }
+}
+
+fn check_clock(clock: ClockStyle) -> ClockStyle fails BadLocale {
+  :twelve_hour(halves) = clock else return clock
+  check_half_day(halves.before_noon)
+  check_half_day(halves.from_noon)
+  if halves.before_noon == halves.from_noon {
+    fail BadLocale { part: :clock, problem: :same_texts }
+  }
+
+  clock
+}
+
+fn check_half_day(text: Str) fails BadLocale {
+  if text.is_empty() { fail BadLocale { part: :clock, problem: :empty_text } }
+
+  // A digit would run into the time.
+  if text.bytes.any(byte => byte.is_digit()) {
+    fail BadLocale { part: :clock, problem: :digit_in_text(text) }
+  }
 }

@@ -2,6 +2,7 @@
 part proofs/marks
 
 import ./grid { day, hour, minute, second }
+import ./locale { ClockStyle }
 import ./offsets { Instant, NearInstant, Offsets, Shift }
 import ./wording { Wording }
 
@@ -9,9 +10,9 @@ const letters: Str = "ABCDEFGHIJKLMNOPQRSTUVWXYZ"
 
 // Returns what to write after a time of day, which is nothing unless the clock shows that time more
 // than once. A full mark is the offset's name, as in "01:30 EDT", and a short one is a letter, as
-// in "01:30A". If those wouldn't tell the showings apart, it's the offset itself, which always
-// does.
-pub fn mark(offsets: Offsets, at: Instant, wording: Wording) -> Text {
+// in "01:30A", or a number on the 12-hour clock, where "1A" would be read as 1 AM. If those
+// wouldn't tell the showings apart, it's the offset itself, which always does.
+pub fn mark(offsets: Offsets, at: Instant, wording: Wording, clock: ClockStyle) -> Text {
   all = showings(offsets, at)
   if all.size == 1 { return "" }
 
@@ -21,7 +22,9 @@ pub fn mark(offsets: Offsets, at: Instant, wording: Wording) -> Text {
       if names.size == all.size and not names.has("") { return " {offsets.name_at(at)}" }
     }
     :short | :terse => {
-      if all.size <= letters.size { return "{Char(letters[all.count(each => each < at)])}" }
+      earlier = all.count(each => each < at)
+      if clock is :twelve_hour(_) { return "#{earlier + 1}" }
+      if all.size <= letters.size { return "{Char(letters[earlier])}" }
     }
   }
 

@@ -1,9 +1,12 @@
+import ./locale { LocaleParts }
 import ./offsets { Change, Offset }
 import ./samples { moment, table_of }
 
 fn marks(place: Str, at: Str) -> Text {
   offsets = table_of(place)
-  "{mark(offsets, moment(at).micros(), :full)}|{mark(offsets, moment(at).micros(), :terse)}"
+  [Wording.full, :terse]
+    .map(wording => mark(offsets, moment(at).micros(), wording, :twenty_four_hour))
+    .join("|")
 }
 
 test marks {
@@ -28,6 +31,7 @@ test "an offset is written as exactly as it needs" {
 test "a time that's shown many times has a different mark each time" {
   count = each(2, 3, 26, 27)
   wording = each(Wording.all)
+  clock = each(ClockStyle.twenty_four_hour, LocaleParts.us_english().clock)
 
   // The clock goes back a minute once a minute, and the first offset has no name.
   changes = List.filled_by(count - 1, i => Change {
@@ -36,6 +40,9 @@ test "a time that's shown many times has a different mark each time" {
   })
 
   offsets = Offsets.new(Offset { from_utc: 0s }, changes)
-  all = Set.of(List.filled_by(count, i => mark(offsets, i * minute, wording)))
+  all = Set.of(List.filled_by(count, i => mark(offsets, i * minute, wording, clock)))
   expect all.size == count and all.all(text => not text.is_blank())
+  if clock is :twelve_hour(_) and wording is :short | :terse {
+    expect all.keys() == List.filled_by(count, i => "#{i + 1}")
+  }
 }

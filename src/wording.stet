@@ -1,41 +1,58 @@
-// Writes the text of labels, in the reader's language.
+// Writes the text of labels, in the reader's language and clock.
 import time
 import ./calendar { weekday_of }
 import ./grid { Grid, Reading, date_at, day, hour, millisecond, minute, second }
-import ./locale { Locale }
+import ./locale { ClockStyle, Locale }
 import ./pattern { Pattern }
 import ./units { Context, Kind }
 
 // Fullest first. By default, a day is "Monday 1 March", "Mon 1 Mar", "1 Mar" or "1". A terse label
-// leaves out the month, hour, minute or second that it shares with the label before it.
+// leaves out the month, half day, hour, minute or second that it shares with the label before it.
 pub type Wording = full | medium | short | terse
 
 pub fn tick_text(kind: Kind, wording: Wording, locale: Locale, reading: Reading) -> Text {
-  date = date_at(reading)
-  clock = time.TimeOfDay.from_ms_since_midnight(reading.floor_mod(day) / millisecond)
-  hours = clock.hour.zero_pad(2)
-  minutes = ":{clock.minute.zero_pad(2)}"
-  seconds = ":{clock.second.zero_pad(2)}"
-  fraction = ".{clock.ms.zero_pad(3)}"
-  is_terse = wording == :terse
   match kind {
-    :millisecond => if is_terse { fraction } else { "{hours}{minutes}{seconds}{fraction}" }
-    :second => if is_terse { seconds } else { "{hours}{minutes}{seconds}" }
-    :minute => if is_terse { minutes } else { "{hours}{minutes}" }
-    :hour => if is_terse { hours } else { "{hours}{minutes}" }
+    :millisecond | :second | :minute | :hour => time_text(kind, wording, locale.clock, reading)
     :day | :week | :half_month => date_text(locale.day_ticks[Int(wording)], locale, reading)
-    :month if wording == :full => locale.long_month_ticks[date.month - 1]
-    :month => locale.short_month_ticks[date.month - 1]
+    :month if wording == :full => locale.long_month_ticks[date_at(reading).month - 1]
+    :month => locale.short_month_ticks[date_at(reading).month - 1]
     :year => date_text(locale.year, locale, reading)
   }
 }
 
+fn time_text(kind: Kind, wording: Wording, clock: ClockStyle, reading: Reading) -> Text {
+  shown = time.TimeOfDay.from_ms_since_midnight(reading.floor_mod(day) / millisecond)
+  hours = match clock {
+    :twenty_four_hour => shown.hour.zero_pad(2)
+    :twelve_hour(_) => "{(shown.hour + 11) % 12 + 1}"
+  }
+
+  minutes = ":{shown.minute.zero_pad(2)}"
+  seconds = ":{shown.second.zero_pad(2)}"
+  fraction = ".{shown.ms.zero_pad(3)}"
+  is_terse = wording == :terse
+  digits = match kind {
+    :millisecond => if is_terse { fraction } else { "{hours}{minutes}{seconds}{fraction}" }
+    :second => if is_terse { seconds } else { "{hours}{minutes}{seconds}" }
+    :minute => if is_terse { minutes } else { "{hours}{minutes}" }
+    else => if is_terse or clock is :twelve_hour(_) { hours } else { "{hours}{minutes}" }
+  }
+
+  if clock is :twelve_hour(halves) and not is_terse {
+    half = if shown.hour < 12 { halves.before_noon } else { halves.from_noon }
+    return if halves.is_before_time { half + digits } else { digits + half }
+  }
+
+  digits
+}
+
 // Says whether a terse label leaves out the same thing at both readings.
-pub fn shares_context(kind: Kind, one: Reading, other: Reading) -> Bool {
+pub fn shares_context(kind: Kind, clock: ClockStyle, one: Reading, other: Reading) -> Bool {
   context: Grid = match kind {
     :millisecond => :clock(second)
     :second => :clock(minute)
     :minute => :clock(hour)
+    :hour if clock is :twelve_hour(_) => :clock(12 * hour)
     :day | :week | :half_month => :dates(:months(1))
     :hour | :month | :year => return true  // These leave out only what the bands say.
   }

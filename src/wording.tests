@@ -17,8 +17,22 @@ test wordings {
   :year, "0800-01-01T00:00:00"            => "800 / 800 / 800 / 800"
 }
 
+fn us_wordings(kind: Kind, time_of_day: Str) -> Text {
+  at = reading("1969-12-31T{time_of_day}")
+  Wording.all.map(wording => tick_text(kind, wording, Locale.us_english(), at)).join(" / ")
+}
+
+test us_wordings {
+  :millisecond, "13:05:07.250" => "1:05:07.250 PM / 1:05:07.250 PM / 1:05:07.250 PM / .250"
+  :second, "11:59:59"          => "11:59:59 AM / 11:59:59 AM / 11:59:59 AM / :59"
+  :minute, "00:15:00"          => "12:15 AM / 12:15 AM / 12:15 AM / :15"
+  :hour, "12:00:00"            => "12 PM / 12 PM / 12 PM / 12"
+  :hour, "23:00:00"            => "11 PM / 11 PM / 11 PM / 11"
+  :day, "00:00:00"             => "Wednesday, December 31 / Wed, Dec 31 / Dec 31 / 31"
+}
+
 fn shares(kind: Kind, one: Str, other: Str) -> Bool {
-  shares_context(kind, reading("2027-{one}"), reading("2027-{other}"))
+  shares_context(kind, :twenty_four_hour, reading("2027-{one}"), reading("2027-{other}"))
 }
 
 test shares {

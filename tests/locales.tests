@@ -1,6 +1,6 @@
-// Axes in other languages, and the locales that are refused.
-import ticks { Axis, BadLocale, DayPatterns, Locale, LocaleParts, Offsets, Options }
-import ../src/samples { moment }
+// Axes in other languages and on the 12-hour clock, and the locales that are refused.
+import ticks { Axis, BadLocale, DayPatterns, HalfDays, Locale, LocaleParts, Offsets, Options }
+import ../src/samples { moment, table_of }
 
 fn seven_each(text: Str) -> F64 { 7.0 * F64(text.char_count()) }
 
@@ -19,6 +19,56 @@ fn days(parts: LocaleParts, start: Str, end: Str, length: F64) -> Axis {
 fn Axis.texts(self) -> Text { @labeled.map(each => each.label.text).join(" | ") }
 
 fn Axis.band_texts(self) -> Text { @bands.map(band => band.label?.text else "?").join(" | ") }
+
+fn march_first(parts: LocaleParts, from: Str, span: Duration, length: F64) -> Axis {
+  start = moment("2027-03-01T{from}Z")
+  axis_of(parts, start, start + span, length)
+}
+
+fn autumn_night(length: F64) -> Axis {
+  start = moment("2027-11-07T00:00:00-04:00")
+  options = Options { locale: Locale.us_english() }
+  ticks.choose(start, start + 3h, length, table_of("America/New_York"), seven_each, options)
+    else panic("nothing fits")
+}
+
+test "on the 12-hour clock, a repeated time's mark comes last, and is a number when it's short" {
+  expect autumn_night(225.0).texts() == "12 AM | 1 AM EDT | 1 AM EST | 2 AM"
+  expect autumn_night(225.0).band_texts() == "Sunday, November 7, 2027"
+  expect autumn_night(160.0).texts() == "12 AM | 1 AM#1 | 1 AM#2 | 2 AM"
+  expect autumn_night(160.0).band_texts() == "Sun, Nov 7, 2027"
+  expect autumn_night(130.0).texts() == "12 AM | 1#1 | 1#2 | 2"
+  expect autumn_night(360.0).texts()
+    == "12:00 AM | :30 | 1:00 AM#1 | :30#1 | :00#2 | :30#2 | 2:00 AM"
+}
+
+fn us_times(from: Str, span: Duration, length: F64) -> Text {
+  march_first(LocaleParts.us_english(), from, span, length).texts()
+}
+
+test us_times {
+  "06:00:00", 24h, 240.0 => "6 AM | 9 | 12 PM | 3 | 6 | 9 | 12 AM | 3 | 6"
+  "09:00:00", 21h, 240.0 => "9 | 12 PM | 3 | 6 | 9 | 12 AM | 3 | 6"
+  "11:45:00", 45m, 150.0 => ":45 | 12:00 PM | :15 | :30"
+  "13:05:00", 30s, 160.0 => "1:05:00 PM | 1:05:15 PM | 1:05:30 PM"
+  "00:00:00", 2ms, 150.0 => "12:00:00.000 AM | .001 | .002"
+}
+
+test "US English puts the month first, and leaves the week's start alone" {
+  us = LocaleParts.us_english()
+  expect march_first(us, "06:00:00", 24h, 240.0).band_texts() == "Monday, March 1, 2027 | Mar 2"
+  expect days(us, "03-29", "04-02", 160.0).texts() == "Mar 29 | 30 | 31 | Apr 1 | 2"
+  expect days(us, "03-29", "04-02", 160.0).band_texts() == "2027"
+  expect days(us, "03-01", "03-22", 260.0).texts()
+    == "Mon, Mar 1 | Mon, Mar 8 | Mon, Mar 15 | Mon, Mar 22"
+}
+
+test "one part of US English can be changed" {
+  parts = LocaleParts { ..LocaleParts.us_english(), clock: :twenty_four_hour }
+  axis = march_first(parts, "11:45:00", 45m, 150.0)
+  expect axis.texts() == "11:45 | 12:00 | 12:15 | 12:30"
+  expect axis.band_texts() == "Mon, Mar 1, 2027"
+}
 
 fn patterns(full: Str, medium: Str, short: Str, terse: Str) -> DayPatterns {
   DayPatterns { full, medium, short, terse }
@@ -57,7 +107,14 @@ fn chinese() -> LocaleParts {
     short_months: months,
     day_bands: patterns("%Y年%B%e日", "%Y年%b%e日", "%b%e日", "%m/%d"),
     year: "%Y年",
+    clock: :twelve_hour(HalfDays { before_noon: "上午", from_noon: "下午", is_before_time: true }),
   }
+}
+
+test "the 12-hour texts can go before the time" {
+  axis = march_first(chinese(), "11:30:00", 1h, 130.0)
+  expect axis.texts() == "上午11:30 | 下午12:00 | 下午12:30"
+  expect axis.band_texts() == "2027年3月1日"
 }
 
 fn two_years(parts: LocaleParts, length: F64) -> Axis {
@@ -173,4 +230,18 @@ test "a bad day pattern is refused" {
 test "a bad year pattern is refused" {
   expect refusal(LocaleParts { year: "%b %Y" }) == "the locale's year must have no field but %Y"
   expect refusal(LocaleParts { year: "%%Y" }) == "the locale's year must have the year, as %Y"
+}
+
+fn clock_refusal(before_noon: Str, from_noon: Str) -> Text {
+  refusal(LocaleParts { clock: :twelve_hour(HalfDays { before_noon, from_noon }) })
+}
+
+test clock_refusal {
+  "m", "m"      => "the locale's clock has the same text for before and after noon"
+  "", "p"       => "the locale's clock has an empty text for before or after noon"
+  "a", ""       => "the locale's clock has an empty text for before or after noon"
+  " AM", " +12" => `the locale's clock has a digit in its text " +12"`
+  "0", "p"      => `the locale's clock has a digit in its text "0"`
+  "a", "p9"     => `the locale's clock has a digit in its text "p9"`
+  "٠", "١٢"     => "accepted"
 }

@@ -4,6 +4,7 @@ part of repeats
 // A terse row spells out some of its labels, so two short marks may follow different texts.
 pub proof fn marks_differ(
   offsets: Offsets,
+  clock: ClockStyle,
   one: Instant,
   one_wording: Wording,
   one_text: [u8],
@@ -14,8 +15,8 @@ pub proof fn marks_differ(
   require one < other, offsets.reading(one) == offsets.reading(other)
   require (one_wording == other_wording and one_text == other_text)
     or (one_wording is :short | :terse and other_wording is :short | :terse)
-  claim one_text + mark(offsets, one, one_wording)
-    != other_text + mark(offsets, other, other_wording)
+  claim one_text + mark(offsets, one, one_wording, clock)
+    != other_text + mark(offsets, other, other_wording, clock)
 
   // Both marks come from one list of showings, so they're both names, both letters or both offsets.
   all = showings(offsets, one)

@@ -16,10 +16,10 @@ spec fn is_worded(
   wording: Wording,
   at: Instant,
 ) -> Bool {
-  repeats.mark(offsets, at, wording) returns _
+  repeats.mark(offsets, at, wording, style.locale.clock) returns _
     and text
       == tick_text(style.kind, wording, style.locale, offsets.reading(at))
-        + repeats.mark(offsets, at, wording)
+        + repeats.mark(offsets, at, wording, style.locale.clock)
 }
 
 proof fn row_is_told_apart(row: [LabeledTick], offsets: Offsets, style: Style) {
@@ -77,6 +77,7 @@ proof fn showings_differ(
 
     repeats.marks_differ(
       offsets,
+      style.locale.clock,
       one,
       one_wording,
       tick_text(style.kind, one_wording, style.locale, reading),
