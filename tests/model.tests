@@ -1,6 +1,6 @@
 // A slow, plain version of the package, written from SPEC.md and README.md. It uses std's calendar
 // and formats, and calls nothing of the package's. Times and offsets are in milliseconds.
-import ticks { Kind, Weekday, Wording }
+import ticks { DayPatterns, HalfDays, Kind, LocaleParts, Weekday, Wording }
 import time
 import zone
 
@@ -26,6 +26,31 @@ pub const units: List<Unit> =
 
 const wordings: List<Wording> = [:full, :medium, :short, :terse]
 
+// What's written when there's no locale. This gives every part, so that it checks the defaults.
+fn english() -> LocaleParts {
+  months = List.filled_by(12, i => Moment.from_ms(31 * i * day))
+  weekdays = List.filled_by(7, i => Moment.from_ms((4 + i) * day))
+  LocaleParts {
+    long_months: months.map(at => zone.format("%B", at)),
+    short_months: months.map(at => zone.format("%b", at)),
+    long_weekdays: weekdays.map(at => zone.format("%A", at)),
+    short_weekdays: weekdays.map(at => zone.format("%a", at)),
+    long_month_ticks: none,
+    short_month_ticks: none,
+    day_ticks: DayPatterns { full: "%A %e %B", medium: "%a %e %b", short: "%e %b", terse: "%e" },
+    day_bands: DayPatterns {
+      full: "%A %e %B %Y",
+      medium: "%a %e %b %Y",
+      short: "%e %b %Y",
+      terse: "%e %b",
+    },
+    year: "%Y",
+    clock: :twenty_four_hour,
+  }
+}
+
+const no_locale: LocaleParts = english()
+
 pub data Setting { offset: Int, name: Text = "" }
 
 // The changes are `(instant, new setting)`, in order of time.
@@ -38,12 +63,20 @@ pub data Scene {
   week_start: Weekday = :monday,
   first: Setting = Setting { offset: 0 },
   changes: List<(Int, Setting)> = [],
+  locale: LocaleParts? = none,
 }
 
 pub data Layout { unit: Unit, wording: Wording, labels: List<(Int, Text)> }
 
 // Characters differ in width, as in most fonts.
 pub fn measure(text: Str) -> F64 { F64(text.bytes.sum(byte => 3 + Int(byte) % 7)) }
+
+fn Scene.parts(self) -> read LocaleParts { @locale else no_locale }
+
+// Returns none on the 24-hour clock.
+pub fn Scene.halves(self) -> HalfDays? {
+  if @parts().clock is :twelve_hour(halves) { halves } else { none }
+}
 
 fn Scene.setting(self, at: Int) -> Setting {
   @changes.last_where(change => change.0 <= at)?.1 else @first
@@ -176,12 +209,13 @@ fn Scene.label(self, unit: Unit, wording: Wording, instants: [Int], i: Int) -> T
   }
 
   at = instants[i]
-  text = @written(pattern(kind, used), at)
+  text = @tick_text(kind, used, at)
   showings =
     @offsets().map(offset => @reading(at) - offset).filter(each => @reading(each) == @reading(at))
   if not is_time_of_day(kind) or showings.size == 1 { return text }
   if used is :short | :terse {
-    return "{text}{Char(u8(65 + showings.count(each => each < at)))}"
+    number = showings.count(each => each <= at)
+    return if @halves() is none { "{text}{Char(u8(64 + number))}" } else { "{text}#{number}" }
   }
 
   names = showings.map(each => @setting(each).name)
@@ -192,6 +226,47 @@ fn Scene.label(self, unit: Unit, wording: Wording, instants: [Int], i: Int) -> T
   offset = @reading(at) - at
   clock = zone.format("%-H:%M:%S", Moment.from_ms(offset.abs()))
   "{text} UTC{if offset < 0 { "-" } else { "+" }}{clock.trim_suffix(":00").trim_suffix(":00")}"
+}
+
+fn Scene.tick_text(self, kind: Kind, wording: Wording, at: Int) -> Text {
+  parts = @parts()
+  month = date_at(@reading(at)).month - 1
+  match kind {
+    :day | :week | :half_month => return @filled(in_order(parts.day_ticks)[Int(wording)], at)
+    :month if wording == :full => return (parts.long_month_ticks else parts.long_months)[month]
+    :month => return (parts.short_month_ticks else parts.short_months)[month]
+    :year => return @filled(parts.year, at)
+    else => {}
+  }
+
+  halves = @halves() else return @written(time_format(kind, wording, false), at)
+  digits = @written(time_format(kind, wording, true), at)
+  if wording == :terse { return digits }
+  half = if @written("%p", at) == "AM" { halves.before_noon } else { halves.from_noon }
+  if halves.is_before_time { "{half}{digits}" } else { "{digits}{half}" }
+}
+
+fn in_order(patterns: DayPatterns) -> List<Text> {
+  [patterns.full, patterns.medium, patterns.short, patterns.terse]
+}
+
+// Writes one of the locale's patterns.
+fn Scene.filled(self, pattern: Str, at: Int) -> Text {
+  (plain, after) = pattern.cut('%')
+  rest = after else return plain
+  month = date_at(@reading(at)).month - 1
+  weekday = (@written("%u", at).to_int() else panic("%u is a number")) - 1
+  field: Text = match rest[0] {
+    'A' => @parts().long_weekdays[weekday]
+    'a' => @parts().short_weekdays[weekday]
+    'B' => @parts().long_months[month]
+    'b' => @parts().short_months[month]
+    'e' => @written("%-d", at)
+    'Y' => @written("%-Y", at)
+    else => @written("%{rest[..1]}", at)
+  }
+
+  "{plain}{field}{@filled(rest[1..], at)}"
 }
 
 // Says whether the clock skips a tick or goes back, on its way from one tick to the next.
@@ -209,6 +284,7 @@ fn Scene.context(self, kind: Kind, at: Int) -> Text {
     :millisecond => @written("%F %T", at)
     :second => @written("%F %H:%M", at)
     :minute => @written("%F %H", at)
+    :hour if @halves() is not none => @written("%F %p", at)
     :day | :week | :half_month => @written("%Y-%m", at)
     else => ""
   }
@@ -217,16 +293,16 @@ fn Scene.context(self, kind: Kind, at: Int) -> Text {
 // Returns the text of each band, given where each starts and ends.
 pub fn Scene.band_texts(self, kind: Kind, bands: [(Int, Int)]) -> List<Text?> {
   formats: List<Text> = if is_time_of_day(kind) {
-    ["%A %-d %B %-Y", "%a %-d %b %-Y", "%-d %b %-Y", "%-d %b"]
+    in_order(@parts().day_bands)
   } else {
-    ["%-Y"]
+    [@parts().year]
   }
 
   whole = bands.filter(band => @is_whole(band) and formats.any(format => @holds(band, format)))
   shared = formats.find_where(format => whole.all(band => @holds(band, format))) else 0
   bands.map(band => {
     format = try formats[shared..].first_where(format => @holds(band, format))
-    @written(format, band.0)
+    @filled(format, band.0)
   })
 }
 
@@ -237,7 +313,7 @@ fn Scene.is_whole(self, band: (Int, Int)) -> Bool {
 }
 
 fn Scene.holds(self, band: (Int, Int), format: Str) -> Bool {
-  @has_room(band.0, band.1, measure(@written(format, band.0)) + @gap)
+  @has_room(band.0, band.1, measure(@filled(format, band.0)) + @gap)
 }
 
 pub fn Scene.written(self, format: Str, at: Int) -> Text {
@@ -248,21 +324,18 @@ fn date_at(reading: Int) -> time.Date { time.date(Moment.from_ms(reading)) }
 
 pub fn is_time_of_day(kind: Kind) -> Bool { kind is :millisecond | :second | :minute | :hour }
 
-table pattern(kind: Kind, wording: Wording) -> Str {
-  :millisecond     | :terse  => ".%3f"
-  :millisecond     | _       => "%T.%3f"
-  :second          | :terse  => ":%S"
-  :second          | _       => "%T"
-  :minute          | :terse  => ":%M"
-  :hour            | :terse  => "%H"
-  :minute or :hour | _       => "%H:%M"
-  :month           | :full   => "%B"
-  :month           | _       => "%b"
-  :year            | _       => "%-Y"
-  _                | :full   => "%A %-d %B"
-  _                | :medium => "%a %-d %b"
-  _                | :short  => "%-d %b"
-  _                | :terse  => "%-d"
+table time_format(kind: Kind, wording: Wording, has_twelve_hours: Bool) -> Str {
+  :millisecond | :terse | _     => ".%3f"
+  :millisecond | _      | false => "%T.%3f"
+  :millisecond | _      | true  => "%-I:%M:%S.%3f"
+  :second      | :terse | _     => ":%S"
+  :second      | _      | false => "%T"
+  :second      | _      | true  => "%-I:%M:%S"
+  :minute      | :terse | _     => ":%M"
+  :minute      | _      | true  => "%-I:%M"
+  :hour        | :terse | false => "%H"
+  _            | _      | false => "%H:%M"
+  _            | _      | true  => "%-I"
 }
 
 pub fn longest_ms(kind: Kind) -> Int {

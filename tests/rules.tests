@@ -1,5 +1,7 @@
 // Checks the rules in NOTES.md on made-up clocks and on real ones, against the model.
-import ticks { Axis, Change, Offset, Offsets, Options, Weekday }
+import ticks {
+  Axis, Change, DayPatterns, HalfDays, Locale, LocaleParts, Offset, Offsets, Options, Weekday,
+}
 import tzdata
 import zone
 import ./model { Scene, Setting, measure }
@@ -14,12 +16,13 @@ fn lay_out(scene: Scene) -> Axis? {
   offsets = Offsets.new(offset_of(scene.first), changes)
   start = Moment.from_ms(scene.start)
   end = Moment.from_ms(scene.end)
-  options = Options {
+  var options = Options {
     gap: scene.gap,
     minor_spacing: scene.minor_spacing,
     week_start: scene.week_start,
   }
 
+  if scene.locale is some(parts) { options.locale = Locale.new(parts) }
   ticks.choose(start, end, scene.length, offsets, measure, options)
 }
 
@@ -41,6 +44,7 @@ fn check_rules(scene: Scene) {
   check_ticks(scene, axis)
   check_labels(scene, axis)
   check_reading(scene, axis)
+  check_noon(scene, axis)
   check_bands(scene, axis)
 }
 
@@ -82,17 +86,62 @@ fn check_reading(scene: Scene, axis: Axis) {
 
   shown = axis.labeled.map(each => scene.reading(each.tick.at.ms()))
   for i, each in axis.labeled {
-    if each.label.text[0].is_digit() { continue }
+    if starts_with_hour(scene, each.label.text) { continue }
     written = shown[i].floor_mod(left_out)
     understood = if i > 0 {
       shown[i - 1].floor_div(left_out) * left_out + written
     } else {
-      expect axis.labeled[1].label.text[0].is_digit()
+      expect starts_with_hour(scene, axis.labeled[1].label.text)
       (shown[1] - 1 - written).floor_div(left_out) * left_out + written
     }
 
     expect understood == shown[i]
   }
+}
+
+fn starts_with_hour(scene: Scene, text: Str) -> Bool {
+  text[0].is_digit() or (scene.halves() is some(halves) and stated_hours(halves, text) is not none)
+}
+
+// Someone who sees only the row has to know whether each tick is before noon. Where a label doesn't
+// say, it's the same as the label before. If there's none, they count back from the label after.
+fn check_noon(scene: Scene, axis: Axis) {
+  halves = scene.halves() else return
+  if not model.is_time_of_day(axis.unit.kind) { return }
+
+  texts = axis.labeled.map(each => each.label.text)
+  var is_before_noon = false
+  for i, each in axis.labeled {
+    if stated_hours(halves, texts[i]) is some(hours) {
+      is_before_noon = hours < 12
+    } else if i == 0 {
+      next = stated_hours(halves, texts[1]) else panic("neither of the first two labels says")
+
+      // The second label is on the hour, or on a whole minute or second within it.
+      is_on_hour = scene.reading(axis.labeled[1].tick.at.ms()) % 1h.ms() == 0
+      is_before_noon = (next - if is_on_hour { 1 } else { 0 }).floor_mod(24) < 12
+    }
+
+    expect is_before_noon == (scene.reading(each.tick.at.ms()).floor_mod(24h.ms()) < 12h.ms())
+  }
+}
+
+// Reads the hour, from 0 to 23, from a label that has one of the 12-hour texts.
+fn stated_hours(halves: HalfDays, text: Str) -> Int? {
+  digits = ascii_set("0123456789")
+  first = try text.bytes.find_in(digits)
+  hour = try text[first..text.bytes.skip(first, digits)].to_int()
+  if halves.is_before_time {
+    if text[..first] == halves.before_noon { return hour % 12 }
+    return if text[..first] == halves.from_noon { hour % 12 + 12 } else { none }
+  }
+
+  // If one text starts with the other, the longer is the one that's read.
+  after = text[text.bytes.skip(first, ascii_set("0123456789:."))..]
+  half = try [halves.before_noon, halves.from_noon]
+    .filter(each => after.starts_with(each))
+    .max_by(each => each.size)
+  hour % 12 + if half == halves.from_noon { 12 } else { 0 }
 }
 
 fn check_bands(scene: Scene, axis: Axis) {
@@ -162,6 +211,52 @@ fn Grain.setting(self, drawn: (OffsetSeconds, Name)) -> Setting {
   Setting { offset: drawn.0 * 1000 / @ms * @ms, name: drawn.1.written }
 }
 
+type Language = unset | us_english | text_first | uneven
+
+fn Language.parts(self) -> LocaleParts? {
+  match self {
+    :unset => none
+    :us_english => LocaleParts.us_english()
+    :text_first => LocaleParts {
+      long_months: uneven_names("月", 12),
+      short_month_ticks: uneven_names("м", 12),
+      day_bands: DayPatterns {
+        full: "%Y年%B%e日",
+        medium: "%Y年%b%e日",
+        short: "%b%e日",
+        terse: "%m/%d",
+      },
+      year: "%Y年",
+      clock: :twelve_hour(HalfDays {
+        before_noon: "上午",
+        from_noon: "下午",
+        is_before_time: true,
+      }),
+    }
+
+    // Later wordings are often wider, and one of the clock's texts starts with the other.
+    :uneven => LocaleParts {
+      short_months: uneven_names("é", 12),
+      long_weekdays: uneven_names("%a", 7),
+      short_weekdays: uneven_names("w", 7),
+      long_month_ticks: uneven_names("M", 12),
+      day_ticks: DayPatterns { full: "%A%e%b", medium: "%d%%%m", short: "%b %e %Y", terse: "%d%a" },
+      day_bands: DayPatterns {
+        full: "%A %e %b",
+        medium: "%a%d%B",
+        short: "%B %e %Y",
+        terse: "%b%e",
+      },
+      year: "%%%Y",
+      clock: :twelve_hour(HalfDays { before_noon: "a", from_noon: "ap" }),
+    }
+  }
+}
+
+fn uneven_names(filler: Str, count: Int) -> List<Text> {
+  List.filled_by(count, i => "{filler.repeat(i * 5 % 7)}{i}")
+}
+
 test "the rules hold on made-up clocks" (
   near: Start,
   digits: Digits,
@@ -173,6 +268,7 @@ test "the rules hold on made-up clocks" (
   first: (OffsetSeconds, Name),
   offset_from: Changes,
   grain: Grain,
+  language: Language,
 ) {
   set_time_limit(120s)
   start = near / grain.ms * grain.ms
@@ -182,7 +278,7 @@ test "the rules hold on made-up clocks" (
     changes[(start + span * tenths / 10) / grain.ms * grain.ms] = grain.setting(drawn)
   }
 
-  check_rules(Scene {
+  scene = Scene {
     start,
     end: start + span,
     length: F64(length),
@@ -191,7 +287,10 @@ test "the rules hold on made-up clocks" (
     week_start,
     first: grain.setting(first),
     changes: changes.map((at, setting) => (at, setting)).sorted_by(change => change.0),
-  })
+  }
+
+  check_rules(scene)
+  if language != :unset { check_rules(Scene { ..scene, locale: language.parts() }) }
 }
 
 type Sixtieths = Int where 0 <= it < 60
@@ -211,6 +310,50 @@ test "the rules hold when the clock jumps between the first ticks" (
     for length in [160.0, 250.0] {
       check_rules(Scene { start, end: start + span.ms(), length, gap: 8.0, changes })
     }
+  }
+}
+
+type HalfHours = Int where -48 < it < 48
+
+// Noon and midnight fall between the first ticks, or later, and the clock may jump over either.
+test "the rules hold on the 12-hour clock when it jumps near noon or midnight" (
+  from: HalfHours,
+  until_change: HalfHours,
+  jump: HalfHours,
+  language: Language,
+) {
+  set_time_limit(120s)
+  start = moment("2027-03-14T00:00:00Z") + from * 30m
+  changes: List<(Int, Setting)> = [
+    ((start + until_change.abs() * 10m).ms(), Setting { offset: (jump * 30m).ms() }),
+  ]
+  for span in [2h, 8h, 30h] {
+    for length in [130.0, 260.0] {
+      end = (start + span).ms()
+      check_rules(Scene {
+        start: start.ms(),
+        end,
+        length,
+        gap: 8.0,
+        changes,
+        locale: language.parts(),
+      })
+    }
+  }
+}
+
+test "the rules hold in each language, from any hour and in units of every kind" {
+  locale = each(Language.us_english, :text_first, :uneven).parts()
+  span = each(4ms, 40s, 1h, 20h, 70h, 150h, 900h, 5000h, 50_000h)
+  for i in 0..24 {
+    start = moment("2027-12-31T00:00:00Z") + i * 1h - span / 8
+    check_rules(Scene {
+      start: start.ms(),
+      end: (start + span).ms(),
+      length: F64(100 + 40 * (i * 7 % 12)),
+      gap: 8.0,
+      locale,
+    })
   }
 }
 
@@ -327,6 +470,7 @@ fn setting_at(place: zone.Zone, at: Moment) -> Setting {
 
 test "the rules hold around real clock changes" {
   (name, day) = each(real_changes)
+  locale = each(Language.unset, :us_english).parts()
   place = tzdata.load(name) else panic("no such zone")
   before = moment("{day}T00:00:00Z")
   at = place.next_change(before) else panic("no change")
@@ -339,6 +483,7 @@ test "the rules hold around real clock changes" {
         gap: 8.0,
         first: setting_at(place, before),
         changes: [(at.ms(), setting_at(place, at))],
+        locale,
       })
     }
   }
