@@ -245,3 +245,57 @@ test clock_refusal {
   "a", "p9"     => `the locale's clock has a digit in its text "p9"`
   "٠", "١٢"     => "accepted"
 }
+
+// Judges a pattern in another way than the package does, by crossing out all that's allowed.
+fn fields_in(pattern: Str) -> Text? {
+  var rest = pattern.replace("%%", "-"), found = ""
+  for letter in "AaBbedmY".chars {
+    if rest.contains("%{letter}") { found.push_char(letter) }
+    rest = rest.replace("%{letter}", "-")
+  }
+
+  if rest.has('%') { none } else { found }
+}
+
+fn refused_part(parts: LocaleParts) -> ticks.LocalePart? {
+  _ = Locale.new(parts) catch e { return e.part }
+  none
+}
+
+fn replaced(usual: DayPatterns, wording: ticks.Wording, pattern: Str) -> DayPatterns {
+  match wording {
+    :full => DayPatterns { ..usual, full: pattern }
+    :medium => DayPatterns { ..usual, medium: pattern }
+    :short => DayPatterns { ..usual, short: pattern }
+    :terse => DayPatterns { ..usual, terse: pattern }
+  }
+}
+
+test "every short pattern is accepted or refused as it should be, in every place" {
+  usual = LocaleParts {}
+  pieces = names("%A %a %B %b %e %d %m %Y %% % e Y H 日") + [""]
+  first = each(pieces)
+  for pattern in pieces.flat_map(second => pieces.map(third => first + second + third)) {
+    fields = fields_in(pattern) else ""
+    has_day = fields.has('e') or fields.has('d')
+    has_both = has_day and (fields.has('B') or fields.has('b') or fields.has('m'))
+    expect refused_part(LocaleParts { ..usual, year: pattern })
+      == if fields == "Y" { none } else { :year }
+    for wording in ticks.Wording.all {
+      expect refused_part(LocaleParts {
+        ..usual,
+        day_ticks: replaced(usual.day_ticks, wording, pattern),
+      }) == if has_both or (has_day and wording == :terse) { none } else { :day_ticks(wording) }
+
+      expect refused_part(LocaleParts {
+        ..usual,
+        day_bands: replaced(usual.day_bands, wording, pattern),
+      }) == if has_both { none } else { :day_bands(wording) }
+    }
+  }
+}
+
+test "the first part that's wrong is the one that's named" {
+  expect refused_part(LocaleParts { short_months: [], long_weekdays: [], year: "" })
+    == :short_months
+}
