@@ -32,10 +32,23 @@ pub spec fn share_a_wording(
   measure: fn(Str) -> F64,
 ) -> Bool {
   no_wording_suits(bands, offsets, context, locale, gap, measure) or any shared: Wording {
-    every band in bands {
-      if has_a_say(band, offsets, context, locale, gap, measure) {
-        band.label?.text == band_text(context, shared, locale, offsets.reading(band.start.micros()))
-      }
+    whole_bands_use(bands, shared, offsets, context, locale, gap, measure)
+  }
+}
+
+spec fn whole_bands_use(
+  bands: [Band],
+  wording: Wording,
+  offsets: Offsets,
+  context: Context,
+  locale: Locale,
+  gap: F64,
+  measure: fn(Str) -> F64,
+) -> Bool {
+  opaque
+  every band in bands {
+    if has_a_say(band, offsets, context, locale, gap, measure) {
+      band.label?.text == band_text(context, wording, locale, offsets.reading(band.start.micros()))
     }
   }
 }
@@ -85,6 +98,7 @@ spec fn suits_whole_bands(
   gap: F64,
   measure: fn(Str) -> F64,
 ) -> Bool {
+  opaque
   every band in bands {
     if has_a_say(band, offsets, context, locale, gap, measure) {
       has_room(band, wording, offsets, context, locale, gap, measure)

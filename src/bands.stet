@@ -259,6 +259,9 @@ fn can_share(
     if is_whole(band, offsets, context)
         and label_for(band, offsets, context, locale, wording, gap, measure)?.0 != wording
         and label_for(band, offsets, context, locale, :full, gap, measure) is not none {
+      prove has_a_say(band, offsets, context, locale, gap, measure)
+      prove not has_room(band, wording, offsets, context, locale, gap, measure)
+      proof unfold suits_whole_bands(bands, wording, offsets, context, locale, gap, measure)
       return false
     }
   }

@@ -58,10 +58,9 @@ proof fn is_shared(
   claim share_a_wording(bands, offsets, context, locale, gap, measure)
 
   if suits_whole_bands(bands, shared, offsets, context, locale, gap, measure) {
-    prove every band in bands {
-      if has_a_say(band, offsets, context, locale, gap, measure) {
-        band.label?.text == band_text(context, shared, locale, offsets.reading(band.start.micros()))
-      }
+    prove whole_bands_use(bands, shared, offsets, context, locale, gap, measure) by {
+      unfold whole_bands_use(bands, shared, offsets, context, locale, gap, measure)
+      unfold suits_whole_bands(bands, shared, offsets, context, locale, gap, measure)
     }
   }
 }
