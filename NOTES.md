@@ -51,6 +51,8 @@
 - A fuller wording is one that the locale lists earlier, even if a later one is wider.
 - On the 12-hour clock, a repeated time's short marks are `#1`, `#2` and so on, which never run out.
   On the 24-hour clock, a time that's shown more than 26 times is marked with its offset.
+- An offset's name isn't used as a mark if it would turn one 12-hour text into the other, as `EST` does
+  if those are `h` and `h EST`. The showings are marked with their offsets instead, to keep rule 8.
 - Month ticks' own long and short names are each optional. Where a list is left out, they use the
   locale's ordinary one of that length.
 - Names and 12-hour texts are compared exactly, so `Mai` and `mai` differ, and a space isn't empty.

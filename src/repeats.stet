@@ -4,14 +4,14 @@ part proofs/marks
 import ./grid { day, hour, minute, second }
 import ./locale { ClockStyle }
 import ./offsets { Instant, NearInstant, Offsets, Shift }
-import ./wording { Wording }
+import ./wording { Wording, would_hide_half }
 
 const letters: Str = "ABCDEFGHIJKLMNOPQRSTUVWXYZ"
 
 // Returns what to write after a time of day, which is nothing unless the clock shows that time more
 // than once. A full mark is the offset's name, as in "01:30 EDT", and a short one is a letter, as
 // in "01:30A", or a number on the 12-hour clock, where "1A" would be read as 1 AM. If those
-// wouldn't tell the showings apart, it's the offset itself, which always does.
+// wouldn't tell the showings apart, or would hide the half of the day, it's the offset itself.
 pub fn mark(offsets: Offsets, at: Instant, wording: Wording, clock: ClockStyle) -> Text {
   all = showings(offsets, at)
   if all.size == 1 { return "" }
@@ -19,7 +19,11 @@ pub fn mark(offsets: Offsets, at: Instant, wording: Wording, clock: ClockStyle) 
   match wording {
     :full | :medium => {
       names = Set.of(all.map(each => offsets.name_at(each)))
-      if names.size == all.size and not names.has("") { return " {offsets.name_at(at)}" }
+      is_misread =
+        all.any(each => would_hide_half(clock, offsets.reading(at), offsets.name_at(each)))
+      if names.size == all.size and not names.has("") and not is_misread {
+        return " {offsets.name_at(at)}"
+      }
     }
     :short | :terse => {
       earlier = all.count(each => each < at)

@@ -2,7 +2,7 @@
 import time
 import ./calendar { weekday_of }
 import ./grid { Grid, Reading, date_at, day, hour, millisecond, minute, second }
-import ./locale { ClockStyle, Locale }
+import ./locale { ClockStyle, HalfDays, Locale }
 import ./pattern { Pattern }
 import ./units { Context, Kind }
 
@@ -39,11 +39,26 @@ fn time_text(kind: Kind, wording: Wording, clock: ClockStyle, reading: Reading) 
   }
 
   if clock is :twelve_hour(halves) and not is_terse {
-    half = if shown.hour < 12 { halves.before_noon } else { halves.from_noon }
+    half = half_text(halves, reading)
     return if halves.is_before_time { half + digits } else { digits + half }
   }
 
   digits
+}
+
+// Says whether an offset's name, written after a time, would turn the text for its half of the day
+// into the other half's, as "EST" does if those are "h" and "h EST".
+pub fn would_hide_half(clock: ClockStyle, reading: Reading, name: Str) -> Bool {
+  :twelve_hour(halves) = clock else return false
+  marked = "{half_text(halves, reading)} {name} "
+  not halves.is_before_time and [halves.before_noon, halves.from_noon].any(text => {
+    text.size > half_text(halves, reading).size
+      and (marked.starts_with("{text} ") or marked.starts_with("{text}#"))
+  })
+}
+
+fn half_text(halves: HalfDays, reading: Reading) -> Str {
+  if reading.floor_mod(day) < 12 * hour { halves.before_noon } else { halves.from_noon }
 }
 
 // Says whether a terse label leaves out the same thing at both readings.

@@ -42,6 +42,22 @@ test "on the 12-hour clock, a repeated time's mark comes last, and is a number w
     == "12:00 AM | :30 | 1:00 AM#1 | :30#1 | :00#2 | :30#2 | 2:00 AM"
 }
 
+// Returns the labels from midnight to 2 AM, on the night that New York's clocks go back.
+fn night_with(before_noon: Str, from_noon: Str, is_before_time: Bool) -> Text {
+  clock: ticks.ClockStyle = :twelve_hour(HalfDays { before_noon, from_noon, is_before_time })
+  options = Options { locale: Locale.new(LocaleParts { clock }), gap: 100.0 }
+  start = moment("2027-11-07T00:00:00-04:00")
+  ticks.choose(start, start + 3h, 510.0, table_of("America/New_York"), seven_each, options)?.texts()
+    else ""
+}
+
+// In the first, "1h EST" would be one in the afternoon.
+test night_with {
+  "h", "h EST", false => "12h | 1h UTC-4 | 1h UTC-5 | 2h"
+  "h", "h ES", false  => "12h | 1h EDT | 1h EST | 2h"
+  "h", "h EST", true  => "h12 | h1 EDT | h1 EST | h2"
+}
+
 fn us_times(from: Str, span: Duration, length: F64) -> Text {
   march_first(LocaleParts.us_english(), from, span, length).texts()
 }
