@@ -140,6 +140,11 @@ pub fn choose(
   // When the clocks go back, no two showings of a time have the same label.
   claim if succeeds and result is some(axis) { labels.are_told_apart(axis.labeled, offsets) }
 
+  // On the 12-hour clock, the labels say whether each tick is before noon.
+  claim if succeeds and result is some(axis) {
+    labels.tell_noon(axis.labeled, offsets, style_of(axis.unit, axis.wording, options))
+  }
+
   // Each tick is at its instant's position, and its label is centered there at the measured width.
   claim if succeeds and result is some(axis) {
     every each in axis.labeled { span.places(offsets, each.tick) }

@@ -1,14 +1,14 @@
 // Measures labels, and places a row of them on a unit's ticks.
-part fitting, proofs/told_apart
+part fitting, noon, proofs/noon_told, proofs/told_apart
 
 import ./boundaries { is_tick }
-import ./grid { Grid }
+import ./grid { Grid, hour }
 import ./locale { Locale }
 import ./offsets { Instant, Offsets }
 import ./repeats
 import ./scale { Scale, Tick, is_after, is_before, first_tick_after, last_tick_before }
 import ./units { Kind }
-import ./wording { Wording, shares_context, tick_text }
+import ./wording { Wording, has_half, shares_context, tick_text }
 
 // The text takes up the axis from `left` to `right`.
 pub data Label { text: Text, left: F64, right: F64 }
@@ -121,6 +121,7 @@ pub fn label_ticks(
 
   claim if succeeds and result is some(row) { are_in_order(row) }
   claim if succeeds and result is some(row) { are_told_apart(row, offsets) }
+  claim if succeeds and result is some(row) { tell_noon(row, offsets, style) }
   claim if succeeds and result is some(row) { has_labels(row, scale, offsets, style, measure) }
   claim if succeeds and result is not none { fits(scale, offsets, style, measure) }
   claim if succeeds and result is none { not fits(scale, offsets, style, measure) }
@@ -130,6 +131,7 @@ pub fn label_ticks(
   while next is some(tick) {
     // No label is inside out, so it's enough to compare each with the one before it.
     invariant every each in row { not (each.label.right < each.label.left) }
+    invariant every each in row { helps_in_span(each, scale, offsets, style) }
     invariant has_ticks(row, offsets, style.grid, scale.start, next?.at.micros() else scale.end + 1)
     invariant if next is some(coming) {
       scale.has_tick(offsets, style.grid, coming.at.micros()) and scale.places(offsets, coming)
@@ -151,12 +153,14 @@ pub fn label_ticks(
     }
 
     proof stays_apart(row, LabeledTick { tick, label }, style.gap)
+    prove helps_in_span(LabeledTick { tick, label }, scale, offsets, style)
     row.push(LabeledTick { tick, label })
     next = after
   }
 
   if row.is_empty() { return none }
   proof row_is_told_apart(row, offsets, style)
+  proof row_tells_noon(row, scale, offsets, style)
   proof whole_row_fits(row, scale, offsets, style, measure)
   row
 }
@@ -169,6 +173,7 @@ fn label_text(
   after: Instant?,
 ) -> Text {
   claim is_marked(result, offsets, style, at)
+  claim helps_with_noon(result, offsets, style, before, at, after)
 
   // A terse row spells out each tick that starts a new month, half day, hour, minute or second. It
   // spells out its first tick too, unless it's about to spell out the second, which would crowd it.
@@ -184,6 +189,14 @@ fn label_text(
 
   wording: Wording = if style.wording == :terse and is_spelled_out { :short } else { style.wording }
   text = tick_text(style.kind, wording, style.locale, offsets.reading(at))
+  proof if needs_half(style) and wording != :terse {
+    keeps_half(text, [], offsets, style, at)
+    if style.grid is :clock(_)
+        and repeats.mark(offsets, at, wording, style.locale.clock) returns mark {
+      keeps_half(text, mark, offsets, style, at)
+    }
+  }
+
   match style.grid {
     :clock(_) => text + repeats.mark(offsets, at, wording, style.locale.clock)
     :dates(_) => text  // A day has only one tick.

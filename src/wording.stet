@@ -11,6 +11,10 @@ import ./units { Context, Kind }
 pub type Wording = full | medium | short | terse
 
 pub fn tick_text(kind: Kind, wording: Wording, locale: Locale, reading: Reading) -> Text {
+  claim if kind is :millisecond | :second | :minute | :hour {
+    has_half(result, wording, locale.clock, reading)
+  }
+
   match kind {
     :millisecond | :second | :minute | :hour => time_text(kind, wording, locale.clock, reading)
     :day | :week | :half_month => date_text(locale.day_ticks[Int(wording)], locale, reading)
@@ -21,6 +25,8 @@ pub fn tick_text(kind: Kind, wording: Wording, locale: Locale, reading: Reading)
 }
 
 fn time_text(kind: Kind, wording: Wording, clock: ClockStyle, reading: Reading) -> Text {
+  claim has_half(result, wording, clock, reading)
+
   shown = time.TimeOfDay.from_ms_since_midnight(reading.floor_mod(day) / millisecond)
   hours = match clock {
     :twenty_four_hour => shown.hour.zero_pad(2)
@@ -46,6 +52,14 @@ fn time_text(kind: Kind, wording: Wording, clock: ClockStyle, reading: Reading) 
   digits
 }
 
+// Says whether a time that's spelled out on the 12-hour clock has the text for its half of the day.
+pub spec fn has_half(text: [u8], wording: Wording, clock: ClockStyle, reading: Reading) -> Bool {
+  :twelve_hour(halves) = clock else return true
+  half = half_text(halves, reading)
+  wording == :terse
+    or if halves.is_before_time { text.starts_with(half) } else { text.ends_with(half) }
+}
+
 // Says whether an offset's name, written after a time, would turn the text for its half of the day
 // into the other half's, as "EST" does if those are "h" and "h EST".
 pub fn would_hide_half(clock: ClockStyle, reading: Reading, name: Str) -> Bool {
@@ -63,6 +77,13 @@ fn half_text(halves: HalfDays, reading: Reading) -> Str {
 
 // Says whether a terse label leaves out the same thing at both readings.
 pub fn shares_context(kind: Kind, clock: ClockStyle, one: Reading, other: Reading) -> Bool {
+  // Nothing is left out across noon or midnight.
+  claim if result
+      and clock is :twelve_hour(_)
+      and kind is :millisecond | :second | :minute | :hour {
+    one.floor_div(12 * hour) == other.floor_div(12 * hour)
+  }
+
   context: Grid = match kind {
     :millisecond => :clock(second)
     :second => :clock(minute)
