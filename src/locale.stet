@@ -135,6 +135,15 @@ pub type Locale {
 pub Locale is Equal
 
 pub fn Locale.new(parts: LocaleParts) -> Locale fails BadLocale {
+  // Bad names and bad 12-hour texts are always refused, and good ones are never blamed.
+  claim if succeeds {
+    every part: LocalePart { not has_bad_texts(parts, part) }
+  }
+
+  claim if fails bad {
+    bad.part is :day_ticks(_) | :day_bands(_) | :year or has_bad_texts(parts, bad.part)
+  }
+
   Locale {
     long_months: check_names(:long_months, parts.long_months, 12),
     short_months: check_names(:short_months, parts.short_months, 12),
@@ -157,6 +166,36 @@ pub fn Locale.new(parts: LocaleParts) -> Locale fails BadLocale {
   }
 }
 
+// Says whether a part is a list of names or a clock that can't be used.
+spec fn has_bad_texts(parts: LocaleParts, part: LocalePart) -> Bool {
+  match part {
+    :long_months => not are_names(parts.long_months, 12)
+    :short_months => not are_names(parts.short_months, 12)
+    :long_weekdays => not are_names(parts.long_weekdays, 7)
+    :short_weekdays => not are_names(parts.short_weekdays, 7)
+    :long_month_ticks => parts.long_month_ticks is some(names) and not are_names(names, 12)
+    :short_month_ticks => parts.short_month_ticks is some(names) and not are_names(names, 12)
+    :day_ticks(_) | :day_bands(_) | :year => false
+    :clock => parts.clock is :twelve_hour(halves) and not are_halves(halves)
+  }
+}
+
+spec fn are_names(names: [Text], count: Int) -> Bool {
+  names.size == count and every i in 0..names.size {
+    names[i] != "" and every j in 0..i { names[j] != names[i] }
+  }
+}
+
+spec fn are_halves(halves: HalfDays) -> Bool {
+  halves.before_noon != halves.from_noon
+    and is_half(halves.before_noon)
+    and is_half(halves.from_noon)
+}
+
+spec fn is_half(text: [u8]) -> Bool {
+  text.size > 0 and every byte in text { byte is not '0'..='9' }
+}
+
 const default_locale: Locale = ready_made(LocaleParts {})
 const us_locale: Locale = ready_made(LocaleParts.us_english())
 
@@ -171,6 +210,10 @@ fn ready_made(parts: LocaleParts) -> Locale {
 }
 
 fn check_names(part: LocalePart, names: [Text], count: Int) -> List<Text> fails BadLocale {
+  claim succeeds == are_names(names, count)
+  claim if succeeds { result == names }
+  claim if fails bad { bad.part == part }
+
   if names.size != count {
     fail BadLocale { part, problem: :wrong_count(names.size, count) }
   }
