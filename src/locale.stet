@@ -2,7 +2,7 @@
 import time { month_names }
 import ./calendar { Weekday }
 import ./pattern { Pattern }
-import ./wording { Wording }
+import ./wording { Wording, band_text, tick_text }
 
 // A pattern for each wording. In a pattern, %A and %a are the long and short weekday, %B and %b the
 // long and short month, %e the day, %d and %m the day and month in two digits, %Y the year and %% a
@@ -131,8 +131,14 @@ pub type Locale {
   internal readonly clock: ClockStyle,
 }
 
-// Callers can compare two sets of options.
+// These two let callers compare and print their options. A locale prints as a sample of its labels.
 pub Locale is Equal
+
+pub Locale is Shown {
+  fn text(self) -> Text {
+    "Locale({band_text(:day, :full, self, 0)}, {tick_text(:minute, :full, self, 0)})"
+  }
+}
 
 pub fn Locale.new(parts: LocaleParts) -> Locale fails BadLocale {
   // Bad names and bad 12-hour texts are always refused, and good ones are never blamed.

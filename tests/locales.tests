@@ -193,6 +193,12 @@ test "the default parts make the locale that's used when none is given" {
   expect Options { locale: Locale.new(LocaleParts {}) } == Options {}
 }
 
+test "options can be printed" {
+  expect "{Options { locale: Locale.us_english() }}".contains(
+    "Locale(Thursday, January 1, 1970, 12:00 AM)"
+  )
+}
+
 fn refusal(parts: LocaleParts) -> Text {
   _ = Locale.new(parts) catch e { return "{e}" }
   "accepted"
