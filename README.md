@@ -51,7 +51,8 @@ A zone's times are lib/zone's, whose clocks stop changing after the year 9999.
 - **Positions** run from 0 to the length, in whatever you measure in. A label is centered on its tick,
   so leave a margin of half a label at each end.
 - **Options** are `choose`'s last argument: the `gap` between labels (8), the least `minor_spacing`
-  (8) and the `week_start` (`:monday`). The two defaults suit pixels, so change them for other units.
+  (8), the `week_start` (`:monday`) and the `locale` (see below). The two distances suit pixels, so
+  change them for other units.
 - **Failures.** `choose` fails if the span doesn't end after it starts, or if a length, gap, spacing or
   width is negative or not finite. The minor spacing can't be 0, and nor can a width if the gap is.
   It fails with `OutsideTable`, which has the table's `start` and `end`, if any part of the span is
@@ -80,8 +81,8 @@ fn axis_for(place: zone.Zone, edit offsets: Offsets, start: Moment, end: Moment)
 ```
 
 ## Units and wording
-The finest unit that fits in any wording wins, and then its fullest wording that fits. Labels are in
-English, on the 24-hour clock.
+The finest unit that fits in any wording wins, and then its fullest wording that fits. These are the
+default locale's.
 
 | Units | Wordings, fullest first | Bands |
 |-|-|-|
@@ -102,8 +103,72 @@ this can force a coarser unit. Where midnight repeats, as in Havana and the Azor
 rule out every unit of hours, and the labels are then in days. Noon to noon over that night, on 500
 pixels, has the one label `Sunday 7 November`. NOTES.md has the finer rules.
 
+## Locales
+Labels are measured and fitted in the locale's own text. `Locale.default()` is English, day first, on
+the 24-hour clock, and `Locale.us_english()` writes `Mar 1` and `3 PM`. To make your own, give
+`Locale.new` the parts that differ from the default. Make it once, and use it for any number of axes.
+
+```stet
+import charts/ticks { DayPatterns, Locale, LocaleParts, Options }
+
+fn names(spaced: Str) -> List<Text> { spaced.split(' ').map(name => "{name}") }
+
+fn german() -> Options {
+  locale = Locale.new(LocaleParts {
+    long_months: names("Januar Februar März April Mai Juni")
+      + names("Juli August September Oktober November Dezember"),
+    short_months: names("Jan Feb Mär Apr Mai Jun Jul Aug Sep Okt Nov Dez"),
+    long_weekdays: names("Montag Dienstag Mittwoch Donnerstag Freitag Samstag Sonntag"),
+    short_weekdays: names("Mo Di Mi Do Fr Sa So"),
+    day_ticks: DayPatterns {
+      full: "%A, %e. %B",
+      medium: "%a, %e. %b",
+      short: "%e. %b",
+      terse: "%e.",
+    },
+    day_bands: DayPatterns {
+      full: "%A, %e. %B %Y",
+      medium: "%a, %e. %b %Y",
+      short: "%d.%m.%Y",
+      terse: "%d.%m.",
+    },
+  })
+
+  Options { locale }
+}
+
+// This starts from US English, and changes only its clock.
+fn us_on_24_hours() -> Locale {
+  Locale.new(LocaleParts { ..LocaleParts.us_english(), clock: :twenty_four_hour })
+}
+```
+
+| Part | What it is |
+|-|-|
+| `long_months`, `short_months` | Twelve names each, from January |
+| `long_weekdays`, `short_weekdays` | Seven names each, from Monday. The week's start is its own option |
+| `long_month_ticks`, `short_month_ticks` | Optional names that only month ticks use, as Polish has `1 marca` but `marzec`. Month ticks are long only in the full wording |
+| `day_ticks` | A pattern for each wording of day, week and half-month ticks. A terse row spells ticks out with `short` |
+| `day_bands` | A pattern for each wording of day bands |
+| `year` | The pattern for year ticks and year bands |
+| `clock` | `:twenty_four_hour`, or `:twelve_hour(HalfDays { before_noon: " AM", from_noon: " PM" })`. With `is_before_time: true`, the texts go before the time, as in `下午3:15` |
+
+- **Patterns.** `%A` and `%a` are the long and short weekday, and `%B` and `%b` the long and short
+  month. `%e` is the day, `%d` the day in two digits, `%m` the month in two digits, `%Y` the unpadded
+  year and `%%` a percent sign. All else is copied. The calendar, the digits and the punctuation within
+  times are the same in every locale.
+- **The 12-hour clock** writes `1 PM`, `1:15 PM`, `1:05:15 PM` and `1:05:07.250 PM`, or tersely `1`,
+  `:15`, `:15` and `.250`. Midnight is `12 AM`. A terse row spells out each new morning or afternoon, as
+  in `9, 12 PM, 3, 6, 9, 12 AM`. A repeated time is `1 AM EDT`, or with less room `1 AM#1` or `1#1`.
+- **Refusals.** `Locale.new` fails with a `BadLocale`, which has the `part` and the `problem`, if:
+  - a list has the wrong number of names, an empty name or one name twice
+  - a pattern has any other use of `%`
+  - a day pattern lacks the day or, except the terse tick pattern, the month
+  - the year pattern lacks the year, or has another field
+  - the two 12-hour texts are the same, or either is empty or has a digit from 0 to 9
+
 ## What's proved
-These hold for any span, table and options. Those that speak of a width or of fitting are for any
+These hold for any span, table and options, and so in any locale. Those that speak of a width or of fitting are for any
 measuring function that always gives a text the same width. Most of the claims are on `choose`, in
 ticks.stet.
 
@@ -125,6 +190,9 @@ ticks.stet.
   labeled one and has room. All of this is judged on the positions as they're returned.
 - **Repeated times.** Two labeled ticks at which the clock shows the same never have the same text,
   whatever the offsets are named and however often the time is shown.
+- **Before or after noon.** On the 12-hour clock, each label of a time contains the text for its half of
+  the day, or its tick is in the same morning or afternoon as the one before. The one exception is a
+  first tick that's at the very last boundary before a second whose label has its text (src/noon.stet).
 - **Bands.** If the unit has bands, they cover the span with no gap. Each lasts as long as the clock
   stays in one day or year, and its label is written from that day or year. If a wording fits all the
   whole days, leaving out any that are too narrow for every wording, then those days share one, and
@@ -137,21 +205,27 @@ ticks.stet.
 - **Failures.** `choose` ends, and fails only for a bad argument, a span that the table doesn't cover
   or a width that it can't use. It always refuses the first two, in that order. A zone's table covers
   exactly the span that it was made for, which its failure carries, and the others cover all of time.
-  The package's own code has no overflow or bad index.
+  `Locale.new` refuses every bad list of names and bad pair of 12-hour texts, and never blames a good
+  one. The package's own code has no overflow or bad index.
 
-The proofs rely on the claims of std and of lib/zone. They take the table of units, and the functions
-that write a label's text, as they are.
+The proofs rely on the claims of std and of lib/zone. They take the table of units as it is, and also
+the functions that write a label's text, apart from its mark and its half of the day.
 
 ## What's only tested
-These are compared with a slow model, on made-up clocks and on real ones such as Samoa's lost day:
+These are compared with a slow model, on made-up clocks and on real ones such as Samoa's lost day, in
+the default locale and three others:
 - That the units are those in the table above, finest first, and which of them may subdivide which or
   have bands.
 - What labels and bands say: their spelling, which ticks a terse row spells out, and which mark a
   repeated time gets. That includes marking a time whose other showing is outside the span.
-- That a label such as `:30` can be read as the right time from the labels beside it.
+- That a label such as `:30` can be read as the right time from the labels beside it, and that a
+  label's 12-hour text is read as the right one where one text starts with the other.
 - That what fits with nothing to spare isn't refused because of how a position was rounded.
 - That the bands' labels keep the whole gap between them.
 
 Examples test that a good table is accepted and a bad one refused, what each failure says, and the
 panning function above. It's only tested that a zone's table gives the very same axis as one that was
 made for a longer span.
+
+Which patterns a locale accepts is tested on every short pattern. Examples test the ready-made locales,
+and that an offset's name isn't used where it would turn one 12-hour text into the other.
