@@ -189,6 +189,8 @@ fn label_text(
 
   wording: Wording = if style.wording == :terse and is_spelled_out { :short } else { style.wording }
   text = tick_text(style.kind, wording, style.locale, offsets.reading(at))
+
+  // A time that's spelled out says its half of the day, with or without a mark.
   proof if needs_half(style) and wording != :terse {
     keeps_half(text, [], offsets, style, at)
     if style.grid is :clock(_)

@@ -36,5 +36,6 @@ spec fn share_half(offsets: Offsets, one: Instant, other: Instant) -> Bool {
 }
 
 spec fn are_adjacent(offsets: Offsets, grid: Grid, one: Instant, other: Instant) -> Bool {
+  opaque
   grid.period(offsets.reading(one)).end == grid.period(offsets.reading(other)).start
 }

@@ -37,7 +37,14 @@ proof fn row_tells_noon(row: [LabeledTick], scale: Scale, offsets: Offsets, styl
   if needs_half(style) {
     prove every i in 0..row.size { is_half_known(row, i, offsets, style) } by {
       helps_in_row(row, i, scale, offsets, style)
-      if i == 0 and row.size > 1 { helps_in_row(row, 1, scale, offsets, style) }
+      if i == 0
+          and row.size > 1
+          and not says_half(row[0].label.text, offsets, style, row[0].tick.at.micros()) {
+        // The second label can't lean on the first, since it starts something new.
+        helps_in_row(row, 1, scale, offsets, style)
+        prove are_adjacent(offsets, style.grid, row[0].tick.at.micros(), row[1].tick.at.micros())
+        prove not continues(offsets, style, row[0].tick.at.micros(), row[1].tick.at.micros())
+      }
     }
   }
 }
@@ -52,7 +59,6 @@ proof fn helps_in_row(row: [LabeledTick], i: Int, scale: Scale, offsets: Offsets
   spec after = row.get(i + 1)?.tick.at.micros()
   claim helps_with_noon(row[i].label.text, offsets, style, before, at, after)
 
-  prove every j in 0..row.size { scale.has_tick(offsets, style.grid, row[j].tick.at.micros()) }
   is_before(scale, offsets, style.grid, before, at)
   is_after(scale, offsets, style.grid, at, after)
 }
@@ -61,6 +67,4 @@ proof fn helps_in_row(row: [LabeledTick], i: Int, scale: Scale, offsets: Offsets
 proof fn keeps_half(text: [u8], mark: [u8], offsets: Offsets, style: Style, at: Instant) {
   require needs_half(style), has_half(text, :short, style.locale.clock, offsets.reading(at))
   claim says_half(text + mark, offsets, style, at)
-
-  unfold says_half(text + mark, offsets, style, at)
 }

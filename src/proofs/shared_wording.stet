@@ -59,7 +59,6 @@ proof fn is_shared(
 
   if suits_whole_bands(bands, shared, offsets, context, locale, gap, measure) {
     prove whole_bands_use(bands, shared, offsets, context, locale, gap, measure) by {
-      unfold whole_bands_use(bands, shared, offsets, context, locale, gap, measure)
       unfold suits_whole_bands(bands, shared, offsets, context, locale, gap, measure)
     }
   }
