@@ -52,6 +52,14 @@ pub data Options {
   locale: Locale = Locale.default(),
 }
 
+// Another package can't print a record that holds a locale without this.
+pub Options is Shown {
+  fn text(self) -> Text {
+    distances = "gap: {@gap}, minor_spacing: {@minor_spacing}"
+    "Options \{ {distances}, week_start: {@week_start}, locale: {@locale} }"
+  }
+}
+
 // Each list is in order of time.
 pub data Axis {
   unit: Unit,

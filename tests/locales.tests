@@ -194,9 +194,9 @@ test "the default parts make the locale that's used when none is given" {
 }
 
 test "options can be printed" {
-  expect "{Options { locale: Locale.us_english() }}".contains(
-    "Locale(Thursday, January 1, 1970, 12:00 AM)"
-  )
+  expect "{Options { locale: Locale.us_english() }}"
+    == `Options { gap: 8, minor_spacing: 8, week_start: monday, `
+      + `locale: Locale(Thursday, January 1, 1970, 12:00 AM) }`
 }
 
 fn refusal(parts: LocaleParts) -> Text {
