@@ -1,5 +1,12 @@
 # Notes
 
+## Open question
+Is it all right that an overhang can change the wording or the unit? The ticket doesn't say what happens
+if a label slides to within the gap of its neighbor. Rules 2, 11 and 12 leave neither of them anywhere
+to go, so that row doesn't fit, and the next one that does is chosen. There may be none: the start of
+2021 to the start of 2024, on 60 pixels at 7 a character, has `2022` and `2024` with no limit, and no
+axis with an overhang of 0 at the end.
+
 ## What must always hold
 1. Every tick is exactly on a boundary of the local calendar, across leap days and clock changes,
    and no boundary of the chosen unit is left out.
@@ -13,11 +20,18 @@
 8. On the 12-hour clock, I can tell from the row of labels alone whether each tick is before noon.
 9. All of these hold in every accepted locale, on that locale's own text.
 10. Without a locale, labels are in English, day first, on the 24-hour clock.
+11. No label reaches further past an end than I allow.
+12. A label is off its tick's center only if it would otherwise pass a limit.
 
 ## Other rules
 - Units under a day have day bands, and units under a year have year bands. An axis in years has none.
-- A label is centered on its tick, so it may hang over an end of the axis by up to half its width. One
-  that's wider than the whole axis doesn't fit.
+- At an end with no overhang given, a label may hang over by up to half its width. One that would pass
+  a given overhang slides inward until it stops at the limit, with the same width and the same tick.
+- Whether labels fit is judged where they end up, after any sliding. One that's wider than the whole
+  axis doesn't fit, whatever the overhangs.
+- An overhang that's negative or not finite is refused: after a bad minor spacing, the start's first,
+  and before a table that doesn't cover the span.
+- Printed options show an overhang only if it's given.
 - The result is none, and not a failure, if no unit has both a tick in the span and room for all its
   labels. That can happen with room for a label: 2 to 7 March 2027, on 250 pixels with a gap of 80, has
   too many two-day ticks and no coarser one.
@@ -35,7 +49,8 @@
   another morning or afternoon than the tick before it, even the same half of another day. It spells
   out the first tick too, unless it spells out the second and that shows the unit's very next boundary.
 - What fits with nothing to spare does fit, if the widths, the gap and the spacing are numbers that
-  a float holds exactly, such as 56 or 7.5. With one such as 7.2, rounding decides.
+  a float holds exactly, such as 56 or 7.5. With one such as 7.2, rounding decides. At a limit, the
+  same goes for the overhang and the length, and the end's limit is their sum as a float.
 - A repeated time is marked even if its other showing is outside the span. Minor ticks have no text,
   and are told apart by their `offset`.
 - The minor unit is the finest that has a boundary wherever the labeled unit does, and whose ticks
