@@ -50,13 +50,20 @@ pub data Options {
   week_start: Weekday = :monday,
   // The language and the clock that labels are written in.
   locale: Locale = Locale.default(),
+  // How far a tick's label may reach past each end of the axis, or none for no limit. A label that
+  // would reach further slides inward, and has to fit there.
+  start_overhang: F64? = none,
+  end_overhang: F64? = none,
 }
 
 // Another package can't print a record that holds a locale without this.
 pub Options is Shown {
   fn text(self) -> Text {
-    distances = "gap: {@gap}, minor_spacing: {@minor_spacing}"
-    "Options \{ {distances}, week_start: {@week_start}, locale: {@locale} }"
+    var fields = "gap: {@gap}, minor_spacing: {@minor_spacing}"
+    fields.add(", week_start: {@week_start}, locale: {@locale}")
+    if @start_overhang is some(overhang) { fields.add(", start_overhang: {overhang}") }
+    if @end_overhang is some(overhang) { fields.add(", end_overhang: {overhang}") }
+    "Options \{ {fields} }"
   }
 }
 
@@ -252,7 +259,16 @@ pub fn choose(
         }
       }
 
-      style = Style { grid, kind: unit.kind, wording, locale: options.locale, gap: options.gap }
+      style = Style {
+        grid,
+        kind: unit.kind,
+        wording,
+        locale: options.locale,
+        gap: options.gap,
+        start_overhang: options.start_overhang,
+        end_overhang: options.end_overhang,
+      }
+
       labeled = labels.label_ticks(scale, offsets, style, measure) else continue
       (minor_unit, minor) =
         minors.subdivide(scale, offsets, unit, options.week_start, options.minor_spacing)
@@ -283,6 +299,8 @@ spec fn style_of(unit: Unit, wording: Wording, options: Options) -> Style {
     wording,
     locale: options.locale,
     gap: options.gap,
+    start_overhang: options.start_overhang,
+    end_overhang: options.end_overhang,
   }
 }
 

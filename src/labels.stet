@@ -13,7 +13,7 @@ import ./wording { Wording, has_half, shares_context, tick_text }
 // The text takes up the axis from `left` to `right`.
 pub data Label { text: Text, left: F64, right: F64 }
 
-// The label is centered on the tick.
+// The label is centered on the tick, unless it had to slide to stay within an overhang.
 pub data LabeledTick { tick: Tick, label: Label }
 
 // The measuring function returned a width that's negative or not finite, or that's 0 when the gap
@@ -25,7 +25,15 @@ pub BadWidth is Shown {
 }
 
 // One way to label an axis.
-pub data Style { grid: Grid, kind: Kind, wording: Wording, locale: read Locale, gap: F64 }
+pub data Style {
+  grid: Grid,
+  kind: Kind,
+  wording: Wording,
+  locale: read Locale,
+  gap: F64,
+  start_overhang: F64?,
+  end_overhang: F64?,
+}
 
 // Says whether the measuring function really gave this width, and it can't be used.
 pub spec fn BadWidth.is_fair(self, gap: F64, measure: fn(Str) -> F64) -> Bool {
@@ -51,6 +59,24 @@ pub fn centered(text: Str, width: F64, middle: F64) -> Label {
   claim not (result.right < result.left)
 
   Label { text, left: middle - width / 2.0, right: middle + width / 2.0 }
+}
+
+// Centers a tick's label, unless it would then pass a limit, in which case it stops there.
+fn placed(text: Str, width: F64, position: F64, length: F64, style: Style) -> Label {
+  require width >= 0.0
+
+  label = centered(text, width, position)
+  if style.start_overhang is some(overhang) and label.left < -overhang {
+    left = 0.0 - overhang  // Negating 0 would give -0.
+    return Label { text, left, right: left + width }
+  }
+
+  if style.end_overhang is some(overhang) and label.right > length + overhang {
+    right = length + overhang
+    return Label { text, left: right - width, right }
+  }
+
+  label
 }
 
 // Says whether the label reaches half of its text's width to each side of the middle.
@@ -145,7 +171,7 @@ pub fn label_ticks(
     proof is_after(scale, offsets, style.grid, at, after?.at.micros())
     text = label_text(offsets, style, row.last()?.tick.at.micros(), at, after?.at.micros())
     width = width_of(text, style.gap, measure)
-    label = centered(text, width, tick.position)
+    label = placed(text, width, tick.position, scale.length, style)
     prove identical(label, label_at(scale, offsets, style, at, measure))
     if width > scale.length { return none }
     if row.last() is some(previous) and not (previous.label.right + style.gap <= label.left) {
