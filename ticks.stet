@@ -81,7 +81,13 @@ pub data Axis {
   bands: List<Band>,
 }
 
-pub type BadArgument = empty_span | bad_length | bad_gap | bad_minor_spacing
+pub type BadArgument =
+  | empty_span
+  | bad_length
+  | bad_gap
+  | bad_minor_spacing
+  | bad_start_overhang
+  | bad_end_overhang
 
 pub BadArgument is Shown {
   fn text(self) -> Text {
@@ -90,6 +96,8 @@ pub BadArgument is Shown {
       :bad_length => "the length must be a finite number, and not negative"
       :bad_gap => "the gap must be a finite number, and not negative"
       :bad_minor_spacing => "the minor spacing must be a finite number above 0"
+      :bad_start_overhang => "the overhang at the start must be a finite number, and not negative"
+      :bad_end_overhang => "the overhang at the end must be a finite number, and not negative"
     }
   }
 }
@@ -290,6 +298,8 @@ spec fn are_valid(start: Moment, end: Moment, length: F64, options: Options) -> 
     and Scale { start: start.micros(), end: end.micros(), length }.is_valid()
     and 0.0 <= options.gap < F64.infinity()
     and 0.0 < options.minor_spacing < F64.infinity()
+    and 0.0 <= (options.start_overhang else 0.0) < F64.infinity()
+    and 0.0 <= (options.end_overhang else 0.0) < F64.infinity()
 }
 
 spec fn style_of(unit: Unit, wording: Wording, options: Options) -> Style {
@@ -312,5 +322,13 @@ inline fn check_arguments(start: Moment, end: Moment, length: F64, options: Opti
   if not (options.gap >= 0.0 and options.gap.is_finite()) { fail :bad_gap }
   if not (options.minor_spacing > 0.0 and options.minor_spacing.is_finite()) {
     fail :bad_minor_spacing
+  }
+
+  if options.start_overhang is some(overhang) and not (overhang >= 0.0 and overhang.is_finite()) {
+    fail :bad_start_overhang
+  }
+
+  if options.end_overhang is some(overhang) and not (overhang >= 0.0 and overhang.is_finite()) {
+    fail :bad_end_overhang
   }
 }

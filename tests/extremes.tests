@@ -66,6 +66,10 @@ test "a failure says what was wrong" {
     said.push("{problem}")
   }
 
+  for problem in [ticks.BadArgument.bad_start_overhang, :bad_end_overhang] {
+    said.push("{problem}")
+  }
+
   expect said.join("\n") == """
     the span must end after it starts
     the label "00:00:00.000" can't have a width of -1
@@ -74,5 +78,7 @@ test "a failure says what was wrong" {
     the length must be a finite number, and not negative
     the gap must be a finite number, and not negative
     the minor spacing must be a finite number above 0
+    the overhang at the start must be a finite number, and not negative
+    the overhang at the end must be a finite number, and not negative
     """
 }

@@ -112,6 +112,18 @@ test "there's no axis if the only row that fitted has no room to slide" {
   expect years(2021, 2024, 60.0, Options { end_overhang: 0.0 }) is none
 }
 
+test "an overhang that's negative or not finite is refused, and the failure names its end" {
+  bad = each(-1.0, F64.infinity(), -F64.infinity(), F64.nan())
+  expect years(2020, 2035, 180.0, Options { start_overhang: bad }) fails :bad_start_overhang
+  expect years(2020, 2035, 180.0, Options { end_overhang: bad }) fails :bad_end_overhang
+}
+
+test "a bad minor spacing is reported first, and then the start's overhang" {
+  both = overhangs(-1.0, -1.0)
+  expect years(2020, 2035, 180.0, both) fails :bad_start_overhang
+  expect years(2020, 2035, 180.0, Options { ..both, minor_spacing: 0.0 }) fails :bad_minor_spacing
+}
+
 test "printed options show the overhangs that are given" {
   expect "{overhangs(10.0, 2.5)}".ends_with("), start_overhang: 10, end_overhang: 2.5 }")
   expect "{overhangs(none, 0.0)}".ends_with("), end_overhang: 0 }")

@@ -58,6 +58,10 @@ test "a bad argument is reported before the table, and the table before any labe
     minor_spacing: 0.0,
   }) fails :bad_minor_spacing
 
+  expect ticks.choose(july, end, 225.0, offsets, seven_each, Options {
+    end_overhang: -1.0,
+  }) fails :bad_end_overhang
+
   expect outcome(offsets, july, end, 0.0) == only_january
   expect ticks.choose(july, end, 225.0, offsets, _ => -1.0) fails OutsideTable {
     start: january,
