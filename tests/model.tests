@@ -64,6 +64,8 @@ pub data Scene {
   first: Setting = Setting { offset: 0 },
   changes: List<(Int, Setting)> = [],
   locale: LocaleParts? = none,
+  start_overhang: F64? = none,
+  end_overhang: F64? = none,
 }
 
 pub data Layout { unit: Unit, wording: Wording, labels: List<(Int, Text)> }
@@ -88,8 +90,28 @@ pub fn Scene.position(self, at: Int) -> F64 { F64(at - @start) * @length / F64(@
 
 // Says whether two instants are at least this far apart on the axis. Nothing is rounded.
 fn Scene.has_room(self, from: Int, to: Int, needed: F64) -> Bool {
-  i128(to - from) * halves(@length) >= i128(@end - @start) * halves(needed)
+  @exact_position(to) - @exact_position(from) >= @exact(needed)
 }
+
+// Exact distances are in units so small that every position is a whole number of them.
+fn Scene.exact(self, distance: F64) -> i128 { i128(@end - @start) * halves(distance) }
+
+fn Scene.exact_position(self, at: Int) -> i128 { i128(at - @start) * halves(@length) }
+
+// Returns where a tick's label starts. It slides inward by as much as it would pass a limit.
+fn Scene.exact_left(self, label: (Int, Text)) -> i128 {
+  half = @exact(measure(label.1) / 2.0)
+  middle = @exact_position(label.0)
+  past_start = half - middle
+  past_end = middle + half - @exact(@length)
+  middle - half + @excess(past_start, @start_overhang) - @excess(past_end, @end_overhang)
+}
+
+fn Scene.excess(self, reach: i128, overhang: F64?) -> i128 {
+  if overhang is some(allowed) { max(reach - @exact(allowed), 0) } else { 0 }
+}
+
+pub fn Scene.left(self, label: (Int, Text)) -> F64 { F64(@exact_left(label)) / F64(@exact(1.0)) }
 
 fn halves(distance: F64) -> i128 {
   require (2.0 * distance).floor() == 2.0 * distance
@@ -112,8 +134,8 @@ pub fn Scene.layout(self) -> Layout? {
 fn Scene.fits(self, labels: [(Int, Text)]) -> Bool {
   if labels.is_empty() or labels.any(label => measure(label.1) > @length) { return false }
   for i in 1..labels.size {
-    needed = measure(labels[i - 1].1) / 2.0 + @gap + measure(labels[i].1) / 2.0
-    if not @has_room(labels[i - 1].0, labels[i].0, needed) { return false }
+    needed = @exact(measure(labels[i - 1].1) + @gap)
+    if @exact_left(labels[i]) - @exact_left(labels[i - 1]) < needed { return false }
   }
 
   true

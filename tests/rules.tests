@@ -20,6 +20,8 @@ fn lay_out(scene: Scene) -> Axis? {
     gap: scene.gap,
     minor_spacing: scene.minor_spacing,
     week_start: scene.week_start,
+    start_overhang: scene.start_overhang,
+    end_overhang: scene.end_overhang,
   }
 
   if scene.locale is some(parts) { options.locale = Locale.new(parts) }
@@ -43,6 +45,7 @@ fn check_rules(scene: Scene) {
     == scene.minor(layout)
   check_ticks(scene, axis)
   check_labels(scene, axis)
+  check_overhangs(scene, axis)
   check_reading(scene, axis)
   check_noon(scene, axis)
   check_bands(scene, axis)
@@ -72,6 +75,18 @@ fn check_labels(scene: Scene, axis: Axis) {
   // Two ticks at which the clock shows the same never have the same label.
   shown = axis.labeled.map(each => (each.tick.at + each.tick.offset, each.label.text))
   expect Set.of(shown).size == shown.size
+}
+
+fn check_overhangs(scene: Scene, axis: Axis) {
+  for each in axis.labeled {
+    expect (each.label.left - scene.left((each.tick.at.ms(), each.label.text))).abs() < 1e-9
+    expect each.label.left <= each.tick.position <= each.label.right
+  }
+
+  for label in axis.labeled.map(each => each.label) + axis.bands.filter_map(band => band.label) {
+    if scene.start_overhang is some(overhang) { expect -label.left <= overhang }
+    if scene.end_overhang is some(overhang) { expect label.right - scene.length <= overhang }
+  }
 }
 
 // A label such as ":30" has to mean its tick's time to someone who sees only the row. They take the
@@ -179,6 +194,7 @@ type Digits = Int where 1 <= it <= 999
 type Length = Int where 0 <= it <= 900
 type Gap = Int where 4 <= it <= 40
 type Spacing = Int where 2 <= it <= 60
+type OverhangHalves = Int where 0 <= it <= 40
 
 // From about 1650 to 2300, which has century years with and without a leap day.
 type Start = Int where -10_000_000_000_000 <= it <= 10_000_000_000_000
@@ -269,6 +285,7 @@ test "the rules hold on made-up clocks" (
   offset_from: Changes,
   grain: Grain,
   language: Language,
+  overhangs: (OverhangHalves?, OverhangHalves?),
 ) {
   set_time_limit(120s)
   start = near / grain.ms * grain.ms
@@ -291,6 +308,14 @@ test "the rules hold on made-up clocks" (
 
   check_rules(scene)
   if language != :unset { check_rules(Scene { ..scene, locale: language.parts() }) }
+  if overhangs is not (none, none) {
+    check_rules(Scene {
+      ..scene,
+      locale: language.parts(),
+      start_overhang: overhangs.0.map(halves => F64(halves) / 2.0),
+      end_overhang: overhangs.1.map(halves => F64(halves) / 2.0),
+    })
+  }
 }
 
 type Sixtieths = Int where 0 <= it < 60
@@ -357,6 +382,26 @@ test "the rules hold in each language, from any hour and in units of every kind"
   }
 }
 
+// Each span starts and ends on a boundary or close to one, so that its end labels often slide.
+test "the rules hold when labels slide at either end, in units of every kind" {
+  set_time_limit(120s)
+  (start_overhang, end_overhang): (F64?, F64?) = each((0.0, 0.0), (none, 2.5), (9.0, none))
+  locale = each(Language.unset, :uneven).parts()
+  span = each(4ms, 40s, 1h, 20h, 144h, 1416h, 8760h, 35_064h)
+  for i in 0..24 {
+    start = moment("2027-01-01T00:00:00Z") - span * (i % 3) / 50
+    check_rules(Scene {
+      start: start.ms(),
+      end: (moment("2027-01-01T00:00:00Z") + span).ms(),
+      length: F64(30 + 17 * i),
+      gap: 8.0,
+      locale,
+      start_overhang,
+      end_overhang,
+    })
+  }
+}
+
 type Hundreds = Int where 1 <= it <= 12
 
 // Round spans on round lengths put ticks a round distance apart. Each gap or spacing that's tried
@@ -375,6 +420,28 @@ test "the rules hold when there's nothing to spare" (start: Start, hundreds: Hun
         check_rules(Scene { ..scene, gap })
       }
     }
+  }
+}
+
+test "the rules hold when a label that slid has nothing to spare" {
+  set_time_limit(120s)
+  start = moment("2027-03-01T09:00:00Z").ms()
+  (start_overhang, end_overhang): (F64?, F64?) = each((0.0, none), (none, 0.0), (7.5, 2.5))
+  span = each(10s, 50m, 120h)
+  for length in 100..=1200 by 100 {
+    scene = Scene {
+      start,
+      end: start + span.ms(),
+      length: F64(length),
+      gap: 8.0,
+      start_overhang,
+      end_overhang,
+    }
+
+    axis = lay_out(scene) else continue
+    gap = least_room(axis.labeled.map(each => (each.label.left, each.label.right))) else continue
+    check_rules(Scene { ..scene, gap })
+    check_rules(Scene { ..scene, gap: gap + 0.5 })
   }
 }
 
