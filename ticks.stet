@@ -169,12 +169,16 @@ pub fn choose(
   }
 
   // Each tick is at its instant's position, and its label is centered there at the measured width.
+  // A label that would then pass a limit stops at it instead.
   claim if succeeds and result is some(axis) {
     every each in axis.labeled { span.places(offsets, each.tick) }
   }
 
   claim if succeeds and result is some(axis) {
-    every each in axis.labeled { labels.is_centered(each.label, each.tick.position, measure) }
+    style = style_of(axis.unit, axis.wording, options)
+    every each in axis.labeled {
+      labels.is_on_tick(each.label, measure(each.label.text), each.tick.position, length, style)
+    }
   }
 
   // The minor ticks are those of the minor unit that have no label, and they have room.

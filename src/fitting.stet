@@ -23,7 +23,7 @@ pub spec fn fits(scale: Scale, offsets: Offsets, style: Style, measure: fn(Str) 
     }
 }
 
-// Returns the label for a tick, whose text can depend on the ticks beside it.
+// Returns the label for a tick, after any sliding. Its text can depend on the ticks beside it.
 pub spec fn label_at(
   scale: Scale,
   offsets: Offsets,
@@ -34,8 +34,20 @@ pub spec fn label_at(
   opaque
   before = last_tick_before(scale, offsets, style.grid, at)
   text = label_text(offsets, style, before, at, first_tick_after(scale, offsets, style.grid, at))
-  half = measure(text) / 2.0
-  Label { text, left: scale.position(at) - half, right: scale.position(at) + half }
+  label_on(text, measure(text), scale.position(at), scale.length, style)
+}
+
+// Returns a label that's centered on the position, or else stops at the limit that it would pass.
+spec fn label_on(text: Str, width: F64, position: F64, length: F64, style: Style) -> Label {
+  opaque
+  (left, right) = (position - width / 2.0, position + width / 2.0)
+  if style.start_overhang is some(overhang) and left < -overhang {
+    Label { text, left: 0.0 - overhang, right: 0.0 - overhang + width }
+  } else if style.end_overhang is some(overhang) and right > length + overhang {
+    Label { text, left: length + overhang - width, right: length + overhang }
+  } else {
+    Label { text, left, right }
+  }
 }
 
 // Says whether the row has the very labels that `fits` is about.

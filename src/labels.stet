@@ -64,6 +64,9 @@ pub fn centered(text: Str, width: F64, middle: F64) -> Label {
 // Centers a tick's label, unless it would then pass a limit, in which case it stops there.
 fn placed(text: Str, width: F64, position: F64, length: F64, style: Style) -> Label {
   require width >= 0.0
+  claim not (result.right < result.left)
+  claim result.text == text and is_on_tick(result, width, position, length, style)
+  claim identical(result, label_on(text, width, position, length, style))
 
   label = centered(text, width, position)
   if style.start_overhang is some(overhang) and label.left < -overhang {
@@ -83,6 +86,22 @@ fn placed(text: Str, width: F64, position: F64, length: F64, style: Style) -> La
 pub spec fn is_centered(label: Label, middle: F64, measure: fn(Str) -> F64) -> Bool {
   half = measure(label.text) / 2.0
   identical(label.left, middle - half) and identical(label.right, middle + half)
+}
+
+// Says whether the label has this width, and is centered on the position unless it would then pass
+// a limit. In that case it stops at that limit.
+pub spec fn is_on_tick(label: Label, width: F64, position: F64, length: F64, style: Style) -> Bool {
+  opaque
+  half = width / 2.0
+  if style.start_overhang is some(overhang) and position - half < -overhang {
+    return label.left == -overhang and identical(label.right, label.left + width)
+  }
+
+  if style.end_overhang is some(overhang) and position + half > length + overhang {
+    return label.right == length + overhang and identical(label.left, label.right - width)
+  }
+
+  identical(label.left, position - half) and identical(label.right, position + half)
 }
 
 pub spec fn are_in_order(row: [LabeledTick]) -> Bool {
@@ -142,7 +161,9 @@ pub fn label_ticks(
   }
 
   claim if succeeds and result is some(row) {
-    every each in row { is_centered(each.label, each.tick.position, measure) }
+    every each in row {
+      is_on_tick(each.label, measure(each.label.text), each.tick.position, scale.length, style)
+    }
   }
 
   claim if succeeds and result is some(row) { are_in_order(row) }
@@ -157,6 +178,10 @@ pub fn label_ticks(
   while next is some(tick) {
     // No label is inside out, so it's enough to compare each with the one before it.
     invariant every each in row { not (each.label.right < each.label.left) }
+    invariant every each in row {
+      is_on_tick(each.label, measure(each.label.text), each.tick.position, scale.length, style)
+    }
+
     invariant every each in row { helps_in_span(each, scale, offsets, style) }
     invariant has_ticks(row, offsets, style.grid, scale.start, next?.at.micros() else scale.end + 1)
     invariant if next is some(coming) {
