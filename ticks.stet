@@ -181,6 +181,18 @@ pub fn choose(
     }
   }
 
+  // No label reaches further past an end than is allowed.
+  claim if succeeds and result is some(axis) {
+    every each in axis.labeled {
+      labels.is_within(each.label, length, options.start_overhang, options.end_overhang)
+    }
+  }
+
+  // No label slides so far that it leaves its tick.
+  claim if succeeds and result is some(axis) and length <= 1e30 {
+    every each in axis.labeled { each.label.left <= each.tick.position <= each.label.right }
+  }
+
   // The minor ticks are those of the minor unit that have no label, and they have room.
   claim if succeeds and result is some(axis) {
     match axis.minor_unit {
@@ -241,6 +253,11 @@ pub fn choose(
   // If the whole days can't share one, each band gets the fullest wording that fits it.
   claim if succeeds and result is some(axis) and units.context_of(axis.unit.kind) is some(context) {
     banding.are_worded_alone(axis.bands, offsets, context, options.locale, options.gap, measure)
+  }
+
+  // The bands' labels are inside the axis, whatever the overhangs.
+  claim if succeeds and result is some(axis) {
+    every band in axis.bands { banding.is_label_inside(band, length) }
   }
 
   // The bands' labels don't overlap, and each is centered at its measured width.

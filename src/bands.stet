@@ -73,6 +73,12 @@ pub spec fn holds_label(band: Band, gap: F64) -> Bool {
   }
 }
 
+// Says whether the band's label, if it has one, passes neither end of the axis.
+pub spec fn is_label_inside(band: Band, length: F64) -> Bool {
+  opaque
+  if band.label is some(label) { 0.0 <= label.left and label.right <= length } else { true }
+}
+
 // Says whether no band's label reaches past the start of a later one's.
 pub spec fn labels_are_apart(bands: [Band]) -> Bool {
   every later in 0..bands.size {
@@ -110,6 +116,10 @@ pub fn bands_of(
   }
 
   claim if succeeds and scale.is_valid() and gap >= 0.0 { labels_are_apart(result) }
+  claim if succeeds and scale.is_valid() and gap >= 0.0 {
+    every band in result { is_label_inside(band, scale.length) }
+  }
+
   claim if succeeds {
     are_fully_worded(result, offsets, context, locale, gap, measure)
   }

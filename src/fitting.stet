@@ -42,7 +42,7 @@ spec fn label_on(text: Str, width: F64, position: F64, length: F64, style: Style
   opaque
   (left, right) = (position - width / 2.0, position + width / 2.0)
   if style.start_overhang is some(overhang) and left < -overhang {
-    Label { text, left: 0.0 - overhang, right: 0.0 - overhang + width }
+    Label { text, left: 0.0 - overhang, right: width - overhang }
   } else if style.end_overhang is some(overhang) and right > length + overhang {
     Label { text, left: length + overhang - width, right: length + overhang }
   } else {

@@ -1,5 +1,5 @@
 // Measures labels, and places a row of them on a unit's ticks.
-part fitting, noon, proofs/noon_told, proofs/told_apart
+part fitting, noon, proofs/noon_told, proofs/sliding, proofs/told_apart
 
 import ./boundaries { is_tick }
 import ./grid { Grid, hour }
@@ -35,6 +35,12 @@ pub data Style {
   end_overhang: F64?,
 }
 
+// Says whether the overhangs are ones that `choose` accepts.
+spec fn Style.has_valid_overhangs(self) -> Bool {
+  0.0 <= (@start_overhang else 0.0) < F64.infinity()
+    and 0.0 <= (@end_overhang else 0.0) < F64.infinity()
+}
+
 // Says whether the measuring function really gave this width, and it can't be used.
 pub spec fn BadWidth.is_fair(self, gap: F64, measure: fn(Str) -> F64) -> Bool {
   identical(@width, measure(@text))
@@ -68,14 +74,26 @@ fn placed(text: Str, width: F64, position: F64, length: F64, style: Style) -> La
   claim result.text == text and is_on_tick(result, width, position, length, style)
   claim identical(result, label_on(text, width, position, length, style))
 
+  spec is_sound = style.has_valid_overhangs()
+    and length.is_finite()
+    and 0.0 <= position <= length
+    and width <= length
+  claim if is_sound {
+    is_within(result, length, style.start_overhang, style.end_overhang)
+  }
+
+  claim if is_sound and length <= 1e30 { result.left <= position <= result.right }
+
   label = centered(text, width, position)
   if style.start_overhang is some(overhang) and label.left < -overhang {
+    proof if is_sound { slides_from_start(width, position, overhang) }
     left = 0.0 - overhang  // Negating 0 would give -0.
-    return Label { text, left, right: left + width }
+    return Label { text, left, right: width - overhang }
   }
 
   if style.end_overhang is some(overhang) and label.right > length + overhang {
     right = length + overhang
+    proof if is_sound { slides_from_end(width, position, right) }
     return Label { text, left: right - width, right }
   }
 
@@ -94,7 +112,7 @@ pub spec fn is_on_tick(label: Label, width: F64, position: F64, length: F64, sty
   opaque
   half = width / 2.0
   if style.start_overhang is some(overhang) and position - half < -overhang {
-    return label.left == -overhang and identical(label.right, label.left + width)
+    return label.left == -overhang and identical(label.right, width - overhang)
   }
 
   if style.end_overhang is some(overhang) and position + half > length + overhang {
@@ -102,6 +120,12 @@ pub spec fn is_on_tick(label: Label, width: F64, position: F64, length: F64, sty
   }
 
   identical(label.left, position - half) and identical(label.right, position + half)
+}
+
+// Says whether the label reaches no further past either end of the axis than is allowed.
+pub spec fn is_within(label: Label, length: F64, start_overhang: F64?, end_overhang: F64?) -> Bool {
+  (if start_overhang is some(overhang) { -overhang <= label.left })
+    and if end_overhang is some(overhang) { label.right <= length + overhang }
 }
 
 pub spec fn are_in_order(row: [LabeledTick]) -> Bool {
@@ -163,6 +187,13 @@ pub fn label_ticks(
   claim if succeeds and result is some(row) {
     every each in row {
       is_on_tick(each.label, measure(each.label.text), each.tick.position, scale.length, style)
+    }
+  }
+
+  claim if succeeds and result is some(row) and scale.is_valid() and style.has_valid_overhangs() {
+    every each in row {
+      is_within(each.label, scale.length, style.start_overhang, style.end_overhang)
+        and if scale.length <= 1e30 { each.label.left <= each.tick.position <= each.label.right }
     }
   }
 

@@ -1,4 +1,4 @@
-// Proves that the bands' labels don't overlap.
+// Proves that the bands' labels don't overlap, and are inside the axis.
 part of bands
 
 // Each label is inside its band, and the bands are in order.
@@ -7,6 +7,9 @@ proof fn stay_apart(bands: [Band], scale: Scale, offsets: Offsets, context: Cont
   require every band in bands { is_placed(band, scale, offsets, context) }
   require every band in bands { holds_label(band, gap) }
   claim labels_are_apart(bands)
+  claim every band in bands { is_label_inside(band, scale.length) } by {
+    stays_inside(band, scale.length, gap)
+  }
 
   prove every later in 0..bands.size {
     every earlier in 0..later {
@@ -18,6 +21,11 @@ proof fn stay_apart(bands: [Band], scale: Scale, offsets: Offsets, context: Cont
     later_is_further(scale, bands[earlier].end.micros(), bands[later].start.micros())
     two_stay_apart(bands[earlier], bands[later], gap)
   }
+}
+
+proof fn stays_inside(band: Band, length: F64, gap: F64) {
+  require gap >= 0.0, 0.0 <= band.left, band.right <= length, holds_label(band, gap)
+  claim is_label_inside(band, length)
 }
 
 proof fn two_stay_apart(earlier: Band, later: Band, gap: F64) {
