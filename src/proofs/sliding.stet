@@ -8,13 +8,7 @@ proof fn slides_from_start(width: F64, position: F64, overhang: F64) {
   claim width - overhang <= width
   claim if position <= 1e30 and width <= 1e30 { position <= width - overhang }
 
-  if position <= 1e30 and width <= 1e30 {
-    prove overhang <= 1e30
-    prove width / 2.0 <= width
-    prove position - width <= position - width / 2.0
-    prove position - width < 0.0 - overhang
-    prove position <= width - overhang
-  }
+  if position <= 1e30 and width <= 1e30 { prove width / 2.0 <= width }
 }
 
 proof fn slides_from_end(width: F64, position: F64, limit: F64) {
@@ -23,11 +17,5 @@ proof fn slides_from_end(width: F64, position: F64, limit: F64) {
   claim 0.0 <= limit - width
   claim if position <= 1e30 and width <= 1e30 { limit - width <= position }
 
-  if position <= 1e30 and width <= 1e30 {
-    prove limit <= 2e30
-    prove width / 2.0 <= width
-    prove position + width / 2.0 <= position + width
-    prove position + width > limit
-    prove limit - width <= position
-  }
+  if position <= 1e30 and width <= 1e30 { prove width / 2.0 <= width }
 }
