@@ -49,18 +49,39 @@ if its end isn't after its start. Tables from `Offsets.new` and `Offsets.utc` co
 A zone's times are lib/zone's, whose clocks stop changing after the year 9999.
 
 - **Positions** run from 0 to the length, in whatever you measure in. A label is centered on its tick,
-  so leave a margin of half a label at each end.
+  so leave a margin of half a label at each end, or give an overhang (see below).
 - **Options** are `choose`'s last argument: the `gap` between labels (8), the least `minor_spacing`
-  (8), the `week_start` (`:monday`) and the `locale` (see below). The two distances suit pixels, so
-  change them for other units.
-- **Failures.** `choose` fails if the span doesn't end after it starts, or if a length, gap, spacing or
-  width is negative or not finite. The minor spacing can't be 0, and nor can a width if the gap is.
+  (8), the `week_start` (`:monday`), and the `locale`, `start_overhang` and `end_overhang` (see below).
+  The gap and the spacing suit pixels, so change them for other units.
+- **Failures.** `choose` fails if the span doesn't end after it starts, or if a length, gap, spacing,
+  overhang or width is negative or not finite. A bad overhang is `:bad_start_overhang` or
+  `:bad_end_overhang`. The minor spacing can't be 0, and nor can a width if the gap is.
   It fails with `OutsideTable`, which has the table's `start` and `end`, if any part of the span is
   outside those, even where the zone has no clock change or no labels would fit. A bad span, length,
-  gap or spacing is reported first. `Offsets.new` fails if an offset isn't whole seconds under a day,
-  or if two changes at one moment disagree.
+  gap, spacing or overhang is reported first. `Offsets.new` fails if an offset isn't whole seconds
+  under a day, or if two changes at one moment disagree.
 - **Cost** follows the number of ticks and of clock changes, and not the span. An axis of 1,000 pixels
   takes about 0.1 ms with a simple measuring function.
+
+## Keeping labels inside the axis
+`start_overhang` and `end_overhang` say how far a tick's label may reach past each end, in the length's
+units. With 0, no label passes that end. Where one is left out, that end has no limit.
+
+```stet
+import charts/ticks { Axis, Offsets, Options }
+
+fn axis_inside(start: Moment, end: Moment) -> Axis? {
+  options = Options { start_overhang: 0.0, end_overhang: 0.0 }
+  ticks.choose(start, end, 180.0, Offsets.utc(), width_of, options)
+}
+```
+
+From 2020 to 2035, that moves `2020` from -14 to 0, and ends `2035` at 180 and not 194. A label slides
+just far enough to stop at the limit, and its tick doesn't move. So **draw each label from its `left`**,
+and not from its tick's position.
+
+A label that slides still has to keep the gap from its neighbor. If it can't, you get a shorter wording
+or a coarser unit than you would with no limit, or none if nothing else fits.
 
 ## Panning without limit
 When the view leaves a zone's table, make a new one, with some to spare on each side so that it lasts
@@ -180,14 +201,18 @@ ticks.stet.
 - **Positions.** A tick has its instant's offset and position. Positions never go backward, the span's
   ends are at exactly 0 and the length, and nothing is outside them. For a length from 1e-9 to 1e30,
   a position is in proportion to its time, to within 1e-14 of the length.
-- **No overlap.** A label reaches half its measured width to each side of its tick, or of its band's
-  middle. Tick labels keep the gap from each other. A band's label keeps half the gap from its band's
-  edges, and overlaps no other band's.
+- **Overhangs.** No label starts before 0 minus the start's overhang, or ends after the length plus the
+  end's, and a band's label is always inside the axis. A tick's label reaches half its measured width to
+  each side of the tick, unless it would then pass a limit. In that case it stops at the limit, with the
+  same width. For a length up to 1e30, every label is still over its tick.
+- **No overlap.** Tick labels keep the gap from each other, after any sliding. A band's label reaches
+  half its measured width to each side of the band's middle, keeps half the gap from the band's edges,
+  and overlaps no other band's.
 - **The finest that fits.** The chosen unit and wording fit, no earlier unit in the package's table fits
   in any wording, and no fuller wording of the chosen unit does. The result is none only if nothing
   fits. To fit, the span has to have a tick, no label may be wider than the axis, and every two have to
-  keep the gap (src/fitting.stet). The minor unit is the first in the table that may subdivide the
-  labeled one and has room. All of this is judged on the positions as they're returned.
+  keep the gap after any sliding (src/fitting.stet). The minor unit is the first in the table that may
+  subdivide the labeled one and has room. All of this is judged on the positions as they're returned.
 - **Repeated times.** Two labeled ticks at which the clock shows the same never have the same text,
   whatever the offsets are named and however often the time is shown.
 - **Before or after noon.** On the 12-hour clock, each label of a time contains the text for its half of
@@ -223,9 +248,9 @@ the default locale and three others:
 - That what fits with nothing to spare isn't refused because of how a position was rounded.
 - That the bands' labels keep the whole gap between them.
 
-Examples test that a good table is accepted and a bad one refused, what each failure says, and the
-panning function above. It's only tested that a zone's table gives the very same axis as one that was
-made for a longer span.
+Examples test that a good table is accepted and a bad one refused, what each failure says, which of
+several bad arguments is reported, and the panning function above. It's only tested that a zone's table
+gives the very same axis as one that was made for a longer span.
 
 Which patterns a locale accepts is tested on every short pattern. Examples test the ready-made locales,
 and that an offset's name isn't used where it would turn one 12-hour text into the other.
