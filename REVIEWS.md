@@ -1,0 +1,45 @@
+# Reviews
+
+## 2027-01-06, at 733de45
+I found one small bug, in the bands of an unusual locale, and none in the overhangs. Below, each
+character is 7 wide, and times are UTC and options the defaults unless a case says otherwise.
+
+### Bug: a day that's cut short has no band label, though a wording fits it
+- **Input.** A locale whose `day_bands` are `%e %B` in full, and `%d/%m/%Y` for the other three. The
+  span is 30 September 2027 00:00 to 1 October 20:00, on a length of 165.
+- **Right answer.** The bands are `30/09/2027` and `1 October`. The second is 75 wide, and that label
+  needs 63 and the gap of 8. By NOTES.md's rules 5 and 9, each band names its day in every accepted
+  locale, and the only exception given is a band "that's too narrow for any wording".
+- **What it did.** The second band has no label, so nothing says what day its two ticks are in. The
+  same band alone (1 October 00:00 to 20:00, on 75) does get `1 October`.
+
+I saw it only where a later band wording is wider than an earlier one, which NOTES.md allows.
+
+### For the owner to decide
+1. **Overhangs often cost labels** (NOTES.md's open question). Of 40,000 ordinary axes, 0 at both ends
+   changed the unit of 18% on 100 pixels, rising to 35% on 800. 5 to 14 January 2027, on 200, goes from
+   `5 Jan, 7, 9, 11, 13` to the one label `Monday 11 January`. 9 to 14 March, on 100, goes from
+   `9 Mar, 11, 13` to no axis. None of those on 150 or more lost its axis.
+2. **A repeated midnight can remove every time of day,** even on a wide chart. Havana, noon on
+   6 November 2027 to noon on the 7th, in US English, has only `Sunday, November 7` on 1,000 pixels.
+3. **A roomy axis can be none.** So it is for 2 to 7 March 2027, on 250 with a gap of 80, and for a
+   span that lies between two milliseconds, on 800.
+4. **A minor tick can be nearer than `minor_spacing` to a labeled one** where midnight is skipped.
+   Santiago, 4 to 6 September 2027, on 200 with a gap of 50, has one 4.3 from the tick of `5 Sep`.
+5. **Rule 6 says "never a wrong time", but is only as good as the zone's data.** Summer time stops
+   after 9999 with no failure: noon UTC on 1 July is `08:00` in New York in 9999, and `07:00` in 10000.
+   `stet doc tzdata` also warns that its built-in copy goes stale with no error.
+
+### What I tried
+All of it went through a separate program that imports the package, which isn't committed.
+- 60,000 axes against a Python model in exact fractions, comparing units, texts, positions, minor ticks
+  and bands. They were around real clock changes from 1900 to 2045 and made-up ones, in three locales and
+  two fonts, with every week start, mixed overhangs and many exact fits. 638 differed, all where Python's
+  zone data isn't the same as Stet's, and those agreed once both had the same table.
+- 40,000 more with lengths, gaps, widths and overhangs that aren't round. All agreed, and no label
+  passed a limit.
+- Overhangs of -0, 5e-324, 1.7e308, -1, infinity and not a number, a length of 1.7e308, a label as wide
+  as the axis, both ends of time, and weeks that start on Samoa's lost Friday.
+- Odd locales: the 12-hour texts `h` and `h EST`, a text that's only a space, and band wordings out of
+  order of width.
+- Large axes. Half a million labels took 0.5 s, and all of time in New York, on 10 million pixels, 1 s.
