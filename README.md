@@ -189,63 +189,70 @@ fn us_on_24_hours() -> Locale {
   - the two 12-hour texts are the same, or either is empty or has a digit from 0 to 9
 
 ## What's proved
-These hold for any span, table and options, and so in any locale. Those that speak of a width or of fitting are for any
-measuring function that always gives a text the same width. Most of the claims are on `choose`, in
-ticks.stet.
+These hold for any span, table and options, and so in any locale. Where they speak of a width or of
+fitting, your measuring function has to give a text the same width each time. Distances are worked out
+in floats, so they're subject to rounding. Most of the claims are on `choose`, in ticks.stet.
+
+The proofs are about where ticks, labels and bands go. **That a label's text names the right time or
+date is only tested,** in both rows, apart from what's said here of repeated times and of noon.
 
 - **Boundaries.** Every tick, labeled or minor, is at an instant when the local clock shows a boundary
-  of its unit. The one exception is a day whose midnight was skipped, whose tick is at the jump. No
-  boundary of either unit within the span is left out, though a day starts only once even if its
-  midnight is shown twice. No instant has two ticks. Months have their Gregorian lengths, with leap
+  of its unit. If the clock skips the midnight that starts a day or a longer unit, the tick is at the
+  jump. No boundary of either unit within the span is left out, though a day starts only once even if
+  its midnight is shown twice. No instant has two ticks. Months have their Gregorian lengths, with leap
   days, and weekdays follow in order.
 - **Positions.** A tick has its instant's offset and position. Positions never go backward, the span's
-  ends are at exactly 0 and the length, and nothing is outside them. For a length from 1e-9 to 1e30,
+  ends are at exactly 0 and the length, and no tick is outside them. For a length from 1e-9 to 1e30,
   a position is in proportion to its time, to within 1e-14 of the length.
-- **Overhangs.** No label starts before 0 minus the start's overhang, or ends after the length plus the
-  end's, and a band's label is always inside the axis. A tick's label reaches half its measured width to
-  each side of the tick, unless it would then pass a limit. In that case it stops at the limit, with the
-  same width. For a length up to 1e30, every label is still over its tick.
-- **No overlap.** Tick labels keep the gap from each other, after any sliding. A band's label reaches
-  half its measured width to each side of the band's middle, keeps half the gap from the band's edges,
-  and overlaps no other band's.
-- **The finest that fits.** The chosen unit and wording fit, no earlier unit in the package's table fits
-  in any wording, and no fuller wording of the chosen unit does. The result is none only if nothing
-  fits. To fit, the span has to have a tick, no label may be wider than the axis, and every two have to
-  keep the gap after any sliding (src/fitting.stet). The minor unit is the first in the table that may
-  subdivide the labeled one and has room. All of this is judged on the positions as they're returned.
-- **Repeated times.** Two labeled ticks at which the clock shows the same never have the same text,
+- **Overhangs.** No label passes an end by more than the overhang that you give for it. A tick's label
+  has its measured width, and is centered on the tick unless it would then pass a limit. In that case it
+  stops at the limit, and for a length up to 1e30 it's still over its tick. A band's label is always
+  inside the axis.
+- **No overlap.** Tick labels keep the gap from each other, after any sliding. A band's label has its
+  measured width, is centered in the band, keeps half the gap from its edges, and overlaps no other
+  band's.
+- **The finest that fits.** You get the first unit in the package's table that fits in any wording, in
+  its fullest wording that fits. The result is none only if nothing fits. A row fits if it has a tick,
+  no label is wider than the axis, and the labels keep the gap after any sliding (src/fitting.stet). The
+  minor unit is the first in the table that may subdivide the labeled one, and whose own ticks keep the
+  minor spacing.
+- **Repeated times.** Two labeled ticks with the same local date and time never have the same text,
   whatever the offsets are named and however often the time is shown.
 - **Before or after noon.** On the 12-hour clock, each label of a time contains the text for its half of
-  the day, or its tick is in the same morning or afternoon as the one before. The one exception is a
-  first tick that's at the very last boundary before a second whose label has its text (src/noon.stet).
+  the day, such as `PM`, or its tick is in the same morning or afternoon as the one before. The first
+  label may go without it only if the second has its own and is at the unit's very next boundary, as in
+  `9, 12 PM` for three hours (src/noon.stet).
 - **Bands.** If the unit has bands, they cover the span with no gap. Each lasts as long as the clock
-  stays in one day or year, and its label is written from that day or year. If a wording fits all the
-  whole days, leaving out any that are too narrow for every wording, then those days share one, and
-  every band that has room for it gets that wording or a fuller one. If none fits them all, each band
-  gets the fullest wording that fits it.
+  stays in one day or year, and its label, if it has one, is written from that day or year.
+- **Bands' wording.** If a wording fits all the whole days, those days share one, and every band that
+  has room for it gets that wording or a fuller one. Days that are too narrow for every wording don't
+  count. If no wording fits them all, each band gets the fullest that fits it.
 - **Tables.** A table from `Offsets.new` gives the offset and name of the latest change. One from
   `Offsets.of_zone` gives the zone's, from two days before the span to two days after. So
   whatever span a zone's table was made for, every tick that you get has the offset that lib/zone
   gives for its instant (proved.stet).
 - **Failures.** `choose` ends, and fails only for a bad argument, a span that the table doesn't cover
   or a width that it can't use. It always refuses the first two, in that order. A zone's table covers
-  exactly the span that it was made for, which its failure carries, and the others cover all of time.
-  `Locale.new` refuses every bad list of names and bad pair of 12-hour texts, and never blames a good
-  one. The package's own code has no overflow or bad index.
+  exactly the span that it was made for, and `OutsideTable` gives that span. Other tables cover all of
+  time. `Locale.new` refuses every bad list of names and bad pair of 12-hour texts, and never blames a
+  good one. The package's own code has no overflow or bad index.
 
-The proofs rely on the claims of std and of lib/zone. They take the table of units as it is, and also
-the functions that write a label's text, apart from its mark and its half of the day.
+The proofs rely on the claims of std and of lib/zone. They take the table of units and a zone's data as
+they are.
 
 ## What's only tested
 These are compared with a slow model, on made-up clocks and on real ones such as Samoa's lost day, in
 the default locale and three others:
 - That the units are those in the table above, finest first, and which of them may subdivide which or
   have bands.
-- What labels and bands say: their spelling, which ticks a terse row spells out, and which mark a
-  repeated time gets. That includes marking a time whose other showing is outside the span.
+- What labels and bands say: the time or date that they name, their spelling, which ticks a terse row
+  spells out, and which mark a repeated time gets. That includes marking a time whose other showing is
+  outside the span.
 - That a label such as `:30` can be read as the right time from the labels beside it, and that a
-  label's 12-hour text is read as the right one where one text starts with the other.
-- That what fits with nothing to spare isn't refused because of how a position was rounded.
+  12-hour label isn't read as the wrong half of the day, even where one text starts with the other.
+- Which label a day that's cut short gets, if any, when it has no room for the whole days' wording.
+- That what fits with nothing to spare isn't refused because of how a position was rounded, even if a
+  label slid.
 - That the bands' labels keep the whole gap between them.
 
 Examples test that a good table is accepted and a bad one refused, what each failure says, which of
