@@ -43,3 +43,38 @@ All of it went through a separate program that imports the package, which isn't 
 - Odd locales: the 12-hour texts `h` and `h EST`, a text that's only a space, and band wordings out of
   order of width.
 - Large axes. Half a million labels took 0.5 s, and all of time in New York, on 10 million pixels, 1 s.
+
+## 2027-01-07, at b3cb552
+I found no new bug. The code hasn't changed since the review above, so its five questions stand, and
+so does its bug. Widths, times and options are as in that review.
+
+### Bug, seen again: a day that's cut short has no band label, though a wording fits it
+- **Input.** `day_bands` of `%e %B` in full and `%d/%m/%Y` for the other three, from 30 September 2027
+  00:00 to 1 October 20:00, on 165.
+- **Right answer.** `30/09/2027` and `1 October`, since NOTES.md lets a band go without a label only if
+  it's too narrow for any wording. The second band alone, on its own 75, gets `1 October`.
+- **What it did.** `30/09/2027`, and no label on the second band.
+
+### For the owner to decide
+6. **An axis of hours can show no date at all.** NOTES.md lets a band that's too narrow go without a
+   label, and the unit is chosen without looking at the bands. Take a locale whose shortest day band is
+   `%e de %b`, and 10 to 17 September 2027, midnight to midnight. On 450, the labels are `10 Sep` to
+   `17 Sep`. On 460 or 490, they're `00:00, 12, 00, 12` and so on, and none of the seven bands has a
+   label, so the wider chart says less. The default locale comes close where a midnight is skipped:
+   Santiago, noon on 4 September 2027 to the start of the 18th, on 640, has the same kind of row, and no
+   date after `9 Sep`. It didn't happen on any of 72,000 ordinary axes in the default locale, US
+   English and README.md's German.
+
+### What I tried
+All of it went through separate programs that import the package, which aren't committed.
+- 90,000 axes against a new Python model in exact fractions, which read the same zone files with
+  Python's own reader. They were drawn from all 598 zones and from each of 555 kinds of real clock
+  change (by size, time of day and so on), with spans from a millisecond to a century. They used four
+  locales, two fonts, every week start and mixed overhangs. Units, texts, labels' edges, minor ticks and
+  bands all agreed.
+- README.md's samples, which do what it says. Its panning function gave the same axis as a fresh table
+  on 20,000 frames at Lord Howe, and an axis of 1,000 pixels took 0.08 ms.
+- Zones from POSIX rules, with summer time all year, a change at hour -1 and an offset over a day, which
+  is refused. Also both ends of time, years around 0, a length of 0, and widths that vary between calls.
+- Large input. A table of 200,000 changes took 0.1 s, and one with a change every second for a day
+  1.7 s. 430,000 minor ticks took 0.6 s.
