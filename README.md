@@ -223,10 +223,12 @@ date is only tested,** in both rows, apart from what's said here of repeated tim
   label may go without it only if the second has its own and is at the unit's very next boundary, as in
   `9, 12 PM` for three hours (src/noon.stet).
 - **Bands.** If the unit has bands, they cover the span with no gap. Each lasts as long as the clock
-  stays in one day or year, and its label, if it has one, is written from that day or year.
-- **Bands' wording.** If a wording fits all the whole days, those days share one, and every band that
-  has room for it gets that wording or a fuller one. Days that are too narrow for every wording don't
-  count. If no wording fits them all, each band gets the fullest that fits it.
+  stays in one day or year. A band that's too narrow for every wording has no label, and that can be
+  every band of an axis.
+- **Bands' wording.** A year's band has a label if there's room. Whole days share the fullest wording
+  that fits them all, not counting any that are too narrow for every wording. A part of a day gets that
+  wording or a fuller one, if it has room for it. If the whole days can't share a wording, each band gets
+  the fullest that fits it.
 - **Tables.** A table from `Offsets.new` gives the offset and name of the latest change. One from
   `Offsets.of_zone` gives the zone's, from two days before the span to two days after. So
   whatever span a zone's table was made for, every tick that you get has the offset that lib/zone
@@ -237,20 +239,23 @@ date is only tested,** in both rows, apart from what's said here of repeated tim
   time. `Locale.new` refuses every bad list of names and bad pair of 12-hour texts, and never blames a
   good one. The package's own code has no overflow or bad index.
 
-The proofs rely on the claims of std and of lib/zone. They take the table of units and a zone's data as
-they are.
+The proofs rely on the claims of std and of lib/zone. They don't check a zone's data, or the package's
+own definitions of its units (src/units.stet).
 
 ## What's only tested
 These are compared with a slow model, on made-up clocks and on real ones such as Samoa's lost day, in
 the default locale and three others:
 - That the units are those in the table above, finest first, and which of them may subdivide which or
   have bands.
+- That each unit starts where you'd expect, such as weeks on your `week_start` and half months on the
+  1st and the 15th.
 - What labels and bands say: the time or date that they name, their spelling, which ticks a terse row
   spells out, and which mark a repeated time gets. That includes marking a time whose other showing is
   outside the span.
 - That a label such as `:30` can be read as the right time from the labels beside it, and that a
   12-hour label isn't read as the wrong half of the day, even where one text starts with the other.
-- Which label a day that's cut short gets, if any, when it has no room for the whole days' wording.
+- Which label a part of a day gets when it has no room for the whole days' wording. This has a known
+  bug: if a locale's later wordings are wider, it can get none though an earlier one fits (REVIEWS.md).
 - That what fits with nothing to spare isn't refused because of how a position was rounded, even if a
   label slid.
 - That the bands' labels keep the whole gap between them.
