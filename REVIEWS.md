@@ -78,3 +78,43 @@ All of it went through separate programs that import the package, which aren't c
   is refused. Also both ends of time, years around 0, a length of 0, and widths that vary between calls.
 - Large input. A table of 200,000 changes took 0.1 s, and one with a change every second for a day
   1.7 s. 430,000 minor ticks took 0.6 s.
+
+## 2027-01-07, at 2c030f3
+I found no new bug. The code hasn't changed, so the six questions above stand. So does the first
+review's bug: its input still leaves the second band with no label, where `1 October` fits. Those reviews
+compared the package with models, so I looked at what an importer and a chart's reader get. Widths,
+times and options are as above.
+
+### For the owner to decide
+7. **With overhangs, the unit flickers as a chart pans.** Take a week on 600, with both overhangs 0.
+   From 1 January 2027 at 00:00, the labels are `1 Jan, 2 Jan` and so on. From 01:00 they're
+   `12:00, 00, 12`, and from 11:00 `Sat 2 Jan, Sun 3 Jan`. Panned by a pixel a frame, the unit changed 140
+   times in 3,000 frames, and with no limit it never did. A month on 600 goes between two days and
+   weeks as often. Each frame follows the rules, so this bears on NOTES.md's open question.
+8. **A tick at the very end can be read with the wrong year.** A band doesn't include its end, so nothing
+   names that tick's year. From 2 December 2027 to the start of 2028, on 60 with an end overhang of 0,
+   the whole axis reads `January` over `2027`, though it shows December. All of 2027, on 400 with both
+   overhangs 0, also has its last `January` wholly over `2027`.
+9. **An axis of months can show no year at all,** as item 6 found for hours and days. With months such
+   as `1月`, the year `%Y年` and a gap of 2, the start of 2020 to the start of 2030 has `2020年, 2022年`
+   and so on at a length of 320. On 330 or 360 it has `1月, 7月, 1月, 7月`, over ten blank bands.
+10. **Importers can't assume the package's claims.** `stet publish` passes, but warns that
+    `marks_differ` isn't proved for every importer, so each program has to prove again what it relies on.
+    That worked for my caller, in 22 s. `stet prove deps` passes too. Stet also says that 28 claims
+    are proved only for a measuring function that edits nothing and uses no ports. That leaves out one
+    with a cache, or one that asks a canvas, and README.md doesn't say so.
+
+### What I tried
+All of it went through separate programs that import the package, which aren't committed.
+- Adding the package to a new program with `stet add`, and releasing that under `must not panic`, with
+  its own claim that no label passes the start. Also `stet release` and `stet publish` on a copy.
+- Measuring functions that keep a cache, call a port or call `choose` themselves, and 700 tasks that
+  share one table. All gave the right axes.
+- 25,000 axes in native, JavaScript and WebAssembly builds, the last two with a JavaScript measuring
+  function. 5,000 were spread over all of time, with both its ends. Every answer was the same.
+- 30,000 axes around clock changes and skipped days, in three locales, changing one argument at a time.
+  A longer axis, a smaller gap or no limit never gave a coarser unit or a shorter wording of the same one.
+  The minor spacing never changed a label, and the week's start mattered only to weeks.
+- Reading the times and days of the English ones from their texts alone, left to right. All were right,
+  apart from Havana's winter of 2026, where Python's older zone data isn't the same as Stet's.
+- Zones from `Zone.from_changes`, and patterns with `%é`, `%-d`, `%%e` and right-to-left marks.
