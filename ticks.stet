@@ -255,6 +255,14 @@ pub fn choose(
     banding.are_worded_alone(axis.bands, offsets, context, options.locale, options.gap, measure)
   }
 
+  // A band has no label only if no wording fits it.
+  claim if succeeds and result is some(axis) and units.context_of(axis.unit.kind) is some(context) {
+    every band in axis.bands {
+      (band.label is not none)
+        == banding.can_be_named(band, offsets, context, options.locale, options.gap, measure)
+    }
+  }
+
   // The bands' labels are inside the axis, whatever the overhangs.
   claim if succeeds and result is some(axis) {
     every band in axis.bands { banding.is_label_inside(band, length) }

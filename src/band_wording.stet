@@ -115,7 +115,20 @@ spec fn has_a_say(
   gap: F64,
   measure: fn(Str) -> F64,
 ) -> Bool {
-  runs_through(band, offsets, context) and any wording: Wording {
+  runs_through(band, offsets, context)
+    and can_be_named(band, offsets, context, locale, gap, measure)
+}
+
+// Says whether the band has room for a label in any wording.
+pub spec fn can_be_named(
+  band: Band,
+  offsets: Offsets,
+  context: Context,
+  locale: Locale,
+  gap: F64,
+  measure: fn(Str) -> F64,
+) -> Bool {
+  any wording: Wording {
     has_room(band, wording, offsets, context, locale, gap, measure)
   }
 }

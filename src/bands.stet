@@ -132,6 +132,12 @@ pub fn bands_of(
     are_worded_alone(result, offsets, context, locale, gap, measure)
   }
 
+  claim if succeeds {
+    every band in result {
+      (band.label is not none) == can_be_named(band, offsets, context, locale, gap, measure)
+    }
+  }
+
   claim if gap >= 0.0 and fails problem { problem.is_fair(gap, measure) }
 
   blank = divide(scale, offsets, context)

@@ -323,7 +323,7 @@ pub fn Scene.band_texts(self, kind: Kind, bands: [(Int, Int)]) -> List<Text?> {
   whole = bands.filter(band => @is_whole(band) and formats.any(format => @holds(band, format)))
   shared = formats.find_where(format => whole.all(band => @holds(band, format))) else 0
   bands.map(band => {
-    format = try formats[shared..].first_where(format => @holds(band, format))
+    format = try (formats[shared..] + formats).first_where(format => @holds(band, format))
     @filled(format, band.0)
   })
 }

@@ -515,6 +515,26 @@ test "the rules hold for rows of days that are cut short at either end" {
   }
 }
 
+// The months' names differ in width, so any of these can be the only one that fits a day. The span
+// is a month's last day, and more and more of the next.
+test "the rules hold for a day that's cut short, where later wordings may be wider" {
+  day_bands = each(
+    DayPatterns { full: "%e %B", medium: "%d/%m/%Y", short: "%d/%m/%Y", terse: "%d/%m/%Y" },
+    DayPatterns { full: "%e %B %Y", medium: "%e %B", short: "%d/%m/%Y", terse: "%a %e %B" },
+  )
+
+  midnight = moment("2027-{each(1..=12).zero_pad(2)}-01T00:00:00Z")
+  for hours in 8..24 by 2 {
+    check_rules(Scene {
+      start: (midnight - 24h).ms(),
+      end: (midnight + hours * 1h).ms(),
+      length: 3.0 * F64(24 + hours),
+      gap: 8.0,
+      locale: LocaleParts { day_bands },
+    })
+  }
+}
+
 // Each is a zone, and a day just before one of its changes.
 const real_changes: List<(Text, Text)> = [
   ("America/New_York", "2027-03-13"),
