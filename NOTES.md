@@ -22,6 +22,7 @@ axis with an overhang of 0 at the end.
 10. Without a locale, labels are in English, day first, on the 24-hour clock.
 11. No label reaches further past an end than I allow.
 12. A label is off its tick's center only if it would otherwise pass a limit.
+13. A band has no label only if no wording fits it.
 
 ## Other rules
 - Units under a day have day bands, and units under a year have year bands. An axis in years has none.
@@ -56,8 +57,8 @@ axis with an overhang of 0 at the end.
 - The minor unit is the finest that has a boundary wherever the labeled unit does, and whose ticks
   are all the minor spacing apart. It's never weeks or two days.
 - A day band is worded by one of the locale's four band patterns. Whole days share the fullest wording
-  that fits them all, and a day that's cut short may have a shorter one. If no one wording fits all
-  the whole days, each band gets the fullest wording that fits it.
+  that fits them all. A day that's cut short gets the first that fits it, from that one on, or else the
+  fullest that does. If no one wording fits all the whole days, each band gets the fullest that fits it.
 - A band's label keeps half the gap from each edge. A band that's too narrow for any wording has none,
   and doesn't hold the others back.
 - If the clock goes back across midnight, the day that it goes back into gets a second band. That

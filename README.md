@@ -223,8 +223,8 @@ date is only tested,** in both rows, apart from what's said here of repeated tim
   label may go without it only if the second has its own and is at the unit's very next boundary, as in
   `9, 12 PM` for three hours (src/noon.stet).
 - **Bands.** If the unit has bands, they cover the span with no gap. Each lasts as long as the clock
-  stays in one day or year. A band that's too narrow for every wording has no label, and that can be
-  every band of an axis.
+  stays in one day or year. A band has no label only if it's too narrow for every wording, and that
+  can be every band of an axis.
 - **Bands' wording.** A year's band has a label if there's room. Whole days share the fullest wording
   that fits them all, not counting any that are too narrow for every wording. A part of a day gets that
   wording or a fuller one, if it has room for it. If the whole days can't share a wording, each band gets
@@ -254,8 +254,8 @@ the default locale and three others:
   outside the span.
 - That a label such as `:30` can be read as the right time from the labels beside it, and that a
   12-hour label isn't read as the wrong half of the day, even where one text starts with the other.
-- Which label a part of a day gets when it has no room for the whole days' wording. This has a known
-  bug: if a locale's later wordings are wider, it can get none though an earlier one fits (REVIEWS.md).
+- Which wording a part of a day gets when it has no room for the whole days' one. It's the first later
+  one that fits, or else the fullest that does.
 - That what fits with nothing to spare isn't refused because of how a position was rounded, even if a
   label slid.
 - That the bands' labels keep the whole gap between them.

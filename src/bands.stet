@@ -159,10 +159,14 @@ pub fn bands_of(
       }
     }
 
-    bands.push(Band {
-      ..band,
-      label: label_for(band, offsets, context, locale, shared, gap, measure)?.1,
-    })
+    var found = label_for(band, offsets, context, locale, shared, gap, measure)
+
+    // A fuller wording can be narrower, so it may fit where no later one does.
+    if found is none and shared != :full {
+      found = label_for(band, offsets, context, locale, :full, gap, measure)
+    }
+
+    bands.push(Band { ..band, label: found?.1 })
   }
 
   proof same_wordings_suit(blank, bands, offsets, context, locale, gap, measure)
