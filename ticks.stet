@@ -242,6 +242,11 @@ pub fn choose(
     }
   }
 
+  // If the span goes beyond one day or year, a labeled tick is in a band that names its own.
+  claim if succeeds and result is some(axis) and units.context_of(axis.unit.kind) is some(context) {
+    banding.dates_a_tick(axis.bands, axis.labeled, span, offsets, context)
+  }
+
   // Whole days share a wording, and only its own width or a whole day's can shorten a band's.
   claim if succeeds and result is some(axis) and units.context_of(axis.unit.kind) is some(context) {
     banding.are_fully_worded(axis.bands, offsets, context, options.locale, options.gap, measure)

@@ -1,8 +1,8 @@
 // The second row, whose bands name the day or the year that the ticks are in.
-part band_wording, proofs/bands_apart, proofs/shared_wording
+part band_wording, dating, proofs/bands_apart, proofs/shared_wording
 
 import ./grid { Grid, Period }
-import ./labels { BadWidth, Label, centered, is_centered, width_of }
+import ./labels { BadWidth, Label, LabeledTick, centered, is_centered, width_of }
 import ./locale { Locale }
 import ./offsets { Instant, Offsets }
 import ./scale { Scale, later_is_further, moment_of }

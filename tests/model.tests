@@ -124,7 +124,7 @@ pub fn Scene.layout(self) -> Layout? {
     instants = @ticks(unit, @gap) else continue
     for wording in wordings {
       labels = List.filled_by(instants.size, i => (instants[i], @label(unit, wording, instants, i)))
-      if @fits(labels) { return Layout { unit, wording, labels } }
+      if @fits(labels) and @is_dated(unit.kind, instants) { return Layout { unit, wording, labels } }
     }
   }
 
@@ -139,6 +139,31 @@ fn Scene.fits(self, labels: [(Int, Text)]) -> Bool {
   }
 
   true
+}
+
+// Says whether one of the ticks is in a band that has a label, where the unit and the span need one.
+fn Scene.is_dated(self, kind: Kind, instants: [Int]) -> Bool {
+  if kind == :year { return true }
+  format = if is_time_of_day(kind) { "%F" } else { "%Y" }
+  bands = @bands(kind, format)
+  is_end_in_last = @written(format, @end) == @written(format, @end - 1)
+  if bands.size == 1 and is_end_in_last { return true }
+
+  texts = @band_texts(kind, bands)
+  instants.any(at => {
+    inside = if at == @end and is_end_in_last { at - 1 } else { at }
+    bands.find_where(band => band.0 <= inside < band.1) is some(i) and texts[i] is not none
+  })
+}
+
+// Returns where each band starts and ends. The date can change only at a midnight or a jump.
+fn Scene.bands(self, kind: Kind, format: Str) -> List<(Int, Int)> {
+  dates = dates_to_try(kind, date_at(@start - 2 * day), date_at(@end + 2 * day))
+  midnights = dates.flat_map(date => @offsets().map(offset => date.start_of_day().ms() - offset))
+  inner = (midnights + @changes.map(change => change.0))
+    .filter(at => @start < at < @end and @written(format, at - 1) != @written(format, at))
+  edges = Set.of(inner + [@start, @end]).keys().sorted()
+  List.filled_by(edges.size - 1, i => (edges[i], edges[i + 1]))
 }
 
 // Returns the minor unit, and those of its ticks that have no label.

@@ -535,6 +535,34 @@ test "the rules hold for a day that's cut short, where later wordings may be wid
   }
 }
 
+// Each span ends just before a new year, at it or after it, and has little room for its bands. The
+// clock may skip that midnight, or go back across it.
+test "the rules hold on short axes that end near a new day and year" {
+  set_time_limit(120s)
+  midnight = moment("2028-01-01T00:00:00Z")
+  changes: List<(Int, Setting)> = each(
+    [],
+    [(midnight.ms(), Setting { offset: 1h.ms() })],
+    [((midnight + 1m).ms(), Setting { offset: (-1h).ms() })],
+  )
+
+  locale = each(Language.unset, :uneven).parts()
+  span = each(40s, 10h, 70h, 720h, 20_000h)
+  for past_end in [-1ms, 0ms, span / 20, span / 2] {
+    for i in 0..10 {
+      check_rules(Scene {
+        start: (midnight - span).ms(),
+        end: (midnight + past_end).ms(),
+        length: F64(30 + 13 * i),
+        gap: 4.0,
+        changes,
+        locale,
+        end_overhang: if i % 2 == 0 { 0.0 } else { none },
+      })
+    }
+  }
+}
+
 // Each is a zone, and a day just before one of its changes.
 const real_changes: List<(Text, Text)> = [
   ("America/New_York", "2027-03-13"),
