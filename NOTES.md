@@ -23,6 +23,8 @@ axis with an overhang of 0 at the end.
 11. No label reaches further past an end than I allow.
 12. A label is off its tick's center only if it would otherwise pass a limit.
 13. A band has no label only if no wording fits it.
+14. If the span goes beyond the first band's day or year, at least one labeled tick is in a band that
+    names its own.
 
 ## Other rules
 - Units under a day have day bands, and units under a year have year bands. An axis in years has none.
@@ -30,12 +32,14 @@ axis with an overhang of 0 at the end.
   a given overhang slides inward until it stops at the limit, with the same width and the same tick.
 - Whether labels fit is judged where they end up, after any sliding. One that's wider than the whole
   axis doesn't fit, whatever the overhangs.
+- A unit that would break rule 14 doesn't fit, in any wording. For that rule the span includes its end,
+  and a tick there is in the last band only if it's in that band's day or year.
 - An overhang that's negative or not finite is refused: after a bad minor spacing, the start's first,
   and before a table that doesn't cover the span.
 - Printed options show an overhang only if it's given.
 - The result is none, and not a failure, if no unit has both a tick in the span and room for all its
-  labels. That can happen with room for a label: 2 to 7 March 2027, on 250 pixels with a gap of 80, has
-  too many two-day ticks and no coarser one.
+  labels, while keeping rule 14. That can happen with room for a label: 2 to 7 March 2027, on 250 pixels
+  with a gap of 80, has too many two-day ticks and no coarser one.
 - A finer unit beats a fuller wording, so `13 14 15` is chosen over `12:00 14:00`.
 - Both ends of the span can have a tick. A band includes its start and not its end.
 - A time of day has a tick each time the clock shows it, so a skipped time has none and a repeated

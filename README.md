@@ -115,6 +115,15 @@ default locale's.
 | 1, 3, 6 months | `March`, `Mar` | years |
 | 1, 2, 5, 10 and so on to 5,000 years | `2027` | none |
 
+A unit that has bands fits only if at least one of its labeled ticks is in a band that has a label. So a
+week is labeled in days, and not as `00:00, 12, 00, 12`, until its day bands have room for their dates.
+A tick at the span's end is in the last band only if it's in that band's day or year. The rule doesn't
+apply if the whole span, including its end, is in one day, or for year bands in one year.
+
+One such tick is enough. **Other bands can still be blank, and a label at an end can still stand over
+the neighboring day or year.** All of 2027, on 400 pixels with both overhangs 0, ends with the `January`
+of 2028 over the band `2027`.
+
 The shortest wording still spells out a label where the reader needs it, as in `29 Mar, 30, 31, 1 Apr`.
 A time that the clock shows twice is marked, as `01:30 EDT` and `01:30 EST`, or with less room as
 `01:30A` and `01:30B`. If the offsets have no names that differ, it's `01:30 UTC-4`.
@@ -213,7 +222,8 @@ date is only tested,** in both rows, apart from what's said here of repeated tim
   band's.
 - **The finest that fits.** You get the first unit in the package's table that fits in any wording, in
   its fullest wording that fits. The result is none only if nothing fits. A row fits if it has a tick,
-  no label is wider than the axis, and the labels keep the gap after any sliding (src/fitting.stet). The
+  no label is wider than the axis, and the labels keep the gap after any sliding (src/fitting.stet). Its
+  unit also has to be able to keep the rule about dates, below (src/dating.stet). The
   minor unit is the first in the table that may subdivide the labeled one, and whose own ticks keep the
   minor spacing.
 - **Repeated times.** Two labeled ticks with the same local date and time never have the same text,
@@ -223,8 +233,9 @@ date is only tested,** in both rows, apart from what's said here of repeated tim
   label may go without it only if the second has its own and is at the unit's very next boundary, as in
   `9, 12 PM` for three hours (src/noon.stet).
 - **Bands.** If the unit has bands, they cover the span with no gap. Each lasts as long as the clock
-  stays in one day or year. A band has no label only if it's too narrow for every wording, and that
-  can be every band of an axis.
+  stays in one day or year. A band has no label only if it's too narrow for every wording.
+- **Dates.** If the unit has bands, and the span goes beyond the first one's day or year, at least one
+  labeled tick is in a band that has a label, and in that band's day or year.
 - **Bands' wording.** A year's band has a label if there's room. Whole days share the fullest wording
   that fits them all, not counting any that are too narrow for every wording. A part of a day gets that
   wording or a fuller one, if it has room for it. If the whole days can't share a wording, each band gets

@@ -105,8 +105,9 @@ pub BadArgument is Shown {
 // Lays out an axis that has `start` at position 0 and `end` at position `length`. `measure` returns
 // the width of a label's text.
 //
-// The result has the finest unit whose labels fit, in the fullest wording that fits. It's none if
-// the axis is so short that no unit has both a tick in the span and room for its labels.
+// The result has the finest unit whose labels fit, in the fullest wording that fits. If the span
+// goes beyond one of a unit's bands, the unit also needs a tick in a band that has a label. The
+// result is none if no unit has both a tick in the span and room for all that.
 //
 // A table from `Offsets.of_zone` has to cover the whole span, or this fails with `OutsideTable`.
 pub fn choose(
@@ -151,7 +152,8 @@ pub fn choose(
   claim if succeeds {
     every unit: Unit {
       every wording: Wording {
-        if labels.fits(span, offsets, style_of(unit, wording, options), measure) {
+        if labels.fits(span, offsets, style_of(unit, wording, options), measure)
+            and is_dated(span, offsets, unit, options, measure) {
           result is some(axis)
             and (Int(axis.unit) < Int(unit)
               or (axis.unit == unit and Int(axis.wording) <= Int(wording)))
@@ -287,7 +289,7 @@ pub fn choose(
   for tried, unit in Unit.all {
     invariant every finer: Unit {
       every wording: Wording {
-        if Int(finer) < tried {
+        if Int(finer) < tried and is_dated(scale, offsets, finer, options, measure) {
           not labels.fits(scale, offsets, style_of(finer, wording, options), measure)
         }
       }
@@ -312,14 +314,19 @@ pub fn choose(
       }
 
       labeled = labels.label_ticks(scale, offsets, style, measure) else continue
-      (minor_unit, minor) =
-        minors.subdivide(scale, offsets, unit, options.week_start, options.minor_spacing)
-      bands: List<Band> = match units.context_of(unit.kind) {
-        some(context) =>
-          banding.bands_of(scale, offsets, context, options.locale, options.gap, measure)
-        none => []
+      var bands = List<Band>()
+      if units.context_of(unit.kind) is some(context) {
+        bands = banding.bands_of(scale, offsets, context, options.locale, options.gap, measure)
+        proof banding.bands_decide(
+          bands, labeled, scale, offsets, grid, context, options.locale, options.gap, measure,
+        )
+
+        // Every wording has the same ticks and bands, so this rules out the whole unit.
+        if not banding.are_enough(bands, labeled, scale, offsets, context) { break }
       }
 
+      (minor_unit, minor) =
+        minors.subdivide(scale, offsets, unit, options.week_start, options.minor_spacing)
       return Axis { unit, wording, labeled, minor_unit, minor, bands }
     }
   }
@@ -334,6 +341,19 @@ spec fn are_valid(start: Moment, end: Moment, length: F64, options: Options) -> 
     and 0.0 < options.minor_spacing < F64.infinity()
     and 0.0 <= (options.start_overhang else 0.0) < F64.infinity()
     and 0.0 <= (options.end_overhang else 0.0) < F64.infinity()
+}
+
+// A unit that has bands fits only if they can give the day or year of one of its ticks.
+spec fn is_dated(
+  span: Scale,
+  offsets: Offsets,
+  unit: Unit,
+  options: Options,
+  measure: fn(Str) -> F64,
+) -> Bool {
+  context = units.context_of(unit.kind) else return true
+  grid = units.grid_of(unit, options.week_start)
+  banding.can_date(span, offsets, grid, context, options.locale, options.gap, measure)
 }
 
 spec fn style_of(unit: Unit, wording: Wording, options: Options) -> Style {

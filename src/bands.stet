@@ -1,7 +1,7 @@
 // The second row, whose bands name the day or the year that the ticks are in.
-part band_wording, dating, proofs/bands_apart, proofs/shared_wording
+part band_wording, dating, proofs/bands_apart, proofs/dated, proofs/shared_wording
 
-import ./grid { Grid, Period }
+import ./grid { Grid, Period, Reading }
 import ./labels { BadWidth, Label, LabeledTick, centered, is_centered, width_of }
 import ./locale { Locale }
 import ./offsets { Instant, Offsets }

@@ -124,7 +124,9 @@ pub fn Scene.layout(self) -> Layout? {
     instants = @ticks(unit, @gap) else continue
     for wording in wordings {
       labels = List.filled_by(instants.size, i => (instants[i], @label(unit, wording, instants, i)))
-      if @fits(labels) and @is_dated(unit.kind, instants) { return Layout { unit, wording, labels } }
+      if @fits(labels) and @is_dated(unit.kind, instants) {
+        return Layout { unit, wording, labels }
+      }
     }
   }
 
@@ -141,7 +143,8 @@ fn Scene.fits(self, labels: [(Int, Text)]) -> Bool {
   true
 }
 
-// Says whether one of the ticks is in a band that has a label, where the unit and the span need one.
+// Says whether one of the ticks is in a band that has a label, where the unit and the span need
+// one.
 fn Scene.is_dated(self, kind: Kind, instants: [Int]) -> Bool {
   if kind == :year { return true }
   format = if is_time_of_day(kind) { "%F" } else { "%Y" }
@@ -160,8 +163,9 @@ fn Scene.is_dated(self, kind: Kind, instants: [Int]) -> Bool {
 fn Scene.bands(self, kind: Kind, format: Str) -> List<(Int, Int)> {
   dates = dates_to_try(kind, date_at(@start - 2 * day), date_at(@end + 2 * day))
   midnights = dates.flat_map(date => @offsets().map(offset => date.start_of_day().ms() - offset))
-  inner = (midnights + @changes.map(change => change.0))
-    .filter(at => @start < at < @end and @written(format, at - 1) != @written(format, at))
+  inner = (midnights + @changes.map(change => change.0)).filter(
+    at => @start < at < @end and @written(format, at - 1) != @written(format, at)
+  )
   edges = Set.of(inner + [@start, @end]).keys().sorted()
   List.filled_by(edges.size - 1, i => (edges[i], edges[i + 1]))
 }
