@@ -155,6 +155,31 @@ test "minor ticks are the finest that have room, and skip the labeled ones" {
   expect bare.minor_unit is none and bare.minor.is_empty()
 }
 
+// The clocks go from 00:00 to 01:00 on the 5th, so that day's tick is on no unit of several hours.
+fn santiago(length: F64, minor_spacing: F64 = 8.0) -> Axis {
+  (start, end) = ("2027-09-04T00:00:00-04:00", "2027-09-06T00:00:00-03:00")
+  axis_in("America/Santiago", start, end, length, Options { gap: 50.0, minor_spacing })
+}
+
+test "minor ticks keep their spacing from a day's tick where midnight is skipped" {
+  (length, minor_spacing, unit, count): (F64, F64, Unit, Int) = each(
+    (200.0, 8.0, :three_hours, 14),
+    (188.0, 8.0, :three_hours, 14),
+    (187.0, 8.0, :six_hours, 6),
+    (200.0, 4.0, :hour, 45),
+  )
+
+  axis = santiago(length, minor_spacing)
+  expect axis.texts() == "4 Sep, 5 Sep, 6 Sep"
+  expect axis.minor_unit == unit and axis.minor.size == count
+}
+
+test "a minor tick may be exactly the spacing from such a tick" {
+  axis = santiago(188.0)
+  expect axis.labeled[1].tick.position == 96.0
+  expect axis.minor.first_where(tick => tick.position > 96.0)?.position == 104.0
+}
+
 test "a repeated hour's minor ticks have different offsets" {
   axis = axis_in("America/New_York", "2027-11-07T00:00:00-04:00", "2027-11-07T02:00:00-05:00", 60.0)
   expect axis.texts() == "00:00, 02:00"
