@@ -214,6 +214,16 @@ pub fn choose(
     }
   }
 
+  // No minor tick is nearer than the spacing to any other tick, labeled or minor.
+  claim if succeeds and result is some(axis) {
+    every tick in axis.minor {
+      (every each in axis.labeled { minors.are_spaced(tick, each.tick, options.minor_spacing) })
+        and every other in axis.minor {
+          other.at == tick.at or minors.are_spaced(tick, other, options.minor_spacing)
+        }
+    }
+  }
+
   // No finer unit that subdivides the labeled one has room.
   claim if succeeds and result is some(axis) {
     every finer: Unit {

@@ -86,6 +86,11 @@ spec fn has_unlabeled(
   }
 }
 
+// Says whether one of the ticks is at least the spacing further along than the other.
+pub spec fn are_spaced(one: Tick, other: Tick, spacing: F64) -> Bool {
+  one.position - other.position >= spacing or other.position - one.position >= spacing
+}
+
 // Says whether each of the grid's ticks in the span is at least the spacing from the one before it.
 pub spec fn has_room(scale: Scale, offsets: Offsets, grid: Grid, spacing: F64) -> Bool {
   opaque

@@ -175,7 +175,8 @@ pub fn Scene.minor(self, layout: Layout) -> (Unit?, List<Int>) {
   for unit in units {
     if unit == layout.unit { break }
     if not subdivides(unit, layout.unit) { continue }
-    all = @ticks(unit, @minor_spacing) else continue
+    own = @ticks(unit, @minor_spacing) else continue
+    all = Set.of(own + layout.labels.map(label => label.0)).keys().sorted()
     if every i in 1..all.size { @has_room(all[i - 1], all[i], @minor_spacing) } {
       return (unit, all.filter(at => not layout.labels.any(label => label.0 == at)))
     }

@@ -59,8 +59,10 @@ fn check_ticks(scene: Scene, axis: Axis) {
     expect tick.offset.ms() == scene.reading(at) - at
   }
 
-  for i in 1..axis.minor.size {
-    expect axis.minor[i].position - axis.minor[i - 1].position >= scene.minor_spacing
+  if axis.minor_unit is none { return }
+  positions = (labeled + axis.minor).sorted_by(tick => tick.at).map(tick => tick.position)
+  for i in 1..positions.size {
+    expect positions[i] - positions[i - 1] >= scene.minor_spacing
   }
 }
 
@@ -335,6 +337,29 @@ test "the rules hold when the clock jumps between the first ticks" (
     for length in [160.0, 250.0] {
       check_rules(Scene { start, end: start + span.ms(), length, gap: 8.0, changes })
     }
+  }
+}
+
+type Minutes = Int where 0 <= it <= 300
+
+// A day's tick is then at the jump, which may be near a minor tick on either side, or at an end.
+test "the rules hold when the clock jumps over midnight" (
+  before: Minutes,
+  after: Minutes,
+  minor_spacing: Spacing,
+) {
+  set_time_limit(120s)
+  at = moment("2027-09-05T00:00:00Z") - before * 1m
+  changes: List<(Int, Setting)> = [(at.ms(), Setting { offset: ((before + after) * 1m).ms() })]
+  for (start, end) in [(at - 30h, at + 30h), (at, at + 60h), (at - 60h, at)] {
+    check_rules(Scene {
+      start: start.ms(),
+      end: end.ms(),
+      length: 400.0,
+      gap: 80.0,
+      minor_spacing: F64(minor_spacing),
+      changes,
+    })
   }
 }
 
