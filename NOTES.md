@@ -25,6 +25,7 @@ axis with an overhang of 0 at the end.
 13. A band has no label only if no wording fits it.
 14. If the span goes beyond the first band's day or year, at least one labeled tick is in a band that
     names its own.
+15. No minor tick is nearer than the minor spacing to any other tick, labeled or minor.
 
 ## Other rules
 - Units under a day have day bands, and units under a year have year bands. An axis in years has none.
@@ -59,7 +60,8 @@ axis with an overhang of 0 at the end.
 - A repeated time is marked even if its other showing is outside the span. Minor ticks have no text,
   and are told apart by their `offset`.
 - The minor unit is the finest that has a boundary wherever the labeled unit does, and whose ticks
-  are all the minor spacing apart. It's never weeks or two days.
+  and the labeled ones, taken together, are all the minor spacing apart. No tick is dropped to make
+  room. It's never weeks or two days.
 - A day band is worded by one of the locale's four band patterns. Whole days share the fullest wording
   that fits them all. A day that's cut short gets the first that fits it, from that one on, or else the
   fullest that does. If no one wording fits all the whole days, each band gets the fullest that fits it.

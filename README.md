@@ -223,9 +223,10 @@ date is only tested,** in both rows, apart from what's said here of repeated tim
 - **The finest that fits.** You get the first unit in the package's table that fits in any wording, in
   its fullest wording that fits. The result is none only if nothing fits. A row fits if it has a tick,
   no label is wider than the axis, and the labels keep the gap after any sliding (src/fitting.stet). Its
-  unit also has to be able to keep the rule about dates, below (src/dating.stet). The
-  minor unit is the first in the table that may subdivide the labeled one, and whose own ticks keep the
-  minor spacing.
+  unit also has to be able to keep the rule about dates, below (src/dating.stet).
+- **Minor ticks.** None is nearer than the minor spacing to any other tick, labeled or minor. Their unit
+  is the first in the table that may subdivide the labeled one, and whose ticks and the labeled ones,
+  taken together, all keep that spacing.
 - **Repeated times.** Two labeled ticks with the same local date and time never have the same text,
   whatever the offsets are named and however often the time is shown.
 - **Before or after noon.** On the 12-hour clock, each label of a time contains the text for its half of

@@ -45,7 +45,7 @@ pub type BadWidth = labels.BadWidth
 pub data Options {
   // The least room between two labels.
   gap: F64 = 8.0,
-  // The least distance between two ticks of the minor unit.
+  // The least distance between a minor tick and any other tick, labeled or minor.
   minor_spacing: F64 = 8.0,
   week_start: Weekday = :monday,
   // The language and the clock that labels are written in.
@@ -200,15 +200,10 @@ pub fn choose(
     match axis.minor_unit {
       some(unit) => {
         grid = units.grid_of(unit, options.week_start)
+        labeled = units.grid_of(axis.unit, options.week_start)
         units.subdivides(unit, axis.unit)
-          and minors.are_minor(
-            axis.minor,
-            span,
-            offsets,
-            grid,
-            units.grid_of(axis.unit, options.week_start),
-          )
-          and minors.has_room(span, offsets, grid, options.minor_spacing)
+          and minors.are_minor(axis.minor, span, offsets, grid, labeled)
+          and minors.has_room(span, offsets, grid, labeled, options.minor_spacing)
       }
       none => axis.minor.is_empty()
     }
@@ -216,12 +211,7 @@ pub fn choose(
 
   // No minor tick is nearer than the spacing to any other tick, labeled or minor.
   claim if succeeds and result is some(axis) {
-    every tick in axis.minor {
-      (every each in axis.labeled { minors.are_spaced(tick, each.tick, options.minor_spacing) })
-        and every other in axis.minor {
-          other.at == tick.at or minors.are_spaced(tick, other, options.minor_spacing)
-        }
-    }
+    minors.keep_spacing(axis.minor, axis.labeled, options.minor_spacing)
   }
 
   // No finer unit that subdivides the labeled one has room.
@@ -232,6 +222,7 @@ pub fn choose(
             span,
             offsets,
             units.grid_of(finer, options.week_start),
+            units.grid_of(axis.unit, options.week_start),
             options.minor_spacing,
           ) {
         axis.minor_unit is some(unit) and Int(unit) <= Int(finer)
@@ -337,6 +328,11 @@ pub fn choose(
 
       (minor_unit, minor) =
         minors.subdivide(scale, offsets, unit, options.week_start, options.minor_spacing)
+      proof if minor_unit is some(finer) {
+        minor_grid = units.grid_of(finer, options.week_start)
+        minors.room_is_kept(minor, labeled, scale, offsets, minor_grid, grid, options.minor_spacing)
+      }
+
       return Axis { unit, wording, labeled, minor_unit, minor, bands }
     }
   }

@@ -1,9 +1,12 @@
 // Subdivides the room between labeled ticks.
-import ./boundaries { is_tick, next_tick }
+part proofs/spacing
+
+import ./boundaries { is_tick }
 import ./calendar { Weekday }
 import ./grid { Grid }
+import ./labels { LabeledTick, has_ticks }
 import ./offsets { Instant, Offsets }
-import ./scale { Scale, Tick, is_before, last_tick_before }
+import ./scale { Scale, Tick, later_is_further }
 import ./units { Unit, grid_of }
 
 // Returns the finest unit that subdivides the labeled one and has room, along with those of its
@@ -15,22 +18,19 @@ pub fn subdivide(
   week_start: Weekday,
   spacing: F64,
 ) -> (Unit?, List<Tick>) {
+  proved require scale.is_valid()
+
+  spec labeled_grid = grid_of(labeled, week_start)
   claim match result.0 {
     some(unit) => units.subdivides(unit, labeled)
-      and are_minor(
-        result.1,
-        scale,
-        offsets,
-        grid_of(unit, week_start),
-        grid_of(labeled, week_start),
-      )
-      and has_room(scale, offsets, grid_of(unit, week_start), spacing)
+      and are_minor(result.1, scale, offsets, grid_of(unit, week_start), labeled_grid)
+      and has_room(scale, offsets, grid_of(unit, week_start), labeled_grid, spacing)
     none => result.1.is_empty()
   }
 
   claim every finer: Unit {
     if units.subdivides(finer, labeled)
-        and has_room(scale, offsets, grid_of(finer, week_start), spacing) {
+        and has_room(scale, offsets, grid_of(finer, week_start), labeled_grid, spacing) {
       result.0 is some(unit) and Int(unit) <= Int(finer)
     }
   }
@@ -38,7 +38,7 @@ pub fn subdivide(
   for tried, unit in Unit.all {
     invariant every finer: Unit {
       if Int(finer) < tried and units.subdivides(finer, labeled) {
-        not has_room(scale, offsets, grid_of(finer, week_start), spacing)
+        not has_room(scale, offsets, grid_of(finer, week_start), labeled_grid, spacing)
       }
     }
 
@@ -86,27 +86,58 @@ spec fn has_unlabeled(
   }
 }
 
-// Says whether one of the ticks is at least the spacing further along than the other.
-pub spec fn are_spaced(one: Tick, other: Tick, spacing: F64) -> Bool {
-  one.position - other.position >= spacing or other.position - one.position >= spacing
-}
-
-// Says whether each of the grid's ticks in the span is at least the spacing from the one before it.
-pub spec fn has_room(scale: Scale, offsets: Offsets, grid: Grid, spacing: F64) -> Bool {
+// Says whether each minor tick is at least the spacing from every other tick, labeled or minor.
+pub spec fn keep_spacing(ticks: [Tick], row: [LabeledTick], spacing: F64) -> Bool {
   opaque
-  every at: Instant { has_room_at(scale, offsets, grid, spacing, at) }
-}
-
-spec fn has_room_at(scale: Scale, offsets: Offsets, grid: Grid, spacing: F64, at: Instant) -> Bool {
-  if scale.has_tick(offsets, grid, at)
-      and last_tick_before(scale, offsets, grid, at) is some(before) {
-    not (scale.position(at) - scale.position(before) < spacing)
-  } else {
-    true
+  every tick in ticks {
+    (every each in row { are_spaced(tick, each.tick, spacing) })
+      and every other in ticks { other.at == tick.at or are_spaced(tick, other, spacing) }
   }
 }
 
-// Returns the grid's ticks that have no label, or none if two of the grid's ticks are too close.
+// Says whether one of the ticks is at least the spacing further along than the other.
+spec fn are_spaced(one: Tick, other: Tick, spacing: F64) -> Bool {
+  one.position - other.position >= spacing or other.position - one.position >= spacing
+}
+
+// Says whether the grid's ticks in the span and the labeled ones, taken together, all keep the
+// spacing.
+pub spec fn has_room(
+  scale: Scale,
+  offsets: Offsets,
+  grid: Grid,
+  labeled: Grid,
+  spacing: F64,
+) -> Bool {
+  opaque
+  has_room_before(scale, offsets, grid, labeled, spacing, scale.end + 1)
+}
+
+spec fn has_room_before(
+  scale: Scale,
+  offsets: Offsets,
+  grid: Grid,
+  labeled: Grid,
+  spacing: F64,
+  end: Int,
+) -> Bool {
+  every later: Instant {
+    every earlier: Instant {
+      if earlier < later < end
+          and has_either(scale, offsets, grid, labeled, earlier)
+          and has_either(scale, offsets, grid, labeled, later) {
+        scale.position(later) - scale.position(earlier) >= spacing
+      }
+    }
+  }
+}
+
+spec fn has_either(scale: Scale, offsets: Offsets, grid: Grid, labeled: Grid, at: Instant) -> Bool {
+  scale.has_tick(offsets, grid, at) or scale.has_tick(offsets, labeled, at)
+}
+
+// Returns the grid's ticks that have no label, or none if any two ticks are too close. It walks
+// both grids, since a day that starts at a jump has a tick that may not be on the finer one.
 fn spaced_ticks(
   scale: Scale,
   offsets: Offsets,
@@ -114,31 +145,54 @@ fn spaced_ticks(
   labeled: Grid,
   spacing: F64,
 ) -> List<Tick>? {
+  proved require scale.is_valid()
   claim if result is some(ticks) { are_minor(ticks, scale, offsets, grid, labeled) }
-  claim (result is not none) == has_room(scale, offsets, grid, spacing)
+  claim (result is not none) == has_room(scale, offsets, grid, labeled, spacing)
 
   var ticks = List<Tick>(), previous: Tick? = none
-  while scale.tick_after(offsets, grid, previous) is some(tick) {
+  var next_labeled = scale.tick_after(offsets, labeled, none)
+  while sooner(next_labeled, scale.tick_after(offsets, grid, previous)) is some(tick) {
     spec reached = (previous?.at.micros() else scale.start - 1) + 1
 
     invariant if previous is some(before) {
-      scale.has_tick(offsets, grid, before.at.micros()) and scale.places(offsets, before)
+      has_either(scale, offsets, grid, labeled, before.at.micros())
+        and scale.places(offsets, before)
+    }
+
+    invariant if next_labeled is some(next) {
+      reached <= next.at.micros()
+        and scale.has_tick(offsets, labeled, next.at.micros())
+        and scale.places(offsets, next)
+    }
+
+    invariant every at: Instant {
+      if reached <= at < (next_labeled?.at.micros() else scale.end + 1) {
+        not is_tick(offsets, labeled, at)
+      }
     }
 
     invariant has_unlabeled(ticks, scale, offsets, grid, labeled, reached)
-
-    invariant every at: Instant {
-      if at < reached { has_room_at(scale, offsets, grid, spacing, at) }
-    }
-
+    invariant has_room_before(scale, offsets, grid, labeled, spacing, reached)
     decreases scale.end - (previous?.at.micros() else scale.start - 1)
 
-    proof is_before(scale, offsets, grid, previous?.at.micros(), tick.at.micros())
-    if previous is some(before) and tick.position - before.position < spacing { return none }
-    at = tick.at.micros()
-    if next_tick(offsets, labeled, at, at) is none { ticks.push(tick) }
+    if previous is some(before) {
+      if not (tick.position - before.position >= spacing) { return none }
+      proof clears_all(scale, before.at.micros(), tick.at.micros(), spacing)
+    }
+
+    if next_labeled?.at == tick.at {
+      next_labeled = scale.tick_after(offsets, labeled, tick)
+    } else {
+      ticks.push(tick)
+    }
+
     previous = tick
   }
 
   ticks
+}
+
+fn sooner(one: Tick?, other: Tick?) -> Tick? {
+  first = one else return other
+  if other is some(second) and second.at < first.at { second } else { first }
 }
