@@ -198,9 +198,16 @@ fn us_on_24_hours() -> Locale {
   - the two 12-hour texts are the same, or either is empty or has a digit from 0 to 9
 
 ## What's proved
-These hold for any span, table and options, and so in any locale. Where they speak of a width or of
-fitting, your measuring function has to give a text the same width each time. Distances are worked out
-in floats, so they're subject to rounding. Most of the claims are on `choose`, in ticks.stet.
+These hold for any span, table and options, and so in any locale. Distances are worked out in floats, so
+they're subject to rounding. Most of the claims are on `choose`, in ticks.stet. Each is proved for every
+importer, with none exempt, so a program that trusts the published package can assume them.
+slow/publish.sh checks that, and `stet prove` doesn't.
+
+**Some proofs leave out a measuring function that edits anything or uses a port,** such as one that
+keeps a cache, counts its calls or asks a canvas. They're the ones that speak of a text's width: that a
+label has its measured width and is centered or stops at a limit, that you get the finest unit and the
+fullest wordings that fit, that a band is blank only if it's too narrow, and that a refused width is
+really a bad one. You can still pass such a function, and the other proofs cover it.
 
 The proofs are about where ticks, labels and bands go. **That a label's text names the right time or
 date is only tested,** in both rows, apart from what's said here of repeated times and of noon.

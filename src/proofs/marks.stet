@@ -2,6 +2,7 @@
 part of repeats
 
 // A terse row spells out some of its labels, so two short marks may follow different texts.
+// A proof for importers can't suppose that code that builds a list returns, hence each `returns`.
 pub proof fn marks_differ(
   offsets: Offsets,
   clock: ClockStyle,
@@ -15,13 +16,16 @@ pub proof fn marks_differ(
   require one < other, offsets.reading(one) == offsets.reading(other)
   require (one_wording == other_wording and one_text == other_text)
     or (one_wording is :short | :terse and other_wording is :short | :terse)
-  claim one_text + mark(offsets, one, one_wording, clock)
-    != other_text + mark(offsets, other, other_wording, clock)
+  claim if mark(offsets, one, one_wording, clock) returns one_mark
+      and mark(offsets, other, other_wording, clock) returns other_mark {
+    one_text + one_mark != other_text + other_mark
+  }
 
   // Both marks come from one list of showings, so they're both names, both letters or both offsets.
-  all = showings(offsets, one)
-  same_members_sorted(all, showings(offsets, other), (a, b) => a < b)
-  prove all.has(one) and all.has(other) and all.size > 1
+  if showings(offsets, one) returns all and showings(offsets, other) returns others {
+    same_members_sorted(all, others, (a, b) => a < b)
+    prove all.has(one) and all.has(other) and all.size > 1
+  }
 
   // Two offsets differ, since each reads back, and neither can be the end of the other's label.
   one_offset = offset_text(offsets.shift_at(one))
