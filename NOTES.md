@@ -1,12 +1,5 @@
 # Notes
 
-## Open question
-Is it all right that an overhang can change the wording or the unit? The ticket doesn't say what happens
-if a label slides to within the gap of its neighbor. Rules 2, 11 and 12 leave neither of them anywhere
-to go, so that row doesn't fit, and the next one that does is chosen. There may be none: the start of
-2021 to the start of 2024, on 60 pixels at 7 a character, has `2022` and `2024` with no limit, and no
-axis with an overhang of 0 at the end.
-
 ## What must always hold
 1. Every tick is exactly on a boundary of the local calendar, across leap days and clock changes,
    and no boundary of the chosen unit is left out.
@@ -15,7 +8,7 @@ axis with an overhang of 0 at the end.
 4. When the clocks go back, I can tell the ticks of the repeated hour apart.
 5. The bands cover the whole axis, and each names the day or year that its part really lies in.
 6. With a table made from a named zone, I get that zone's real local times or a failure, and never a
-   wrong time.
+   wrong time. That's only as good as the zone's data.
 7. A span within the one that the table was made for is never refused because of the table.
 8. On the 12-hour clock, I can tell from the row of labels alone whether each tick is before noon.
 9. All of these hold in every accepted locale, on that locale's own text.

@@ -46,7 +46,8 @@ fn main() {
 For a named zone, write `Offsets.of_zone(place, start, end)`, with a zone from `tzdata.load`. For UTC,
 write `Offsets.utc()`. A zone's table covers the span that it was made for, with both ends, and none
 if its end isn't after its start. Tables from `Offsets.new` and `Offsets.utc` cover all of time.
-A zone's times are lib/zone's, whose clocks stop changing after the year 9999.
+A zone's times are lib/zone's, and are only as good as the zone's data. That can go out of date with no
+failure, and its clocks stop changing after the year 9999.
 
 - **Positions** run from 0 to the length, in whatever you measure in. A label is centered on its tick,
   so leave a margin of half a label at each end, or give an overhang (see below).
@@ -81,7 +82,10 @@ just far enough to stop at the limit, and its tick doesn't move. So **draw each 
 and not from its tick's position.
 
 A label that slides still has to keep the gap from its neighbor. If it can't, you get a shorter wording
-or a coarser unit than you would with no limit, or none if nothing else fits.
+or a coarser unit than you would with no limit, or none if nothing else fits. So **with an overhang, the
+unit can change often while a chart pans,** as ticks come near an end and leave it. A week on 600 pixels
+with both overhangs 0 goes back and forth between days and twelve hours. For a steady unit, leave a
+margin and give no overhang.
 
 ## Panning without limit
 When the view leaves a zone's table, make a new one, with some to spare on each side so that it lasts
