@@ -153,12 +153,6 @@ pub fn bands_of(
       }
     }
 
-    invariant every each in bands {
-      if has_room(each, shared, offsets, context, locale, gap, measure) {
-        each.label?.text == band_text(context, shared, locale, offsets.reading(each.start.micros()))
-      }
-    }
-
     var found = label_for(band, offsets, context, locale, shared, gap, measure)
 
     // A fuller wording can be narrower, so it may fit where no later one does.

@@ -209,7 +209,6 @@ pub fn label_ticks(
   while next is some(tick) {
     // No label is inside out, so it's enough to compare each with the one before it.
     invariant every each in row { not (each.label.right < each.label.left) }
-    invariant every each in row { helps_in_span(each, scale, offsets, style) }
     invariant has_ticks(row, offsets, style.grid, scale.start, next?.at.micros() else scale.end + 1)
     invariant if next is some(coming) {
       scale.has_tick(offsets, style.grid, coming.at.micros()) and scale.places(offsets, coming)

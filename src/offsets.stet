@@ -80,11 +80,12 @@ pub fn Offsets.new(first: Offset, changes: [Change] = []) -> Offsets fails BadTa
       every j in 0..i { checked[j].0 < checked[i].0 }
     }
 
-    // No change has been lost, and no entry has been made up.
+    // No change has been lost.
     invariant every i in 0..done {
       any entry in checked { records(entry, sorted[i]) }
     }
 
+    // No entry has been made up.
     invariant every entry in checked {
       any i in 0..done { records(entry, sorted[i]) }
     }

@@ -93,7 +93,10 @@ proof fn is_listed(band: Band, bands: [Band], scale: Scale, offsets: Offsets, co
     offsets.reading(band.start.micros()),
   )
 
+  // Neither can start inside the other, since the clock would have to leave the period there.
   prove bands[i].start == band.start
+
+  // The same goes for the end.
   prove bands[i].end == band.end
 }
 

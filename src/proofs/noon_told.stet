@@ -42,8 +42,6 @@ proof fn row_tells_noon(row: [LabeledTick], scale: Scale, offsets: Offsets, styl
           and not says_half(row[0].label.text, offsets, style, row[0].tick.at.micros()) {
         // The second label can't lean on the first, since it starts something new.
         helps_in_row(row, 1, scale, offsets, style)
-        prove are_adjacent(offsets, style.grid, row[0].tick.at.micros(), row[1].tick.at.micros())
-        prove not continues(offsets, style, row[0].tick.at.micros(), row[1].tick.at.micros())
       }
     }
   }

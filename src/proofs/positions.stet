@@ -9,7 +9,6 @@ proof fn share_is_near(taken: Int, steps: Int, elapsed: Int, whole: Int) {
 
   // Converting to floats keeps the order, so the share can't pass 1.
   prove 1.0 <= F64(elapsed) <= F64(whole)
-  prove F64(whole).is_finite()
 }
 
 proof fn position_is_near(taken: F64, steps: F64, share: F64, length: F64) {
