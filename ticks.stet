@@ -105,9 +105,9 @@ pub BadArgument is Shown {
 // Lays out an axis that has `start` at position 0 and `end` at position `length`. `measure` returns
 // the width of a label's text.
 //
-// The result has the finest unit whose labels fit, in the fullest wording that fits. If the span
-// goes beyond one of a unit's bands, the unit also needs a tick in a band that has a label. The
-// result is none if no unit has both a tick in the span and room for all that.
+// The result has the finest unit whose labels fit, in the fullest wording that fits. A unit that
+// has bands also needs a tick in one that has a label, unless the span is all in one band's day or
+// year. The result is none if no unit fits.
 //
 // A table from `Offsets.of_zone` has to cover the whole span, or this fails with `OutsideTable`.
 pub fn choose(
@@ -327,12 +327,7 @@ pub fn choose(
       }
 
       (minor_unit, minor) =
-        minors.subdivide(scale, offsets, unit, options.week_start, options.minor_spacing)
-      proof if minor_unit is some(finer) {
-        minor_grid = units.grid_of(finer, options.week_start)
-        minors.room_is_kept(minor, labeled, scale, offsets, minor_grid, grid, options.minor_spacing)
-      }
-
+        minors.subdivide(scale, offsets, labeled, unit, options.week_start, options.minor_spacing)
       return Axis { unit, wording, labeled, minor_unit, minor, bands }
     }
   }

@@ -1,7 +1,8 @@
 // Whether the bands tell a reader the day or year of any labeled tick.
 part of bands
 
-// Says whether a row may go with these bands. The row has to be in order.
+// Says whether a row may go with these bands. Only the first tick from a band's start need be
+// tried, since if any is in the band then that one is.
 pub fn are_enough(
   bands: [Band],
   row: [LabeledTick],
@@ -14,10 +15,8 @@ pub fn are_enough(
   claim result == dates_a_tick(bands, row, scale, offsets, context)
 
   for band in bands {
-    has_end = band.end.micros() == scale.end
-      and grid_of(context)
-        .period(offsets.reading(band.start.micros()))
-        .has(offsets.reading(scale.end))
+    period = grid_of(context).period(offsets.reading(band.start.micros()))
+    has_end = band.end.micros() == scale.end and period.has(offsets.reading(scale.end))
     if has_end and bands.size == 1 { return true }
     if band.label is none { continue }
     first = row.get(row.partition_point(each => each.tick.at < band.start)) else continue

@@ -4,7 +4,7 @@ part proofs/spacing
 import ./boundaries { is_tick }
 import ./calendar { Weekday }
 import ./grid { Grid }
-import ./labels { LabeledTick, has_ticks }
+import ./labels { LabeledTick, are_in_order, has_ticks }
 import ./offsets { Instant, Offsets }
 import ./scale { Scale, Tick, later_is_further }
 import ./units { Unit, grid_of }
@@ -14,13 +14,15 @@ import ./units { Unit, grid_of }
 pub fn subdivide(
   scale: Scale,
   offsets: Offsets,
+  row: [LabeledTick],
   labeled: Unit,
   week_start: Weekday,
   spacing: F64,
 ) -> (Unit?, List<Tick>) {
-  proved require scale.is_valid()
+  proved require scale.is_valid(), is_row(row, scale, offsets, grid_of(labeled, week_start))
 
   spec labeled_grid = grid_of(labeled, week_start)
+  claim keep_spacing(result.1, row, spacing)
   claim match result.0 {
     some(unit) => units.subdivides(unit, labeled)
       and are_minor(result.1, scale, offsets, grid_of(unit, week_start), labeled_grid)
@@ -47,13 +49,22 @@ pub fn subdivide(
       scale,
       offsets,
       grid_of(unit, week_start),
+      row,
       grid_of(labeled, week_start),
       spacing,
     ) else continue
+    proof room_is_kept(ticks, row, scale, offsets, grid_of(unit, week_start), labeled_grid, spacing)
     return (unit, ticks)
   }
 
   (none, [])
+}
+
+// Says whether the row has the grid's ticks in the span, in order and in their places.
+spec fn is_row(row: [LabeledTick], scale: Scale, offsets: Offsets, grid: Grid) -> Bool {
+  has_ticks(row, offsets, grid, scale.start, scale.end + 1)
+    and are_in_order(row)
+    and every each in row { scale.places(offsets, each.tick) }
 }
 
 // Says whether these are all of the grid's ticks in the span that have no label, and no others,
@@ -137,21 +148,21 @@ spec fn has_either(scale: Scale, offsets: Offsets, grid: Grid, labeled: Grid, at
 }
 
 // Returns the grid's ticks that have no label, or none if any two ticks are too close. It walks
-// both grids, since a day that starts at a jump has a tick that may not be on the finer one.
+// the row too, since a day that starts at a jump has a tick that may not be on the finer grid.
 fn spaced_ticks(
   scale: Scale,
   offsets: Offsets,
   grid: Grid,
+  row: [LabeledTick],
   labeled: Grid,
   spacing: F64,
 ) -> List<Tick>? {
-  proved require scale.is_valid()
+  proved require scale.is_valid(), is_row(row, scale, offsets, labeled)
   claim if result is some(ticks) { are_minor(ticks, scale, offsets, grid, labeled) }
   claim (result is not none) == has_room(scale, offsets, grid, labeled, spacing)
 
-  var ticks = List<Tick>(), previous: Tick? = none
-  var next_labeled = scale.tick_after(offsets, labeled, none)
-  while sooner(next_labeled, scale.tick_after(offsets, grid, previous)) is some(tick) {
+  var ticks = List<Tick>(), previous: Tick? = none, passed = 0
+  while sooner(row.get(passed)?.tick, scale.tick_after(offsets, grid, previous)) is some(tick) {
     spec reached = (previous?.at.micros() else scale.start - 1) + 1
 
     invariant if previous is some(before) {
@@ -159,18 +170,8 @@ fn spaced_ticks(
         and scale.places(offsets, before)
     }
 
-    invariant if next_labeled is some(next) {
-      reached <= next.at.micros()
-        and scale.has_tick(offsets, labeled, next.at.micros())
-        and scale.places(offsets, next)
-    }
-
-    invariant every at: Instant {
-      if reached <= at < (next_labeled?.at.micros() else scale.end + 1) {
-        not is_tick(offsets, labeled, at)
-      }
-    }
-
+    invariant 0 <= passed <= row.size
+    invariant every i in 0..row.size { (i < passed) == (row[i].tick.at.micros() < reached) }
     invariant has_unlabeled(ticks, scale, offsets, grid, labeled, reached)
     invariant has_room_before(scale, offsets, grid, labeled, spacing, reached)
     decreases scale.end - (previous?.at.micros() else scale.start - 1)
@@ -180,12 +181,7 @@ fn spaced_ticks(
       proof clears_all(scale, before.at.micros(), tick.at.micros(), spacing)
     }
 
-    if next_labeled?.at == tick.at {
-      next_labeled = scale.tick_after(offsets, labeled, tick)
-    } else {
-      ticks.push(tick)
-    }
-
+    if row.get(passed)?.tick.at == tick.at { passed += 1 } else { ticks.push(tick) }
     previous = tick
   }
 

@@ -18,7 +18,7 @@ proof fn further_is_wider(earlier: F64, before: F64, at: F64) {
   claim at - earlier >= at - before
 }
 
-pub proof fn room_is_kept(
+proof fn room_is_kept(
   ticks: [Tick],
   row: [LabeledTick],
   scale: Scale,
@@ -29,8 +29,7 @@ pub proof fn room_is_kept(
 ) {
   require are_minor(ticks, scale, offsets, grid, labeled)
   require has_room(scale, offsets, grid, labeled, spacing)
-  require has_ticks(row, offsets, labeled, scale.start, scale.end + 1)
-  require every each in row { scale.places(offsets, each.tick) }
+  require is_row(row, scale, offsets, labeled)
   claim keep_spacing(ticks, row, spacing)
 
   prove every tick in ticks {
