@@ -1,10 +1,9 @@
-import ./samples { moment, table_of }
+import ./samples { moment, seven_each, table_of }
 
 // Returns each band's label and its length in minutes. Every character is 7 wide, and the gap is 8.
 fn row(place: Str, context: Context, start: Str, end: Str, length: F64) -> Text {
   scale = Scale { start: moment(start).micros(), end: moment(end).micros(), length }
-  bands =
-    bands_of(scale, table_of(place), context, Locale.default(), 8.0, text => 7.0 * F64(text.size))
+  bands = bands_of(scale, table_of(place), context, Locale.default(), 8.0, seven_each)
   bands.map(band => "{band.label?.text else "?"} ({(band.end - band.start) / 1m})").join(", ")
 }
 
@@ -65,7 +64,7 @@ test "whole days share a wording even if a shorter one is wider than a fuller on
     :day,
     Locale.default(),
     8.0,
-    text => widths.get(text) else (7.0 * F64(text.size)),
+    text => widths.get(text) else seven_each(text),
   )
   expect bands.filter_map(band => band.label?.text) == ["1 Mar 2027", "2 Mar 2027", "3 Mar 2027"]
 }

@@ -1,10 +1,9 @@
-import tzdata
 import ./grid { hour, minute }
-import ./samples { moment, table_of }
+import ./samples { moment, table_of, zone_of }
 
 // Returns the first four ticks from a time, as the zone's clocks show them.
 fn ticks_from(name: Str, grid: Grid, start: Str) -> Text {
-  place = tzdata.load(name) else panic("no such zone")
+  place = zone_of(name)
   offsets = table_of(name)
   var shown = List<Text>(), from = moment(start).micros()
   for _ in 0..4 {

@@ -1,6 +1,5 @@
-import tzdata
 import ./grid
-import ./samples { moment, table_of }
+import ./samples { moment, table_of, zone_of }
 
 type Hours = Int where -23 <= it <= 23
 type Second = Int where 0 <= it <= 20
@@ -35,7 +34,7 @@ test "a change may be listed twice, but not with two meanings" {
 
 test "a zone's table has the zone's offsets and names" {
   name = each("America/New_York", "Australia/Lord_Howe", "Pacific/Apia")
-  place = tzdata.load(name) else panic("no such zone")
+  place = zone_of(name)
   offsets = table_of(name)
   for days in -40_000..29_000 by 17 {
     expected = place.offset_at(Moment.from_seconds(days * 86_400))
@@ -45,7 +44,7 @@ test "a zone's table has the zone's offsets and names" {
 }
 
 test "a zone's table has the changes just outside the span" {
-  place = tzdata.load("America/New_York") else panic("no such zone")
+  place = zone_of("America/New_York")
   start = moment(each("2027-11-07T05:10:00Z", "2027-11-07T06:10:00Z"))
   expect Offsets.of_zone(place, start, start + 10s).changes.size == 1
 }

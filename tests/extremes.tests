@@ -1,18 +1,13 @@
 // Inputs that generated tests are unlikely to reach.
-import ticks { Axis, Change, Offset, Offsets, Options }
-
-fn seven_each(text: Str) -> F64 { 7.0 * F64(text.size) }
-
-fn texts(axis: Axis?) -> Text {
-  found = axis else return "nothing fits"
-  found.labeled.map(each => each.label.text).join(", ")
-}
+import ticks { Change, Offset, Offsets, Options }
+import ./helpers { texts }
+import ../src/samples { seven_each }
 
 fn micros(count: Int) -> Moment { Moment.epoch() + 1us * count }
 
 test "a span may be every Moment there is" {
   axis = ticks.choose(micros(-(1 << 59)), micros(1 << 59), 400.0, Offsets.utc(), seven_each)
-  expect texts(axis) == "-15000, -10000, -5000, 0, 5000, 10000, 15000, 20000"
+  expect texts(axis) == "-15000 | -10000 | -5000 | 0 | 5000 | 10000 | 15000 | 20000"
 }
 
 test "a span of any size may touch either end of time, at any offset" {

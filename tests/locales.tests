@@ -1,8 +1,7 @@
 // Axes in other languages and on the 12-hour clock, and the locales that are refused.
 import ticks { Axis, BadLocale, DayPatterns, HalfDays, Locale, LocaleParts, Offsets, Options }
-import ../src/samples { moment, table_of }
-
-fn seven_each(text: Str) -> F64 { 7.0 * F64(text.char_count()) }
+import ./helpers { band_texts, texts }
+import ../src/samples { moment, seven_each, table_of }
 
 fn names(spaced: Str) -> List<Text> { spaced.split(' ').map(name => "{name}") }
 
@@ -15,10 +14,6 @@ fn axis_of(parts: LocaleParts, start: Moment, end: Moment, length: F64) -> Axis 
 fn days(parts: LocaleParts, start: Str, end: Str, length: F64) -> Axis {
   axis_of(parts, moment("2027-{start}T00:00:00Z"), moment("2027-{end}T00:00:00Z"), length)
 }
-
-fn Axis.texts(self) -> Text { @labeled.map(each => each.label.text).join(" | ") }
-
-fn Axis.band_texts(self) -> Text { @bands.map(band => band.label?.text else "?").join(" | ") }
 
 fn march_first(parts: LocaleParts, from: Str, span: Duration, length: F64) -> Axis {
   start = moment("2027-03-01T{from}Z")
@@ -33,12 +28,12 @@ fn autumn_night(length: F64) -> Axis {
 }
 
 test "on the 12-hour clock, a repeated time's mark comes last, and is a number when it's short" {
-  expect autumn_night(225.0).texts() == "12 AM | 1 AM EDT | 1 AM EST | 2 AM"
-  expect autumn_night(225.0).band_texts() == "Sunday, November 7, 2027"
-  expect autumn_night(160.0).texts() == "12 AM | 1 AM#1 | 1 AM#2 | 2 AM"
-  expect autumn_night(160.0).band_texts() == "Sun, Nov 7, 2027"
-  expect autumn_night(130.0).texts() == "12 AM | 1#1 | 1#2 | 2"
-  expect autumn_night(360.0).texts()
+  expect texts(autumn_night(225.0)) == "12 AM | 1 AM EDT | 1 AM EST | 2 AM"
+  expect band_texts(autumn_night(225.0)) == "Sunday, November 7, 2027"
+  expect texts(autumn_night(160.0)) == "12 AM | 1 AM#1 | 1 AM#2 | 2 AM"
+  expect band_texts(autumn_night(160.0)) == "Sun, Nov 7, 2027"
+  expect texts(autumn_night(130.0)) == "12 AM | 1#1 | 1#2 | 2"
+  expect texts(autumn_night(360.0))
     == "12:00 AM | :30 | 1:00 AM#1 | :30#1 | :00#2 | :30#2 | 2:00 AM"
 }
 
@@ -47,8 +42,7 @@ fn night_with(before_noon: Str, from_noon: Str, is_before_time: Bool) -> Text {
   clock: ticks.ClockStyle = :twelve_hour(HalfDays { before_noon, from_noon, is_before_time })
   options = Options { locale: Locale.new(LocaleParts { clock }), gap: 100.0 }
   start = moment("2027-11-07T00:00:00-04:00")
-  ticks.choose(start, start + 3h, 510.0, table_of("America/New_York"), seven_each, options)?.texts()
-    else ""
+  texts(ticks.choose(start, start + 3h, 510.0, table_of("America/New_York"), seven_each, options))
 }
 
 // In the first, "1h EST" would be one in the afternoon.
@@ -59,7 +53,7 @@ test night_with {
 }
 
 fn us_times(from: Str, span: Duration, length: F64) -> Text {
-  march_first(LocaleParts.us_english(), from, span, length).texts()
+  texts(march_first(LocaleParts.us_english(), from, span, length))
 }
 
 test us_times {
@@ -72,18 +66,18 @@ test us_times {
 
 test "US English puts the month first, and leaves the week's start alone" {
   us = LocaleParts.us_english()
-  expect march_first(us, "06:00:00", 24h, 240.0).band_texts() == "Monday, March 1, 2027 | Mar 2"
-  expect days(us, "03-29", "04-02", 160.0).texts() == "Mar 29 | 30 | 31 | Apr 1 | 2"
-  expect days(us, "03-29", "04-02", 160.0).band_texts() == "2027"
-  expect days(us, "03-01", "03-22", 260.0).texts()
+  expect band_texts(march_first(us, "06:00:00", 24h, 240.0)) == "Monday, March 1, 2027 | Mar 2"
+  expect texts(days(us, "03-29", "04-02", 160.0)) == "Mar 29 | 30 | 31 | Apr 1 | 2"
+  expect band_texts(days(us, "03-29", "04-02", 160.0)) == "2027"
+  expect texts(days(us, "03-01", "03-22", 260.0))
     == "Mon, Mar 1 | Mon, Mar 8 | Mon, Mar 15 | Mon, Mar 22"
 }
 
 test "one part of US English can be changed" {
   parts = LocaleParts { ..LocaleParts.us_english(), clock: :twenty_four_hour }
   axis = march_first(parts, "11:45:00", 45m, 150.0)
-  expect axis.texts() == "11:45 | 12:00 | 12:15 | 12:30"
-  expect axis.band_texts() == "Mon, Mar 1, 2027"
+  expect texts(axis) == "11:45 | 12:00 | 12:15 | 12:30"
+  expect band_texts(axis) == "Mon, Mar 1, 2027"
 }
 
 fn patterns(full: Str, medium: Str, short: Str, terse: Str) -> DayPatterns {
@@ -103,12 +97,12 @@ fn german() -> LocaleParts {
 }
 
 test "German ticks are fitted by their own text" {
-  expect days(german(), "03-29", "04-02", 200.0).texts() == "29. Mär | 30. | 31. | 1. Apr | 2."
-  expect days(german(), "03-29", "04-02", 160.0).texts() == "Mo, 29. Mär | Do, 1. Apr"
+  expect texts(days(german(), "03-29", "04-02", 200.0)) == "29. Mär | 30. | 31. | 1. Apr | 2."
+  expect texts(days(german(), "03-29", "04-02", 160.0)) == "Mo, 29. Mär | Do, 1. Apr"
   expect days(LocaleParts {}, "03-29", "04-02", 160.0).labeled.size == 5
 }
 
-fn german_bands(length: F64) -> Text { days(german(), "03-01", "03-03", length).band_texts() }
+fn german_bands(length: F64) -> Text { band_texts(days(german(), "03-01", "03-03", length)) }
 
 test german_bands {
   330.0 => "Montag, 1. März 2027 | Dienstag, 2. März 2027"
@@ -129,8 +123,8 @@ fn chinese() -> LocaleParts {
 
 test "the 12-hour texts can go before the time" {
   axis = march_first(chinese(), "11:30:00", 1h, 130.0)
-  expect axis.texts() == "上午11:30 | 下午12:00 | 下午12:30"
-  expect axis.band_texts() == "2027年3月1日"
+  expect texts(axis) == "上午11:30 | 下午12:00 | 下午12:30"
+  expect band_texts(axis) == "2027年3月1日"
 }
 
 fn two_years(parts: LocaleParts, length: F64) -> Axis {
@@ -138,27 +132,27 @@ fn two_years(parts: LocaleParts, length: F64) -> Axis {
 }
 
 test "the year's pattern is for both ticks and bands" {
-  expect two_years(chinese(), 100.0).texts() == "1月 | 7月 | 1月 | 7月 | 1月"
-  expect two_years(chinese(), 100.0).band_texts() == "2026年 | 2027年"
-  expect two_years(chinese(), 80.0).texts() == "2026年 | 2028年"
+  expect texts(two_years(chinese(), 100.0)) == "1月 | 7月 | 1月 | 7月 | 1月"
+  expect band_texts(two_years(chinese(), 100.0)) == "2026年 | 2027年"
+  expect texts(two_years(chinese(), 80.0)) == "2026年 | 2028年"
 }
 
 test "a percent sign is written for %%, and one in a name is copied" {
-  expect days(LocaleParts { year: "%Y%%" }, "03-01", "03-15", 180.0).band_texts() == "2027%"
+  expect band_texts(days(LocaleParts { year: "%Y%%" }, "03-01", "03-15", 180.0)) == "2027%"
 
   parts = LocaleParts {
     long_months: List.filled_by(12, i => "%d{i + 1}"),
     day_ticks: patterns("%%%e%%B%B", "%e %b", "%e %b", "%e"),
   }
 
-  expect days(parts, "03-01", "03-15", 180.0).texts() == "%1%B%d3 | %8%B%d3 | %15%B%d3"
+  expect texts(days(parts, "03-01", "03-15", 180.0)) == "%1%B%d3 | %8%B%d3 | %15%B%d3"
 }
 
 test "wordings are tried in their order, even if a later one is wider" {
   rising = patterns("%e/%m", "%e %b", "%a %e %b", "%A %e %B")
   parts = LocaleParts { day_ticks: rising, day_bands: rising }
-  expect days(parts, "03-01", "03-15", 180.0).texts() == "1/03 | 8/03 | 15/03"
-  expect days(parts, "03-01", "03-03", 330.0).band_texts() == "1/03 | 2/03"
+  expect texts(days(parts, "03-01", "03-15", 180.0)) == "1/03 | 8/03 | 15/03"
+  expect band_texts(days(parts, "03-01", "03-03", 330.0)) == "1/03 | 2/03"
 }
 
 fn polish() -> LocaleParts {
@@ -175,17 +169,17 @@ fn polish() -> LocaleParts {
 }
 
 test "Polish month ticks have names of their own" {
-  expect days(polish(), "02-01", "04-01", 120.0).texts() == "luty | marzec | kwiecień"
-  expect days(polish(), "02-01", "04-01", 100.0).texts() == "lut | mar | kwi"
-  expect days(polish(), "03-01", "03-15", 180.0).texts() == "1 marca | 8 marca | 15 marca"
+  expect texts(days(polish(), "02-01", "04-01", 120.0)) == "luty | marzec | kwiecień"
+  expect texts(days(polish(), "02-01", "04-01", 100.0)) == "lut | mar | kwi"
+  expect texts(days(polish(), "03-01", "03-15", 180.0)) == "1 marca | 8 marca | 15 marca"
 }
 
 test "month ticks use the locale's ordinary names where they have none of their own" {
   roman = names("I II III IV V VI VII VIII IX X XI XII")
   parts = LocaleParts { ..polish(), long_month_ticks: none, short_month_ticks: roman }
-  expect days(parts, "02-01", "04-01", 120.0).texts() == "lutego | marca | kwietnia"
-  expect days(parts, "02-01", "04-01", 100.0).texts() == "II | III | IV"
-  expect days(LocaleParts { ..parts, short_month_ticks: none }, "02-01", "04-01", 100.0).texts()
+  expect texts(days(parts, "02-01", "04-01", 120.0)) == "lutego | marca | kwietnia"
+  expect texts(days(parts, "02-01", "04-01", 100.0)) == "II | III | IV"
+  expect texts(days(LocaleParts { ..parts, short_month_ticks: none }, "02-01", "04-01", 100.0))
     == "lut | mar | kwi"
 }
 

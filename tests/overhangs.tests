@@ -1,25 +1,13 @@
 // Keeping the labels near an axis's ends within the overhangs.
-import ticks { Axis, Locale, Offsets, Options }
-import ../src/samples { moment, table_of }
-
-fn seven_each(text: Str) -> F64 { 7.0 * F64(text.char_count()) }
+import ticks { Axis, Locale, Options }
+import ./helpers { in_utc }
+import ../src/samples { moment, seven_each, table_of }
 
 fn overhangs(start_overhang: F64?, end_overhang: F64?) -> Options {
   Options { start_overhang, end_overhang }
 }
 
 fn inside() -> Options { overhangs(0.0, 0.0) }
-
-fn in_utc(start: Str, end: Str, length: F64, options: Options) -> Axis? {
-  ticks.choose(
-    moment("{start}:00Z"),
-    moment("{end}:00Z"),
-    length,
-    Offsets.utc(),
-    seven_each,
-    options,
-  )
-}
 
 fn years(first: Int, last: Int, length: F64, options: Options = Options {}) -> Axis? {
   in_utc("{first}-01-01T00:00", "{last}-01-01T00:00", length, options)
@@ -68,7 +56,7 @@ test "a label slides even if its tick isn't at the end, and the bands and minor 
     == [ticks.Label { text: "2027", left: 66.0, right: 94.0 }]
   expect axis.minor.size == 14
 
-  free = in_utc("2027-02-28T00:00", "2027-03-16T00:00", 160.0, Options {})
+  free = in_utc("2027-02-28T00:00", "2027-03-16T00:00", 160.0)
   expect free?.bands == axis.bands and free?.minor == axis.minor
 }
 
@@ -81,7 +69,7 @@ test "labels slide in any locale, beside a repeated hour" {
 }
 
 test "an axis whose labels pass neither end is unchanged" {
-  free = in_utc("2027-03-01T09:00", "2027-03-01T15:00", 120.0, Options {})
+  free = in_utc("2027-03-01T09:00", "2027-03-01T15:00", 120.0)
   expect extents(free) == "10:00: 2.5 to 37.5, 12: 53 to 67, 14: 93 to 107"
   expect in_utc("2027-03-01T09:00", "2027-03-01T15:00", 120.0, inside()) == free
 }
@@ -101,7 +89,7 @@ test "a label that slides keeps the gap, or else its unit doesn't fit" {
 }
 
 test "a label that would slide into its neighbor shortens the wording before the unit grows" {
-  expect extents(in_utc("2027-03-01T09:00", "2027-03-01T12:00", 150.0, Options {}))
+  expect extents(in_utc("2027-03-01T09:00", "2027-03-01T12:00", 150.0))
     == "09:00: -17.5 to 17.5, 10:00: 32.5 to 67.5, 11:00: 82.5 to 117.5, 12:00: 132.5 to 167.5"
   expect extents(in_utc("2027-03-01T09:00", "2027-03-01T12:00", 150.0, inside()))
     == "09:00: 0 to 35, 10: 43 to 57, 11: 93 to 107, 12: 136 to 150"

@@ -1,8 +1,8 @@
-// README.md's way to keep a good table while a chart pans without limit.
+// README.md's way to keep a good table while a chart pans without limit. The two functions here
+// are the README's own, word for word.
 import ticks { Axis, Offsets, OutsideTable }
-import tzdata
 import zone
-import ../src/samples { moment, table_of }
+import ../src/samples { moment, table_of, zone_of }
 
 fn width_of(text: Str) -> F64 { 7.0 * F64(text.char_count()) }
 
@@ -17,7 +17,7 @@ fn axis_for(place: zone.Zone, edit offsets: Offsets, start: Moment, end: Moment)
 
 test "a chart that pans for a year, in either direction, always has the zone's own axis" {
   step = each(31h, -31h)
-  place = tzdata.load("America/New_York") else panic("no such zone")
+  place = zone_of("America/New_York")
   centuries = table_of("America/New_York")
   var start = moment("2027-01-01T00:00:00-05:00")
   var offsets = Offsets.of_zone(place, start, start + 48h)
@@ -29,7 +29,7 @@ test "a chart that pans for a year, in either direction, always has the zone's o
 }
 
 test "a chart can zoom out to all of time" {
-  place = tzdata.load("America/New_York") else panic("no such zone")
+  place = zone_of("America/New_York")
   var offsets = Offsets.of_zone(place, Moment.epoch(), Moment.epoch() + 1h)
   reach = 1us * (1 << 59)
   expect axis_for(place, edit offsets, Moment.epoch() - reach, Moment.epoch() + reach)?.unit.kind

@@ -2,10 +2,9 @@
 import ticks {
   Axis, Change, DayPatterns, HalfDays, Locale, LocaleParts, Offset, Offsets, Options, Weekday,
 }
-import tzdata
 import zone
 import ./model { Scene, Setting, measure }
-import ../src/samples { moment }
+import ../src/samples { moment, zone_of }
 
 fn offset_of(setting: Setting) -> Offset {
   Offset { from_utc: 1ms * setting.offset, name: setting.name }
@@ -611,7 +610,7 @@ fn setting_at(place: zone.Zone, at: Moment) -> Setting {
 test "the rules hold around real clock changes" {
   (name, day) = each(real_changes)
   locale = each(Language.unset, :us_english).parts()
-  place = tzdata.load(name) else panic("no such zone")
+  place = zone_of(name)
   before = moment("{day}T00:00:00Z")
   at = place.next_change(before) else panic("no change")
   for span in [10s, 20m, 3h, 24h, 96h, 720h, 9000h] {

@@ -1,12 +1,7 @@
 // A table from `Offsets.of_zone`, inside and outside the span that it was made for.
 import ticks { Offset, Offsets, Options, OutsideTable }
-import tzdata
-import zone
-import ../src/samples { moment, table_of }
-
-fn seven_each(text: Str) -> F64 { 7.0 * F64(text.size) }
-
-fn zone_of(name: Str) -> zone.Zone { tzdata.load(name) else panic("no such zone") }
+import ./helpers { rows }
+import ../src/samples { moment, seven_each, table_of, zone_of }
 
 fn new_york(start: Moment, end: Moment) -> Offsets {
   Offsets.of_zone(zone_of("America/New_York"), start, end)
@@ -14,10 +9,8 @@ fn new_york(start: Moment, end: Moment) -> Offsets {
 
 // Returns the labels and then the bands, or what the failure says.
 fn outcome(offsets: Offsets, start: Moment, end: Moment, length: F64) -> Text {
-  found = ticks.choose(start, end, length, offsets, seven_each) catch e { return "{e}" }
-  axis = found else return "nothing fits"
-  labels = axis.labeled.map(each => each.label.text).join(", ")
-  "{labels} | {axis.bands.filter_map(band => band.label?.text).join(", ")}"
+  axis = ticks.choose(start, end, length, offsets, seven_each) catch e { return "{e}" }
+  rows(axis)
 }
 
 const january = moment("2027-01-01T00:00:00-05:00")
@@ -32,7 +25,7 @@ const only_january: Str = "the table was made for 2027-01-01T05:00:00.000Z to 20
 
 test "January's table doesn't label July" {
   expect outcome(new_york(july, july + 3h), july, july + 3h, 225.0)
-    == "00:00, :30, 01:00, :30, 02:00, :30, 03:00 | Thursday 1 July 2027"
+    == "00:00 | :30 | 01:00 | :30 | 02:00 | :30 | 03:00 over [Thursday 1 July 2027]"
   expect outcome(new_york(january, february), july, july + 3h, 225.0) == only_january
 }
 
@@ -43,7 +36,8 @@ test "a table for 1 November doesn't hide the repeated hour of the 7th" {
 
 test "a table covers both ends of its span, and not a microsecond more" {
   offsets = new_york(january, february)
-  expect outcome(offsets, january, february, 300.0) == "4 Jan, 11 Jan, 18 Jan, 25 Jan, 1 Feb | 2027"
+  expect outcome(offsets, january, february, 300.0)
+    == "4 Jan | 11 Jan | 18 Jan | 25 Jan | 1 Feb over [2027]"
   expect outcome(offsets, january - 1us, february, 300.0) == only_january
   expect outcome(offsets, january, february + 1us, 300.0) == only_january
 }
@@ -72,7 +66,7 @@ test "a bad argument is reported before the table, and the table before any labe
 test "a time is still marked if its second showing is outside the table's span" {
   end = long_night + 90m
   expect outcome(new_york(long_night, end), long_night, end, 250.0)
-    == "00:00, 00:30, 01:00 EDT, 01:30 EDT | Sunday 7 November 2027"
+    == "00:00 | 00:30 | 01:00 EDT | 01:30 EDT over [Sunday 7 November 2027]"
 }
 
 test "a table that doesn't end after it starts covers nothing" {
@@ -89,7 +83,7 @@ test "a table that doesn't end after it starts covers nothing" {
 test "a table that isn't a zone's covers any span" {
   offsets = Offsets.new(Offset { from_utc: -5h })
   expect outcome(offsets, july, july + 3h, 225.0)
-    == "23:00, :30, 00:00, :30, 01:00, :30, 02:00 | 30 Jun, Thursday 1 July 2027"
+    == "23:00 | :30 | 00:00 | :30 | 01:00 | :30 | 02:00 over [30 Jun | Thursday 1 July 2027]"
 }
 
 // How far a table reaches past an end of the axis, or falls short of it.
