@@ -107,6 +107,14 @@ test "a repeated midnight can rule out every unit of hours" {
   expect band_texts(axis) == "2027"
 }
 
+test "a clock that goes back across midnight shows it twice, and gives the day before two bands" {
+  (start, end) = ("2010-11-06T23:00:00-02:30", "2010-11-07T01:00:00-03:30")
+  axis = axis_in("America/St_Johns", start, end, 225.0)
+  expect texts(axis) == "23:00 | 00:00 NDT | 00:00 NST | 01:00"
+  expect axis.bands.map(band => band.right) == [75.0, 76.25, 150.0, 225.0]
+  expect band_texts(axis) == "6 Nov | ? | 6 Nov | 7 Nov"
+}
+
 // Lays out two hours with a table that's made for just those hours.
 fn two_hours_in(place: zone.Zone, start: Moment) -> Text {
   offsets = Offsets.of_zone(place, start, start + 2h)

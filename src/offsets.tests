@@ -32,6 +32,16 @@ test "a change may be listed twice, but not with two meanings" {
   expect Offsets.new(utc, [change(5, 1h), change(9, 0h), change(5, 2h)]) fails :two_changes_at(_)
 }
 
+test "two changes at one moment disagree even if only their names do" {
+  at = Moment.epoch()
+  changes: List<Change> = [
+    Change { at, to: Offset { from_utc: 1h, name: "CET" } },
+    Change { at, to: Offset { from_utc: 1h, name: "MET" } },
+  ]
+
+  expect Offsets.new(Offset { from_utc: 0s }, changes) fails :two_changes_at(_)
+}
+
 test "a zone's table has the zone's offsets and names" {
   name = each("America/New_York", "Australia/Lord_Howe", "Pacific/Apia")
   place = zone_of(name)

@@ -1,7 +1,7 @@
 // Inputs that generated tests are unlikely to reach.
 import ticks { Change, Offset, Offsets, Options }
-import ./helpers { texts }
-import ../src/samples { seven_each }
+import ./helpers { band_texts, texts }
+import ../src/samples { moment, seven_each }
 
 fn micros(count: Int) -> Moment { Moment.epoch() + 1us * count }
 
@@ -16,6 +16,37 @@ test "a span of any size may touch either end of time, at any offset" {
   start = each(micros(-(1 << 59)), micros(1 << 59) - span)
   expect ticks.choose(start, start + span, 900.0, offsets, seven_each) is some(axis)
     and axis.labeled.size >= 5
+}
+
+test "the year before the year 0 is -1" {
+  new_year = moment("0000-01-01T00:00:00Z")
+  axis = ticks.choose(new_year - 48h, new_year + 48h, 200.0, Offsets.utc(), seven_each)
+  expect texts(axis) == "30 Dec | 31 Dec | 1 Jan | 2 Jan | 3 Jan"
+  expect band_texts(axis) == "-1 | 0"
+  expect axis?.bands.map(band => (band.left, band.right)) == [(0.0, 100.0), (100.0, 200.0)]
+}
+
+// Lays out the first minutes of 1970, on a clock that goes back to 00:00 at the end of each.
+fn stuck_at_midnight(minutes: Int, length: F64) -> Text {
+  changes = List.filled_by(minutes, i => Change {
+    at: Moment.epoch() + 1m * (i + 1),
+    to: Offset { from_utc: -1m * (i + 1) },
+  })
+
+  offsets = Offsets.new(Offset { from_utc: 0s }, changes)
+  texts(ticks.choose(Moment.epoch(), Moment.epoch() + 1m * minutes, length, offsets, seven_each))
+}
+
+test "a time that's shown 26 times has a letter for each" {
+  expect stuck_at_midnight(25, 1250.0)
+    == "ABCDEFGHIJKLMNOPQRSTUVWXYZ".char_list().map(letter => "00:00{letter}").join(" | ")
+}
+
+test "one that's shown 27 times is marked with its offsets, or else gives way to a coarser unit" {
+  expect stuck_at_midnight(26, 1300.0) == "Thursday 1 January"
+
+  later = List.filled_by(26, i => "00:00 UTC-0:{(i + 1).zero_pad(2)}")
+  expect stuck_at_midnight(26, 2756.0) == "00:00 UTC+0 | {later.join(" | ")}"
 }
 
 test "a span under a millisecond has a layout only if it holds a tick" {

@@ -183,6 +183,12 @@ test "month ticks use the locale's ordinary names where they have none of their 
     == "lut | mar | kwi"
 }
 
+test "month ticks with only long names of their own shorten to the ordinary short ones" {
+  parts = LocaleParts { ..polish(), short_month_ticks: none }
+  expect texts(days(parts, "02-01", "04-01", 120.0)) == "luty | marzec | kwiecień"
+  expect texts(days(parts, "02-01", "04-01", 100.0)) == "lut | mar | kwi"
+}
+
 test "the default parts make the locale that's used when none is given" {
   expect Options { locale: Locale.new(LocaleParts {}) } == Options {}
 }
@@ -221,6 +227,13 @@ test "a bad list of names is refused" {
   expect Locale.new(LocaleParts {
     short_month_ticks: names("J F M A My Jn Jl Au S O N J"),
   }) fails BadLocale { part: :short_month_ticks, problem: :repeated_name("J") }
+}
+
+test "names are compared exactly, so case matters and a space isn't empty" {
+  expect Locale.new(LocaleParts {
+    short_months: names("Jan Feb Mär Apr Mai mai Jul Aug Sep Okt Nov Dez"),
+    short_weekdays: ["Mo", "Di", " ", "Do", "Fr", "Sa", "So"],
+  }) succeeds
 }
 
 test "a bad day pattern is refused" {
