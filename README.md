@@ -233,8 +233,8 @@ date is only tested,** in both rows, apart from what's said here of repeated tim
   band's.
 - **The finest that fits.** You get the first unit in the package's table that fits in any wording, in
   its fullest wording that fits. The result is none only if nothing fits. A row fits if it has a tick,
-  no label is wider than the axis, and the labels keep the gap after any sliding (src/fitting.stet). Its
-  unit also has to be able to keep the rule about dates, below (src/dating.stet).
+  no label is wider than the axis, and the labels keep the gap after any sliding (src/specs/fitting.stet). Its
+  unit also has to be able to keep the rule about dates, below (src/specs/dating.stet).
 - **Minor ticks.** None is nearer than the minor spacing to any other tick, labeled or minor. Their unit
   is the first in the table that may subdivide the labeled one, and whose ticks and the labeled ones,
   taken together, all keep that spacing.
@@ -243,7 +243,7 @@ date is only tested,** in both rows, apart from what's said here of repeated tim
 - **Before or after noon.** On the 12-hour clock, each label of a time contains the text for its half of
   the day, such as `PM`, or its tick is in the same morning or afternoon as the one before. The first
   label may go without it only if the second has its own and is at the unit's very next boundary, as in
-  `9, 12 PM` for three hours (src/noon.stet).
+  `9, 12 PM` for three hours (src/specs/noon.stet).
 - **Bands.** If the unit has bands, they cover the span with no gap. Each lasts as long as the clock
   stays in one day or year. A band has no label only if it's too narrow for every wording.
 - **Dates.** If the unit has bands, and the span goes beyond the first one's day or year, at least one

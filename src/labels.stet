@@ -1,5 +1,6 @@
 // Measures labels, and places a row of them on a unit's ticks.
-part fitting, noon, proofs/noon_told, proofs/sliding, proofs/told_apart
+part specs/fitting, specs/noon
+part proofs/fitting, proofs/noon_told, proofs/sliding, proofs/told_apart
 
 import ./boundaries { is_tick }
 import ./grid { Grid, hour }
@@ -289,18 +290,4 @@ fn continues(offsets: Offsets, style: Style, one: Instant, other: Instant) -> Bo
 // Says whether the clock shows the very next period at the other instant.
 fn comes_next(offsets: Offsets, grid: Grid, one: Instant, other: Instant) -> Bool {
   grid.period(offsets.reading(one)).end == grid.period(offsets.reading(other)).start
-}
-
-// A label that clears the last one in the row clears them all.
-proof fn stays_apart(row: [LabeledTick], next: LabeledTick, gap: F64) {
-  require gap >= 0.0, are_apart(row, gap)
-  require if row.last() is some(last) {
-    not (last.label.right < last.label.left) and last.label.right + gap <= next.label.left
-  }
-
-  claim are_apart(row + [next], gap)
-
-  if row.last() is some(last) {
-    prove every each in row { each.label.right + gap <= next.label.left }
-  }
 }

@@ -1,5 +1,5 @@
 // Lays a span of time along an axis.
-part neighbors, proofs/positions
+part specs/neighbors, proofs/neighbors, proofs/positions
 
 import ./boundaries { is_tick }
 import ./grid { Grid }
@@ -46,22 +46,6 @@ fn steps_in(length: F64) -> Int {
   claim 1 << 52 <= result < 1 << 53
 
   (1 << 52) + Int(length.bits() % (1 << 52))
-}
-
-pub proof fn later_is_further(scale: Scale, earlier: Instant, later: Instant) {
-  require scale.is_valid(), scale.start <= earlier <= later <= scale.end
-  claim scale.position(earlier) <= scale.position(later)
-
-  if scale.start < earlier and later < scale.end {
-    steps = steps_in(scale.length)
-    whole = scale.end - scale.start
-    fewer = steps.mul_div(earlier - scale.start, whole, :half_up) else 0
-    more = steps.mul_div(later - scale.start, whole, :half_up) else 0
-    step = scale.length / F64(steps)
-    prove 0 <= fewer <= more <= 1 << 53
-    prove step >= 0.0 and step.is_finite()
-    prove F64(fewer) * step <= F64(more) * step
-  }
 }
 
 pub spec fn Scale.has_tick(self, offsets: Offsets, grid: Grid, at: Instant) -> Bool {

@@ -1,4 +1,5 @@
-// Proves that rounding to a whole number of steps keeps a position in proportion to its time.
+// Proves that rounding to a whole number of steps keeps positions in order, and in proportion to
+// their times.
 part of scale
 
 proof fn share_is_near(taken: Int, steps: Int, elapsed: Int, whole: Int) {
@@ -20,4 +21,20 @@ proof fn position_is_near(taken: F64, steps: F64, share: F64, length: F64) {
   prove (taken / steps * length - share * length).abs() <= 4e-15 * length
   prove (taken * (length / steps) - share * length).abs() <= 8e-15 * length
   prove share * length <= length
+}
+
+pub proof fn later_is_further(scale: Scale, earlier: Instant, later: Instant) {
+  require scale.is_valid(), scale.start <= earlier <= later <= scale.end
+  claim scale.position(earlier) <= scale.position(later)
+
+  if scale.start < earlier and later < scale.end {
+    steps = steps_in(scale.length)
+    whole = scale.end - scale.start
+    fewer = steps.mul_div(earlier - scale.start, whole, :half_up) else 0
+    more = steps.mul_div(later - scale.start, whole, :half_up) else 0
+    step = scale.length / F64(steps)
+    prove 0 <= fewer <= more <= 1 << 53
+    prove step >= 0.0 and step.is_finite()
+    prove F64(fewer) * step <= F64(more) * step
+  }
 }

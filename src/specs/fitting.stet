@@ -62,32 +62,3 @@ pub spec fn has_labels(
     identical(each.label, label_at(scale, offsets, style, each.tick.at.micros(), measure))
   }
 }
-
-proof fn last_is_before(
-  row: [LabeledTick],
-  scale: Scale,
-  offsets: Offsets,
-  grid: Grid,
-  at: Instant,
-) {
-  require at <= scale.end, are_in_order(row), has_ticks(row, offsets, grid, scale.start, at)
-  claim row.last()?.tick.at.micros() == last_tick_before(scale, offsets, grid, at)
-
-  is_before(scale, offsets, grid, row.last()?.tick.at.micros(), at)
-}
-
-proof fn whole_row_fits(
-  row: [LabeledTick],
-  scale: Scale,
-  offsets: Offsets,
-  style: Style,
-  measure: fn(Str) -> F64,
-) {
-  require row.size > 0, are_in_order(row), are_apart(row, style.gap)
-  require has_ticks(row, offsets, style.grid, scale.start, scale.end + 1)
-  require has_labels(row, scale, offsets, style, measure)
-  require every each in row { not (measure(each.label.text) > scale.length) }
-  claim fits(scale, offsets, style, measure)
-
-  prove scale.has_tick(offsets, style.grid, row[0].tick.at.micros())
-}
