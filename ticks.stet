@@ -8,11 +8,12 @@ must only panic explicitly
 
 import ./src/bands as banding
 import ./src/calendar
-import ./src/labels { Style }
+import ./src/labels
 import ./src/locale as locales
 import ./src/minor as minors
 import ./src/offsets as clocks
 import ./src/scale as scales { Scale }
+import ./src/tick_row { Style }
 import ./src/units
 import ./src/wording as words
 
@@ -37,7 +38,7 @@ pub type Weekday = calendar.Weekday
 pub type Wording = words.Wording
 pub type Tick = scales.Tick
 pub type Label = labels.Label
-pub type LabeledTick = labels.LabeledTick
+pub type LabeledTick = tick_row.LabeledTick
 pub type Band = banding.Band
 pub type BadWidth = labels.BadWidth
 
@@ -129,9 +130,9 @@ pub fn choose(
   claim if fails BadWidth(problem) { problem.is_fair(options.gap, measure) }
 
   // The labels keep the gap, and are on all of the unit's ticks and no others.
-  claim if succeeds and result is some(axis) { labels.are_apart(axis.labeled, options.gap) }
+  claim if succeeds and result is some(axis) { tick_row.are_apart(axis.labeled, options.gap) }
   claim if succeeds and result is some(axis) {
-    labels.has_ticks(
+    tick_row.has_ticks(
       axis.labeled,
       offsets,
       units.grid_of(axis.unit, options.week_start),
@@ -143,16 +144,16 @@ pub fn choose(
   // The labels are those of the unit and the wording, and they fit.
   claim if succeeds and result is some(axis) {
     style = style_of(axis.unit, axis.wording, options)
-    labels.are_in_order(axis.labeled)
-      and labels.has_labels(axis.labeled, span, offsets, style, measure)
-      and labels.fits(span, offsets, style, measure)
+    tick_row.are_in_order(axis.labeled)
+      and tick_row.has_labels(axis.labeled, span, offsets, style, measure)
+      and tick_row.fits(span, offsets, style, measure)
   }
 
   // No finer unit fits, and no fuller wording of this one. If anything fits, there's an axis.
   claim if succeeds {
     every unit: Unit {
       every wording: Wording {
-        if labels.fits(span, offsets, style_of(unit, wording, options), measure)
+        if tick_row.fits(span, offsets, style_of(unit, wording, options), measure)
             and is_dated(span, offsets, unit, options, measure) {
           result is some(axis)
             and (Int(axis.unit) < Int(unit)
@@ -163,11 +164,11 @@ pub fn choose(
   }
 
   // When the clocks go back, no two showings of a time have the same label.
-  claim if succeeds and result is some(axis) { labels.are_told_apart(axis.labeled, offsets) }
+  claim if succeeds and result is some(axis) { tick_row.are_told_apart(axis.labeled, offsets) }
 
   // On the 12-hour clock, the labels say whether each tick is before noon.
   claim if succeeds and result is some(axis) {
-    labels.tell_noon(axis.labeled, offsets, style_of(axis.unit, axis.wording, options))
+    tick_row.tell_noon(axis.labeled, offsets, style_of(axis.unit, axis.wording, options))
   }
 
   // Each tick is at its instant's position, and its label is centered there at the measured width.
@@ -179,14 +180,14 @@ pub fn choose(
   claim if succeeds and result is some(axis) {
     style = style_of(axis.unit, axis.wording, options)
     every each in axis.labeled {
-      labels.is_on_tick(each.label, measure(each.label.text), each.tick.position, length, style)
+      tick_row.is_on_tick(each.label, measure(each.label.text), each.tick.position, length, style)
     }
   }
 
   // No label reaches further past an end than is allowed.
   claim if succeeds and result is some(axis) {
     every each in axis.labeled {
-      labels.is_within(each.label, length, options.start_overhang, options.end_overhang)
+      tick_row.is_within(each.label, length, options.start_overhang, options.end_overhang)
     }
   }
 
@@ -291,7 +292,7 @@ pub fn choose(
     invariant every finer: Unit {
       every wording: Wording {
         if Int(finer) < tried and is_dated(scale, offsets, finer, options, measure) {
-          not labels.fits(scale, offsets, style_of(finer, wording, options), measure)
+          not tick_row.fits(scale, offsets, style_of(finer, wording, options), measure)
         }
       }
     }
@@ -300,7 +301,7 @@ pub fn choose(
     for shortened, wording in Wording.all {
       invariant every fuller: Wording {
         if Int(fuller) < shortened {
-          not labels.fits(scale, offsets, style_of(unit, fuller, options), measure)
+          not tick_row.fits(scale, offsets, style_of(unit, fuller, options), measure)
         }
       }
 
@@ -314,7 +315,7 @@ pub fn choose(
         end_overhang: options.end_overhang,
       }
 
-      labeled = labels.label_ticks(scale, offsets, style, measure) else continue
+      labeled = tick_row.label_ticks(scale, offsets, style, measure) else continue
       var bands = List<Band>()
       if units.context_of(unit.kind) is some(context) {
         bands = banding.bands_of(scale, offsets, context, options.locale, options.gap, measure)

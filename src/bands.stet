@@ -4,10 +4,11 @@ part specs/band_wording, specs/bands, specs/dating
 part proofs/bands_apart, proofs/dated, proofs/shared_wording
 
 import ./grid { Grid, Period, Reading }
-import ./labels { BadWidth, Label, LabeledTick, centered, is_centered, width_of }
+import ./labels { BadWidth, Label, centered, is_centered, width_of }
 import ./locale { Locale }
 import ./offsets { Instant, Offsets }
 import ./scale { Scale, later_is_further, moment_of }
+import ./tick_row { LabeledTick }
 import ./units { Context }
 import ./wording { Wording, band_text }
 

@@ -10,7 +10,7 @@ pub fn are_enough(
   offsets: Offsets,
   context: Context,
 ) -> Bool {
-  proved require are_bands(bands, scale, offsets, context), labels.are_in_order(row)
+  proved require are_bands(bands, scale, offsets, context), tick_row.are_in_order(row)
   proved require every each in row { each.tick.at.micros() <= scale.end }
   claim result == dates_a_tick(bands, row, scale, offsets, context)
 

@@ -4,9 +4,9 @@ part specs/minor, proofs/spacing
 import ./boundaries { is_tick }
 import ./calendar { Weekday }
 import ./grid { Grid }
-import ./labels { LabeledTick, are_in_order, has_ticks }
 import ./offsets { Instant, Offsets }
 import ./scale { Scale, Tick, later_is_further }
+import ./tick_row { LabeledTick, are_in_order, has_ticks }
 import ./units { Unit, grid_of }
 
 // Returns the finest unit that subdivides the labeled one and has room, along with those of its

@@ -13,7 +13,7 @@ pub proof fn bands_decide(
   measure: fn(Str) -> F64,
 ) {
   require are_bands(bands, scale, offsets, context)
-  require labels.has_ticks(row, offsets, grid, scale.start, scale.end + 1)
+  require tick_row.has_ticks(row, offsets, grid, scale.start, scale.end + 1)
   require every band in bands {
     (band.label is not none) == can_be_named(band, offsets, context, locale, gap, measure)
   }
@@ -58,7 +58,7 @@ proof fn same_ticks(
   grid: Grid,
   context: Context,
 ) {
-  require labels.has_ticks(row, offsets, grid, scale.start, scale.end + 1)
+  require tick_row.has_ticks(row, offsets, grid, scale.start, scale.end + 1)
   claim has_tick(band, scale, offsets, grid, context) == holds_tick(band, row, offsets, context)
 }
 

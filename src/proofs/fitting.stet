@@ -1,5 +1,5 @@
 // Proves that a row that was checked one label at a time fits as a whole.
-part of labels
+part of tick_row
 
 // A label that clears the last one in the row clears them all.
 proof fn stays_apart(row: [LabeledTick], next: LabeledTick, gap: F64) {

@@ -1,5 +1,5 @@
 // Proves that a row on the 12-hour clock says whether each tick is before noon.
-part of labels
+part of tick_row
 
 // Says whether a label does its part, given the ticks on each side of it.
 spec fn helps_with_noon(

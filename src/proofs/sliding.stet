@@ -1,6 +1,6 @@
 // Proves that, despite rounding, a label that slides passes no other limit and stays over its tick.
 // The prover follows rounding only for numbers that have a bound, hence the 1e30.
-part of labels
+part of tick_row
 
 proof fn slides_from_start(width: F64, position: F64, overhang: F64) {
   require 0.0 <= width < F64.infinity(), 0.0 <= position, 0.0 <= overhang

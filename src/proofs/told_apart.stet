@@ -1,5 +1,5 @@
 // Proves that a row's labels differ wherever the clock shows the same.
-part of labels
+part of tick_row
 
 // Says whether the text of a time of day ends in that instant's mark.
 spec fn is_marked(text: [u8], offsets: Offsets, style: Style, at: Instant) -> Bool {

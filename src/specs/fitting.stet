@@ -1,6 +1,6 @@
 // What it means for labels to fit. This speaks of every instant in the span, and doesn't follow the
 // walk that `label_ticks` makes.
-part of labels
+part of tick_row
 
 // Says whether the span has a tick, no label is wider than the axis, and every two keep the gap.
 pub spec fn fits(scale: Scale, offsets: Offsets, style: Style, measure: fn(Str) -> F64) -> Bool {
@@ -35,19 +35,6 @@ pub spec fn label_at(
   before = last_tick_before(scale, offsets, style.grid, at)
   text = label_text(offsets, style, before, at, first_tick_after(scale, offsets, style.grid, at))
   label_on(text, measure(text), scale.position(at), scale.length, style)
-}
-
-// Returns a label that's centered on the position, or else stops at the limit that it would pass.
-spec fn label_on(text: Str, width: F64, position: F64, length: F64, style: Style) -> Label {
-  opaque
-  (left, right) = (position - width / 2.0, position + width / 2.0)
-  if style.start_overhang is some(overhang) and left < -overhang {
-    Label { text, left: 0.0 - overhang, right: width - overhang }
-  } else if style.end_overhang is some(overhang) and right > length + overhang {
-    Label { text, left: length + overhang - width, right: length + overhang }
-  } else {
-    Label { text, left, right }
-  }
 }
 
 // Says whether the row has the very labels that `fits` is about.

@@ -1,5 +1,5 @@
 // What it means for a row on the 12-hour clock to say whether each tick is before noon.
-part of labels
+part of tick_row
 
 // A label has the text for its half of the day, or else it's in the same half as the tick before
 // it. A first label that has no such text is at the very last boundary before one that does.
