@@ -179,9 +179,7 @@ pub fn choose(
 
   claim if succeeds and result is some(axis) {
     style = style_of(axis.unit, axis.wording, options)
-    every each in axis.labeled {
-      tick_row.is_on_tick(each.label, measure(each.label.text), each.tick.position, length, style)
-    }
+    every each in axis.labeled { tick_row.is_at_tick(each, length, style, measure) }
   }
 
   // No label reaches further past an end than is allowed.

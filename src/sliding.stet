@@ -5,7 +5,7 @@ part of tick_row
 fn placed(text: Str, width: F64, position: F64, length: F64, style: Style) -> Label {
   require width >= 0.0
   claim not (result.right < result.left)
-  claim result.text == text and is_on_tick(result, width, position, length, style)
+  claim result.text == text
   claim identical(result, label_on(text, width, position, length, style))
 
   spec is_sound = style.has_valid_overhangs()

@@ -46,9 +46,7 @@ pub fn label_ticks(
   }
 
   claim if succeeds and result is some(row) {
-    every each in row {
-      is_on_tick(each.label, measure(each.label.text), each.tick.position, scale.length, style)
-    }
+    every each in row { is_at_tick(each, scale.length, style, measure) }
   }
 
   claim if succeeds and result is some(row) and scale.is_valid() and style.has_valid_overhangs() {

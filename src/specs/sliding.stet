@@ -1,7 +1,9 @@
-// Where a tick's label belongs, given the overhangs.
+// Where a tick's label belongs, given the overhangs. This calls nothing in src/sliding.stet, so
+// that one slip can't change both.
 part of tick_row
 
-// Returns a label that's centered on the position, or else stops at the limit that it would pass.
+// Returns a label of this width that's centered on the position, or else stops at the limit that it
+// would pass.
 spec fn label_on(text: Str, width: F64, position: F64, length: F64, style: Style) -> Label {
   opaque
   (left, right) = (position - width / 2.0, position + width / 2.0)
@@ -14,20 +16,15 @@ spec fn label_on(text: Str, width: F64, position: F64, length: F64, style: Style
   }
 }
 
-// Says whether the label has this width, and is centered on the position unless it would then pass
-// a limit. In that case it stops at that limit.
-pub spec fn is_on_tick(label: Label, width: F64, position: F64, length: F64, style: Style) -> Bool {
-  opaque
-  half = width / 2.0
-  if style.start_overhang is some(overhang) and position - half < -overhang {
-    return label.left == -overhang and identical(label.right, width - overhang)
-  }
-
-  if style.end_overhang is some(overhang) and position + half > length + overhang {
-    return label.right == length + overhang and identical(label.left, label.right - width)
-  }
-
-  identical(label.left, position - half) and identical(label.right, position + half)
+// Says whether a tick's label is the one that `label_on` gives for its text's measured width.
+pub spec fn is_at_tick(
+  each: LabeledTick,
+  length: F64,
+  style: Style,
+  measure: fn(Str) -> F64,
+) -> Bool {
+  text = each.label.text
+  identical(each.label, label_on(text, measure(text), each.tick.position, length, style))
 }
 
 // Says whether the label reaches no further past either end of the axis than is allowed.
