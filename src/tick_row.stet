@@ -10,7 +10,7 @@ import ./locale { Locale }
 import ./offsets { Instant, Offsets }
 import ./repeats
 import ./scale { Scale, Tick, is_after, is_before, first_tick_after, last_tick_before }
-import ./units { Kind }
+import ./units { Kind, is_time_of_day }
 import ./wording { Wording, has_half, shares_context, tick_text }
 
 // The label is centered on the tick, unless it had to slide to stay within an overhang.

@@ -5,6 +5,9 @@ import ./grid { Boundary, Grid, day, hour, millisecond, minute, second }
 // Half months start on the 1st and the 15th.
 pub type Kind = millisecond | second | minute | hour | day | week | half_month | month | year
 
+// The code lists these kinds for itself, so that the claims notice if it leaves one out.
+pub spec fn is_time_of_day(kind: Kind) -> Bool { kind is :millisecond | :second | :minute | :hour }
+
 // Finest first. Days are counted from the 1st of each month, and years from the year 0.
 pub table Unit              | count: Int | kind: Kind {
   millisecond               | 1          | :millisecond

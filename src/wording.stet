@@ -4,16 +4,14 @@ import ./calendar { weekday_of }
 import ./grid { Grid, Reading, date_at, day, hour, millisecond, minute, second }
 import ./locale { ClockStyle, HalfDays, Locale }
 import ./pattern { Pattern }
-import ./units { Context, Kind }
+import ./units { Context, Kind, is_time_of_day }
 
 // Fullest first. By default, a day is "Monday 1 March", "Mon 1 Mar", "1 Mar" or "1". A terse label
 // leaves out the month, half day, hour, minute or second that it shares with the label before it.
 pub type Wording = full | medium | short | terse
 
 pub fn tick_text(kind: Kind, wording: Wording, locale: Locale, reading: Reading) -> Text {
-  claim if kind is :millisecond | :second | :minute | :hour {
-    has_half(result, wording, locale.clock, reading)
-  }
+  claim if is_time_of_day(kind) { has_half(result, wording, locale.clock, reading) }
 
   match kind {
     :millisecond | :second | :minute | :hour => time_text(kind, wording, locale.clock, reading)
@@ -78,9 +76,7 @@ fn half_text(halves: HalfDays, reading: Reading) -> Str {
 // Says whether a terse label leaves out the same thing at both readings.
 pub fn shares_context(kind: Kind, clock: ClockStyle, one: Reading, other: Reading) -> Bool {
   // Nothing is left out across noon or midnight.
-  claim if result
-      and clock is :twelve_hour(_)
-      and kind is :millisecond | :second | :minute | :hour {
+  claim if result and clock is :twelve_hour(_) and is_time_of_day(kind) {
     one.floor_div(12 * hour) == other.floor_div(12 * hour)
   }
 

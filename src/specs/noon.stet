@@ -9,7 +9,7 @@ pub spec fn tell_noon(row: [LabeledTick], offsets: Offsets, style: Style) -> Boo
 }
 
 spec fn needs_half(style: Style) -> Bool {
-  style.locale.clock is :twelve_hour(_) and style.kind is :millisecond | :second | :minute | :hour
+  style.locale.clock is :twelve_hour(_) and is_time_of_day(style.kind)
 }
 
 spec fn is_half_known(row: [LabeledTick], i: Int, offsets: Offsets, style: Style) -> Bool {
