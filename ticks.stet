@@ -132,7 +132,7 @@ pub fn choose(
   // The labels keep the gap, and are on all of the unit's ticks and no others.
   claim if succeeds and result is some(axis) { tick_row.are_apart(axis.labeled, options.gap) }
   claim if succeeds and result is some(axis) {
-    tick_row.has_ticks(
+    tick_row.lists_every_tick(
       axis.labeled,
       offsets,
       units.grid_of(axis.unit, options.week_start),
@@ -154,7 +154,7 @@ pub fn choose(
     every unit: Unit {
       every wording: Wording {
         if tick_row.fits(span, offsets, style_of(unit, wording, options), measure)
-            and is_dated(span, offsets, unit, options, measure) {
+            and unit_is_dated(span, offsets, unit, options, measure) {
           result is some(axis)
             and (Int(axis.unit) < Int(unit)
               or (axis.unit == unit and Int(axis.wording) <= Int(wording)))
@@ -199,10 +199,10 @@ pub fn choose(
     match axis.minor_unit {
       some(unit) => {
         grid = units.grid_of(unit, options.week_start)
-        labeled = units.grid_of(axis.unit, options.week_start)
+        labeled_grid = units.grid_of(axis.unit, options.week_start)
         units.subdivides(unit, axis.unit)
-          and minors.are_minor(axis.minor, span, offsets, grid, labeled)
-          and minors.has_room(span, offsets, grid, labeled, options.minor_spacing)
+          and minors.are_minor(axis.minor, span, offsets, grid, labeled_grid)
+          and minors.grids_keep_spacing(span, offsets, grid, labeled_grid, options.minor_spacing)
       }
       none => axis.minor.is_empty()
     }
@@ -210,14 +210,14 @@ pub fn choose(
 
   // No minor tick is nearer than the spacing to any other tick, labeled or minor.
   claim if succeeds and result is some(axis) {
-    minors.keep_spacing(axis.minor, axis.labeled, options.minor_spacing)
+    minors.ticks_keep_spacing(axis.minor, axis.labeled, options.minor_spacing)
   }
 
   // No finer unit that subdivides the labeled one has room.
   claim if succeeds and result is some(axis) {
     every finer: Unit {
       if units.subdivides(finer, axis.unit)
-          and minors.has_room(
+          and minors.grids_keep_spacing(
             span,
             offsets,
             units.grid_of(finer, options.week_start),
@@ -230,43 +230,55 @@ pub fn choose(
   }
 
   // The bands cover the span, and each is within one day or year.
-  claim if succeeds and result is some(axis) and units.context_of(axis.unit.kind) is some(context) {
+  claim if succeeds
+      and result is some(axis)
+      and units.band_unit_of(axis.unit.kind) is some(band_unit) {
     banding.cover(axis.bands, start.micros(), end.micros()) and every band in axis.bands {
-      banding.is_in_one(band, offsets, context) and banding.holds_label(band, options.gap)
+      banding.is_in_one(band, offsets, band_unit) and banding.holds_label(band, options.gap)
     }
   }
 
   // Each band is as long as it can be, and its label names its own day or year.
-  claim if succeeds and result is some(axis) and units.context_of(axis.unit.kind) is some(context) {
+  claim if succeeds
+      and result is some(axis)
+      and units.band_unit_of(axis.unit.kind) is some(band_unit) {
     every band in axis.bands {
-      banding.is_placed(band, span, offsets, context)
-        and banding.is_named(band, offsets, context, options.locale)
+      banding.is_placed(band, span, offsets, band_unit)
+        and banding.is_named(band, offsets, band_unit, options.locale)
     }
   }
 
   // If the span goes beyond one day or year, a labeled tick is in a band that names its own.
-  claim if succeeds and result is some(axis) and units.context_of(axis.unit.kind) is some(context) {
-    banding.dates_a_tick(axis.bands, axis.labeled, span, offsets, context)
+  claim if succeeds
+      and result is some(axis)
+      and units.band_unit_of(axis.unit.kind) is some(band_unit) {
+    banding.row_is_dated(axis.bands, axis.labeled, span, offsets, band_unit)
   }
 
   // Whole days share a wording, and only its own width or a whole day's can shorten a band's.
-  claim if succeeds and result is some(axis) and units.context_of(axis.unit.kind) is some(context) {
-    banding.are_fully_worded(axis.bands, offsets, context, options.locale, options.gap, measure)
+  claim if succeeds
+      and result is some(axis)
+      and units.band_unit_of(axis.unit.kind) is some(band_unit) {
+    banding.are_fully_worded(axis.bands, offsets, band_unit, options.locale, options.gap, measure)
       and banding.share_a_wording(
-        axis.bands, offsets, context, options.locale, options.gap, measure,
+        axis.bands, offsets, band_unit, options.locale, options.gap, measure,
       )
   }
 
   // If the whole days can't share one, each band gets the fullest wording that fits it.
-  claim if succeeds and result is some(axis) and units.context_of(axis.unit.kind) is some(context) {
-    banding.are_worded_alone(axis.bands, offsets, context, options.locale, options.gap, measure)
+  claim if succeeds
+      and result is some(axis)
+      and units.band_unit_of(axis.unit.kind) is some(band_unit) {
+    banding.are_worded_alone(axis.bands, offsets, band_unit, options.locale, options.gap, measure)
   }
 
   // A band has no label only if no wording fits it.
-  claim if succeeds and result is some(axis) and units.context_of(axis.unit.kind) is some(context) {
+  claim if succeeds
+      and result is some(axis)
+      and units.band_unit_of(axis.unit.kind) is some(band_unit) {
     every band in axis.bands {
       (band.label is not none)
-        == banding.can_be_named(band, offsets, context, options.locale, options.gap, measure)
+        == banding.can_be_named(band, offsets, band_unit, options.locale, options.gap, measure)
     }
   }
 
@@ -289,7 +301,7 @@ pub fn choose(
   for tried, unit in Unit.all {
     invariant every finer: Unit {
       every wording: Wording {
-        if Int(finer) < tried and is_dated(scale, offsets, finer, options, measure) {
+        if Int(finer) < tried and unit_is_dated(scale, offsets, finer, options, measure) {
           not tick_row.fits(scale, offsets, style_of(finer, wording, options), measure)
         }
       }
@@ -313,21 +325,21 @@ pub fn choose(
         end_overhang: options.end_overhang,
       }
 
-      labeled = tick_row.label_ticks(scale, offsets, style, measure) else continue
+      row = tick_row.label_ticks(scale, offsets, style, measure) else continue
       var bands = List<Band>()
-      if units.context_of(unit.kind) is some(context) {
-        bands = banding.bands_of(scale, offsets, context, options.locale, options.gap, measure)
-        proof banding.bands_decide(
-          bands, labeled, scale, offsets, grid, context, options.locale, options.gap, measure,
+      if units.band_unit_of(unit.kind) is some(band_unit) {
+        bands = banding.bands_of(scale, offsets, band_unit, options.locale, options.gap, measure)
+        proof banding.row_is_dated_as_grid_is(
+          bands, row, scale, offsets, grid, band_unit, options.locale, options.gap, measure,
         )
 
         // Every wording has the same ticks and bands, so this rules out the whole unit.
-        if not banding.are_enough(bands, labeled, scale, offsets, context) { break }
+        if not banding.decide_row_is_dated(bands, row, scale, offsets, band_unit) { break }
       }
 
       (minor_unit, minor) =
-        minors.subdivide(scale, offsets, labeled, unit, options.week_start, options.minor_spacing)
-      return Axis { unit, wording, labeled, minor_unit, minor, bands }
+        minors.subdivide(scale, offsets, row, unit, options.week_start, options.minor_spacing)
+      return Axis { unit, wording, labeled: row, minor_unit, minor, bands }
     }
   }
 
@@ -344,16 +356,16 @@ spec fn are_valid(start: Moment, end: Moment, length: F64, options: Options) -> 
 }
 
 // A unit that has bands fits only if they can give the day or year of one of its ticks.
-spec fn is_dated(
+spec fn unit_is_dated(
   span: Scale,
   offsets: Offsets,
   unit: Unit,
   options: Options,
   measure: fn(Str) -> F64,
 ) -> Bool {
-  context = units.context_of(unit.kind) else return true
+  band_unit = units.band_unit_of(unit.kind) else return true
   grid = units.grid_of(unit, options.week_start)
-  banding.can_date(span, offsets, grid, context, options.locale, options.gap, measure)
+  banding.grid_is_dated(span, offsets, grid, band_unit, options.locale, options.gap, measure)
 }
 
 spec fn style_of(unit: Unit, wording: Wording, options: Options) -> Style {

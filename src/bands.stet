@@ -9,39 +9,34 @@ import ./locale { Locale }
 import ./offsets { Instant, Offsets }
 import ./scale { Scale, later_is_further, moment_of }
 import ./tick_row { LabeledTick }
-import ./units { Context }
+import ./units { BandUnit }
 import ./wording { Wording, band_text }
 
 // The part of the span from `start` to just before `end`, which is all in one local day or year. It
 // takes up the axis from `left` to `right`, and has no label if it's too narrow for any wording.
 pub data Band { start: Moment, end: Moment, left: F64, right: F64, label: Label? }
 
-fn grid_of(context: Context) -> Grid {
-  match context {
-    :day => :dates(:days(1))
-    :year => :dates(:months(12))
-  }
-}
-
 pub fn bands_of(
   scale: Scale,
   offsets: Offsets,
-  context: Context,
+  band_unit: BandUnit,
   locale: Locale,
   gap: F64,
   measure: fn(Str) -> F64,
 ) -> List<Band> fails BadWidth {
   claim if succeeds { cover(result, scale.start, scale.end) }
   claim if succeeds {
-    every band in result { is_in_one(band, offsets, context) and holds_label(band, gap) }
+    every band in result {
+      is_in_one(band, offsets, band_unit) and holds_label(band, gap)
+    }
   }
 
   claim if succeeds {
-    every band in result { is_placed(band, scale, offsets, context) }
+    every band in result { is_placed(band, scale, offsets, band_unit) }
   }
 
   claim if succeeds {
-    every band in result { is_named(band, offsets, context, locale) }
+    every band in result { is_named(band, offsets, band_unit, locale) }
   }
 
   claim if succeeds {
@@ -54,65 +49,68 @@ pub fn bands_of(
   }
 
   claim if succeeds {
-    are_fully_worded(result, offsets, context, locale, gap, measure)
+    are_fully_worded(result, offsets, band_unit, locale, gap, measure)
   }
 
   claim if succeeds {
-    share_a_wording(result, offsets, context, locale, gap, measure)
+    share_a_wording(result, offsets, band_unit, locale, gap, measure)
   }
 
   claim if succeeds {
-    are_worded_alone(result, offsets, context, locale, gap, measure)
+    are_worded_alone(result, offsets, band_unit, locale, gap, measure)
   }
 
   claim if succeeds {
     every band in result {
-      (band.label is not none) == can_be_named(band, offsets, context, locale, gap, measure)
+      (band.label is not none) == can_be_named(band, offsets, band_unit, locale, gap, measure)
     }
   }
 
   claim if gap >= 0.0 and fails problem { problem.is_fair(gap, measure) }
 
-  blank = divide(scale, offsets, context)
-  shared = shared_wording(blank, offsets, context, locale, gap, measure)
+  blank = divide(scale, offsets, band_unit)
+  shared = shared_wording(blank, offsets, band_unit, locale, gap, measure)
   var bands = List<Band>()
   for band in blank {
     invariant every each in bands {
       every wording: Wording {
         if Int(shared) <= Int(wording)
-            and has_room(each, wording, offsets, context, locale, gap, measure) {
-          is_at_least(each, wording, offsets, context, locale)
+            and wording_fits(each, wording, offsets, band_unit, locale, gap, measure) {
+          is_at_least(each, wording, offsets, band_unit, locale)
         }
       }
     }
 
-    var found = label_for(band, offsets, context, locale, shared, gap, measure)
+    var found = label_for(band, offsets, band_unit, locale, shared, gap, measure)
 
     // A fuller wording can be narrower, so it may fit where no later one does.
     if found is none and shared != :full {
-      found = label_for(band, offsets, context, locale, :full, gap, measure)
+      found = label_for(band, offsets, band_unit, locale, :full, gap, measure)
     }
 
     bands.push(Band { ..band, label: found?.1 })
   }
 
-  proof same_wordings_suit(blank, bands, offsets, context, locale, gap, measure)
-  proof is_shared(shared, bands, offsets, context, locale, gap, measure)
-  proof if scale.is_valid() and gap >= 0.0 { stay_apart(bands, scale, offsets, context, gap) }
+  proof same_wordings_suit(blank, bands, offsets, band_unit, locale, gap, measure)
+  proof is_shared(shared, bands, offsets, band_unit, locale, gap, measure)
+  proof if scale.is_valid() and gap >= 0.0 {
+    band_labels_stay_apart(bands, scale, offsets, band_unit, gap)
+  }
+
   bands
 }
 
 // Returns the bands without their labels.
-fn divide(scale: Scale, offsets: Offsets, context: Context) -> List<Band> {
+fn divide(scale: Scale, offsets: Offsets, band_unit: BandUnit) -> List<Band> {
   claim cover(result, scale.start, scale.end)
-  claim every band in result { is_in_one(band, offsets, context) }
-  claim every band in result { is_placed(band, scale, offsets, context) }
+  claim every band in result { is_in_one(band, offsets, band_unit) }
+  claim every band in result { is_placed(band, scale, offsets, band_unit) }
 
   var bands = List<Band>(), start = scale.start
   while start < scale.end {
     decreases scale.end - start
 
-    end = leaves(offsets, grid_of(context).period(offsets.reading(start)), start, scale.end)
+    end = leaves(offsets, band_unit.grid.period(offsets.reading(start)), start, scale.end)
     bands.push(Band {
       start: moment_of(start),
       end: moment_of(end),
@@ -152,21 +150,21 @@ fn leaves(offsets: Offsets, period: Period, start: Instant, limit: Instant) -> I
 fn shared_wording(
   bands: [Band],
   offsets: Offsets,
-  context: Context,
+  band_unit: BandUnit,
   locale: Locale,
   gap: F64,
   measure: fn(Str) -> F64,
 ) -> Wording fails BadWidth {
   claim if succeeds {
     every wording: Wording {
-      if suits_whole_bands(bands, wording, offsets, context, locale, gap, measure) {
+      if suits_whole_bands(bands, wording, offsets, band_unit, locale, gap, measure) {
         Int(result) <= Int(wording)
-          and suits_whole_bands(bands, result, offsets, context, locale, gap, measure)
+          and suits_whole_bands(bands, result, offsets, band_unit, locale, gap, measure)
       }
     }
   }
 
-  claim if succeeds and no_wording_suits(bands, offsets, context, locale, gap, measure) {
+  claim if succeeds and no_wording_suits(bands, offsets, band_unit, locale, gap, measure) {
     result == :full
   }
 
@@ -175,11 +173,11 @@ fn shared_wording(
   for tried, wording in Wording.all {
     invariant every fuller: Wording {
       if Int(fuller) < tried {
-        not suits_whole_bands(bands, fuller, offsets, context, locale, gap, measure)
+        not suits_whole_bands(bands, fuller, offsets, band_unit, locale, gap, measure)
       }
     }
 
-    if can_share(bands, wording, offsets, context, locale, gap, measure) { return wording }
+    if can_share(bands, wording, offsets, band_unit, locale, gap, measure) { return wording }
   }
 
   :full
@@ -191,24 +189,24 @@ fn can_share(
   bands: [Band],
   wording: Wording,
   offsets: Offsets,
-  context: Context,
+  band_unit: BandUnit,
   locale: Locale,
   gap: F64,
   measure: fn(Str) -> F64,
 ) -> Bool fails BadWidth {
   claim if succeeds {
-    result == suits_whole_bands(bands, wording, offsets, context, locale, gap, measure)
+    result == suits_whole_bands(bands, wording, offsets, band_unit, locale, gap, measure)
   }
 
   claim if gap >= 0.0 and fails problem { problem.is_fair(gap, measure) }
 
   for band in bands {
-    if is_whole(band, offsets, context)
-        and label_for(band, offsets, context, locale, wording, gap, measure)?.0 != wording
-        and label_for(band, offsets, context, locale, :full, gap, measure) is not none {
-      prove has_a_say(band, offsets, context, locale, gap, measure)
-      prove not has_room(band, wording, offsets, context, locale, gap, measure)
-      proof unfold suits_whole_bands(bands, wording, offsets, context, locale, gap, measure)
+    if is_whole(band, offsets, band_unit)
+        and label_for(band, offsets, band_unit, locale, wording, gap, measure)?.0 != wording
+        and label_for(band, offsets, band_unit, locale, :full, gap, measure) is not none {
+      prove has_a_say(band, offsets, band_unit, locale, gap, measure)
+      prove not wording_fits(band, wording, offsets, band_unit, locale, gap, measure)
+      proof unfold suits_whole_bands(bands, wording, offsets, band_unit, locale, gap, measure)
       return false
     }
   }
@@ -218,8 +216,8 @@ fn can_share(
 
 // Says whether the clock comes into the band from an earlier day or year, and leaves it for a later
 // one. A clock that goes back across midnight makes two bands for which it doesn't.
-fn is_whole(band: Band, offsets: Offsets, context: Context) -> Bool {
-  period = grid_of(context).period(offsets.reading(band.start.micros()))
+fn is_whole(band: Band, offsets: Offsets, band_unit: BandUnit) -> Bool {
+  period = band_unit.grid.period(offsets.reading(band.start.micros()))
   offsets.reading(band.start.micros() - 1) < period.start
     and offsets.reading(band.end.micros()) >= period.end
 }
@@ -228,7 +226,7 @@ fn is_whole(band: Band, offsets: Offsets, context: Context) -> Bool {
 fn label_for(
   band: Band,
   offsets: Offsets,
-  context: Context,
+  band_unit: BandUnit,
   locale: Locale,
   fullest: Wording,
   gap: F64,
@@ -240,11 +238,12 @@ fn label_for(
   }
 
   claim if succeeds and result is some((wording, label)) {
-    label.text == band_text(context, wording, locale, offsets.reading(band.start.micros()))
+    label.text == band_text(band_unit, wording, locale, offsets.reading(band.start.micros()))
   }
 
   claim if succeeds and result is some((wording, _)) {
-    Int(fullest) <= Int(wording) and has_room(band, wording, offsets, context, locale, gap, measure)
+    Int(fullest) <= Int(wording)
+      and wording_fits(band, wording, offsets, band_unit, locale, gap, measure)
   }
 
   claim if gap >= 0.0 and fails problem { problem.is_fair(gap, measure) }
@@ -252,7 +251,7 @@ fn label_for(
   claim if succeeds {
     every wording: Wording {
       if Int(fullest) <= Int(wording)
-          and has_room(band, wording, offsets, context, locale, gap, measure) {
+          and wording_fits(band, wording, offsets, band_unit, locale, gap, measure) {
         result is some((chosen, _)) and Int(chosen) <= Int(wording)
       }
     }
@@ -261,11 +260,11 @@ fn label_for(
   for tried, wording in Wording.all[Int(fullest)..] {
     invariant every fuller: Wording {
       if Int(fullest) <= Int(fuller) < Int(fullest) + tried {
-        not has_room(band, fuller, offsets, context, locale, gap, measure)
+        not wording_fits(band, fuller, offsets, band_unit, locale, gap, measure)
       }
     }
 
-    text = band_text(context, wording, locale, offsets.reading(band.start.micros()))
+    text = band_text(band_unit, wording, locale, offsets.reading(band.start.micros()))
     label = centered(text, width_of(text, gap, measure), (band.left + band.right) / 2.0)
     if band.left + gap / 2.0 <= label.left and label.right + gap / 2.0 <= band.right {
       return (wording, label)

@@ -1,9 +1,9 @@
 import ./samples { moment, seven_each, table_of }
 
 // Returns each band's label and its length in minutes. Every character is 7 wide, and the gap is 8.
-fn row(place: Str, context: Context, start: Str, end: Str, length: F64) -> Text {
+fn row(place: Str, band_unit: BandUnit, start: Str, end: Str, length: F64) -> Text {
   scale = Scale { start: moment(start).micros(), end: moment(end).micros(), length }
-  bands = bands_of(scale, table_of(place), context, Locale.default(), 8.0, seven_each)
+  bands = bands_of(scale, table_of(place), band_unit, Locale.default(), 8.0, seven_each)
   bands.map(band => "{band.label?.text else "?"} ({(band.end - band.start) / 1m})").join(", ")
 }
 

@@ -6,7 +6,7 @@ import ./calendar { Weekday }
 import ./grid { Grid }
 import ./offsets { Instant, Offsets }
 import ./scale { Scale, Tick, later_is_further }
-import ./tick_row { LabeledTick, are_in_order, has_ticks }
+import ./tick_row { LabeledTick, are_in_order, lists_every_tick }
 import ./units { Unit, grid_of }
 
 // Returns the finest unit that subdivides the labeled one and has room, along with those of its
@@ -15,45 +15,40 @@ pub fn subdivide(
   scale: Scale,
   offsets: Offsets,
   row: [LabeledTick],
-  labeled: Unit,
+  labeled_unit: Unit,
   week_start: Weekday,
   spacing: F64,
 ) -> (Unit?, List<Tick>) {
-  proved require scale.is_valid(), is_row(row, scale, offsets, grid_of(labeled, week_start))
+  proved require scale.is_valid(), is_row(row, scale, offsets, grid_of(labeled_unit, week_start))
 
-  spec labeled_grid = grid_of(labeled, week_start)
-  claim keep_spacing(result.1, row, spacing)
+  spec labeled_grid = grid_of(labeled_unit, week_start)
+  claim ticks_keep_spacing(result.1, row, spacing)
   claim match result.0 {
-    some(unit) => units.subdivides(unit, labeled)
+    some(unit) => units.subdivides(unit, labeled_unit)
       and are_minor(result.1, scale, offsets, grid_of(unit, week_start), labeled_grid)
-      and has_room(scale, offsets, grid_of(unit, week_start), labeled_grid, spacing)
+      and grids_keep_spacing(scale, offsets, grid_of(unit, week_start), labeled_grid, spacing)
     none => result.1.is_empty()
   }
 
   claim every finer: Unit {
-    if units.subdivides(finer, labeled)
-        and has_room(scale, offsets, grid_of(finer, week_start), labeled_grid, spacing) {
+    if units.subdivides(finer, labeled_unit)
+        and grids_keep_spacing(scale, offsets, grid_of(finer, week_start), labeled_grid, spacing) {
       result.0 is some(unit) and Int(unit) <= Int(finer)
     }
   }
 
   for tried, unit in Unit.all {
     invariant every finer: Unit {
-      if Int(finer) < tried and units.subdivides(finer, labeled) {
-        not has_room(scale, offsets, grid_of(finer, week_start), labeled_grid, spacing)
+      if Int(finer) < tried and units.subdivides(finer, labeled_unit) {
+        not grids_keep_spacing(scale, offsets, grid_of(finer, week_start), labeled_grid, spacing)
       }
     }
 
-    if not units.subdivides(unit, labeled) { continue }
-    ticks = spaced_ticks(
-      scale,
-      offsets,
-      grid_of(unit, week_start),
-      row,
-      grid_of(labeled, week_start),
-      spacing,
-    ) else continue
-    proof room_is_kept(ticks, row, scale, offsets, grid_of(unit, week_start), labeled_grid, spacing)
+    if not units.subdivides(unit, labeled_unit) { continue }
+    grid = grid_of(unit, week_start)
+    ticks = spaced_ticks(scale, offsets, grid, row, grid_of(labeled_unit, week_start), spacing)
+      else continue
+    proof spacing_is_kept(ticks, row, scale, offsets, grid, labeled_grid, spacing)
     return (unit, ticks)
   }
 
@@ -67,26 +62,26 @@ fn spaced_ticks(
   offsets: Offsets,
   grid: Grid,
   row: [LabeledTick],
-  labeled: Grid,
+  labeled_grid: Grid,
   spacing: F64,
 ) -> List<Tick>? {
-  proved require scale.is_valid(), is_row(row, scale, offsets, labeled)
-  claim if result is some(ticks) { are_minor(ticks, scale, offsets, grid, labeled) }
-  claim (result is not none) == has_room(scale, offsets, grid, labeled, spacing)
+  proved require scale.is_valid(), is_row(row, scale, offsets, labeled_grid)
+  claim if result is some(ticks) { are_minor(ticks, scale, offsets, grid, labeled_grid) }
+  claim (result is not none) == grids_keep_spacing(scale, offsets, grid, labeled_grid, spacing)
 
   var ticks = List<Tick>(), previous: Tick? = none, passed = 0
   while sooner(row.get(passed)?.tick, scale.tick_after(offsets, grid, previous)) is some(tick) {
     spec reached = (previous?.at.micros() else scale.start - 1) + 1
 
     invariant if previous is some(before) {
-      has_either(scale, offsets, grid, labeled, before.at.micros())
+      has_either(scale, offsets, grid, labeled_grid, before.at.micros())
         and scale.places(offsets, before)
     }
 
     invariant 0 <= passed <= row.size
     invariant every i in 0..row.size { (i < passed) == (row[i].tick.at.micros() < reached) }
-    invariant has_unlabeled(ticks, scale, offsets, grid, labeled, reached)
-    invariant has_room_before(scale, offsets, grid, labeled, spacing, reached)
+    invariant has_unlabeled(ticks, scale, offsets, grid, labeled_grid, reached)
+    invariant grids_keep_spacing_before(scale, offsets, grid, labeled_grid, spacing, reached)
     decreases scale.end - (previous?.at.micros() else scale.start - 1)
 
     if previous is some(before) {

@@ -48,7 +48,7 @@ fn steps_in(length: F64) -> Int {
   (1 << 52) + Int(length.bits() % (1 << 52))
 }
 
-pub spec fn Scale.has_tick(self, offsets: Offsets, grid: Grid, at: Instant) -> Bool {
+pub spec fn Scale.has_tick_at(self, offsets: Offsets, grid: Grid, at: Instant) -> Bool {
   @start <= at <= @end and is_tick(offsets, grid, at)
 }
 

@@ -9,9 +9,11 @@ import ./labels { BadWidth, Label, centered, width_of }
 import ./locale { Locale }
 import ./offsets { Instant, Offsets }
 import ./repeats
-import ./scale { Scale, Tick, is_after, is_before, first_tick_after, last_tick_before }
+import ./scale {
+  Scale, Tick, is_first_tick_after, is_last_tick_before, first_tick_after, last_tick_before,
+}
 import ./units { Kind, is_time_of_day }
-import ./wording { Wording, has_half, shares_context, tick_text }
+import ./wording { Wording, has_half, leave_out_the_same, tick_text }
 
 // The label is centered on the tick, unless it had to slide to stay within an overhang.
 pub data LabeledTick { tick: Tick, label: Label }
@@ -38,7 +40,7 @@ pub fn label_ticks(
   require style.gap >= 0.0
   claim if succeeds and result is some(row) { row.size > 0 and are_apart(row, style.gap) }
   claim if succeeds and result is some(row) {
-    has_ticks(row, offsets, style.grid, scale.start, scale.end + 1)
+    lists_every_tick(row, offsets, style.grid, scale.start, scale.end + 1)
   }
 
   claim if succeeds and result is some(row) {
@@ -68,17 +70,23 @@ pub fn label_ticks(
   while next is some(tick) {
     // No label is inside out, so it's enough to compare each with the one before it.
     invariant every each in row { not (each.label.right < each.label.left) }
-    invariant has_ticks(row, offsets, style.grid, scale.start, next?.at.micros() else scale.end + 1)
+    invariant lists_every_tick(
+      row,
+      offsets,
+      style.grid,
+      scale.start,
+      next?.at.micros() else scale.end + 1,
+    )
     invariant if next is some(coming) {
-      scale.has_tick(offsets, style.grid, coming.at.micros()) and scale.places(offsets, coming)
+      scale.has_tick_at(offsets, style.grid, coming.at.micros()) and scale.places(offsets, coming)
     }
 
     decreases scale.end + 1 - (next?.at.micros() else scale.end + 1)
 
     at = tick.at.micros()
     after = scale.tick_after(offsets, style.grid, tick)
-    proof last_is_before(row, scale, offsets, style.grid, at)
-    proof is_after(scale, offsets, style.grid, at, after?.at.micros())
+    proof row_ends_at_last_tick(row, scale, offsets, style.grid, at)
+    proof is_first_tick_after(scale, offsets, style.grid, at, after?.at.micros())
     text = label_text(offsets, style, row.last()?.tick.at.micros(), at, after?.at.micros())
     width = width_of(text, style.gap, measure)
     label = placed(text, width, tick.position, scale.length, style)
@@ -88,7 +96,7 @@ pub fn label_ticks(
       return none
     }
 
-    proof stays_apart(row, LabeledTick { tick, label }, style.gap)
+    proof keeps_gap_from_row(row, LabeledTick { tick, label }, style.gap)
     prove helps_in_span(LabeledTick { tick, label }, scale, offsets, style)
     row.push(LabeledTick { tick, label })
     next = after

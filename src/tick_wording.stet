@@ -42,7 +42,7 @@ fn label_text(
 }
 
 fn continues(offsets: Offsets, style: Style, one: Instant, other: Instant) -> Bool {
-  shares_context(style.kind, style.locale.clock, offsets.reading(one), offsets.reading(other))
+  leave_out_the_same(style.kind, style.locale.clock, offsets.reading(one), offsets.reading(other))
 }
 
 // Says whether the clock shows the very next period at the other instant.

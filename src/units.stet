@@ -89,10 +89,13 @@ pub proof fn subdivisions_line_up(
 }
 
 // What a band names.
-pub type Context = day | year
+pub table BandUnit | grid: Grid {
+  day              | :dates(:days(1))
+  year             | :dates(:months(12))
+}
 
 // Years get no bands, since their labels say everything.
-pub table context_of(kind: Kind) -> Context? {
+pub table band_unit_of(kind: Kind) -> BandUnit? {
   :millisecond or :second or :minute or :hour => :day
   :day or :week or :half_month or :month      => :year
   :year                                       => none

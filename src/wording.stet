@@ -4,7 +4,7 @@ import ./calendar { weekday_of }
 import ./grid { Grid, Reading, date_at, day, hour, millisecond, minute, second }
 import ./locale { ClockStyle, HalfDays, Locale }
 import ./pattern { Pattern }
-import ./units { Context, Kind, is_time_of_day }
+import ./units { BandUnit, Kind, is_time_of_day }
 
 // Fullest first. By default, a day is "Monday 1 March", "Mon 1 Mar", "1 Mar" or "1". A terse label
 // leaves out the month, half day, hour, minute or second that it shares with the label before it.
@@ -73,14 +73,14 @@ fn half_text(halves: HalfDays, reading: Reading) -> Str {
   if reading.floor_mod(day) < 12 * hour { halves.before_noon } else { halves.from_noon }
 }
 
-// Says whether a terse label leaves out the same thing at both readings.
-pub fn shares_context(kind: Kind, clock: ClockStyle, one: Reading, other: Reading) -> Bool {
+// Says whether terse labels at both readings leave out the same thing, such as their month.
+pub fn leave_out_the_same(kind: Kind, clock: ClockStyle, one: Reading, other: Reading) -> Bool {
   // Nothing is left out across noon or midnight.
   claim if result and clock is :twelve_hour(_) and is_time_of_day(kind) {
     one.floor_div(12 * hour) == other.floor_div(12 * hour)
   }
 
-  context: Grid = match kind {
+  left_out: Grid = match kind {
     :millisecond => :clock(second)
     :second => :clock(minute)
     :minute => :clock(hour)
@@ -89,11 +89,11 @@ pub fn shares_context(kind: Kind, clock: ClockStyle, one: Reading, other: Readin
     :hour | :month | :year => return true  // These leave out only what the bands say.
   }
 
-  context.period(one) == context.period(other)
+  left_out.period(one) == left_out.period(other)
 }
 
-pub fn band_text(context: Context, wording: Wording, locale: Locale, reading: Reading) -> Text {
-  match context {
+pub fn band_text(band_unit: BandUnit, wording: Wording, locale: Locale, reading: Reading) -> Text {
+  match band_unit {
     :day => date_text(locale.day_bands[Int(wording)], locale, reading)
     :year => date_text(locale.year, locale, reading)
   }

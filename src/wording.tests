@@ -31,11 +31,11 @@ test us_wordings {
   :day, "00:00:00"             => "Wednesday, December 31 / Wed, Dec 31 / Dec 31 / 31"
 }
 
-fn shares(kind: Kind, one: Str, other: Str) -> Bool {
-  shares_context(kind, :twenty_four_hour, reading("2027-{one}"), reading("2027-{other}"))
+fn same_left_out(kind: Kind, one: Str, other: Str) -> Bool {
+  leave_out_the_same(kind, :twenty_four_hour, reading("2027-{one}"), reading("2027-{other}"))
 }
 
-test shares {
+test same_left_out {
   :millisecond, "03-01T10:00:00", "03-01T10:00:00.999" => true
   :millisecond, "03-01T10:00:00.999", "03-01T10:00:01" => false
   :second, "03-01T10:00:00", "03-01T10:00:59"          => true

@@ -89,7 +89,7 @@ pub fn Scene.reading(self, at: Int) -> Int { at + @setting(at).offset }
 pub fn Scene.position(self, at: Int) -> F64 { F64(at - @start) * @length / F64(@end - @start) }
 
 // Says whether two instants are at least this far apart on the axis. Nothing is rounded.
-fn Scene.has_room(self, from: Int, to: Int, needed: F64) -> Bool {
+fn Scene.are_apart_by(self, from: Int, to: Int, needed: F64) -> Bool {
   @exact_position(to) - @exact_position(from) >= @exact(needed)
 }
 
@@ -124,7 +124,7 @@ pub fn Scene.layout(self) -> Layout? {
     instants = @ticks(unit, @gap) else continue
     for wording in wordings {
       labels = List.filled_by(instants.size, i => (instants[i], @label(unit, wording, instants, i)))
-      if @fits(labels) and @is_dated(unit.kind, instants) {
+      if @fits(labels) and @row_is_dated(unit.kind, instants) {
         return Layout { unit, wording, labels }
       }
     }
@@ -145,7 +145,7 @@ fn Scene.fits(self, labels: [(Int, Text)]) -> Bool {
 
 // Says whether one of the ticks is in a band that has a label, where the unit and the span need
 // one.
-fn Scene.is_dated(self, kind: Kind, instants: [Int]) -> Bool {
+fn Scene.row_is_dated(self, kind: Kind, instants: [Int]) -> Bool {
   if kind == :year { return true }
   format = if is_time_of_day(kind) { "%F" } else { "%Y" }
   bands = @bands(kind, format)
@@ -177,7 +177,7 @@ pub fn Scene.minor(self, layout: Layout) -> (Unit?, List<Int>) {
     if not subdivides(unit, layout.unit) { continue }
     own = @ticks(unit, @minor_spacing) else continue
     all = Set.of(own + layout.labels.map(label => label.0)).keys().sorted()
-    if every i in 1..all.size { @has_room(all[i - 1], all[i], @minor_spacing) } {
+    if every i in 1..all.size { @are_apart_by(all[i - 1], all[i], @minor_spacing) } {
       return (unit, all.filter(at => not layout.labels.any(label => label.0 == at)))
     }
   }
@@ -250,10 +250,10 @@ fn Scene.label(self, unit: Unit, wording: Wording, instants: [Int], i: Int) -> T
   var used = wording
   if wording == :terse {
     is_new = if i > 0 {
-      @context(kind, instants[i - 1]) != @context(kind, instants[i])
+      @left_out(kind, instants[i - 1]) != @left_out(kind, instants[i])
     } else {
       instants.size == 1
-        or @context(kind, instants[0]) == @context(kind, instants[1])
+        or @left_out(kind, instants[0]) == @left_out(kind, instants[1])
         or @jumps(unit, instants[0], instants[1])
     }
 
@@ -331,7 +331,7 @@ fn Scene.jumps(self, unit: Unit, one: Int, next: Int) -> Bool {
   dates[1..].count(date => @starts_on(unit, date)) != 1
 }
 
-fn Scene.context(self, kind: Kind, at: Int) -> Text {
+fn Scene.left_out(self, kind: Kind, at: Int) -> Text {
   match kind {
     :millisecond => @written("%F %T", at)
     :second => @written("%F %H:%M", at)
@@ -365,7 +365,7 @@ fn Scene.is_whole(self, band: (Int, Int)) -> Bool {
 }
 
 fn Scene.holds(self, band: (Int, Int), format: Str) -> Bool {
-  @has_room(band.0, band.1, measure(@filled(format, band.0)) + @gap)
+  @are_apart_by(band.0, band.1, measure(@filled(format, band.0)) + @gap)
 }
 
 pub fn Scene.written(self, format: Str, at: Int) -> Text {

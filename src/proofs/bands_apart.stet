@@ -2,9 +2,15 @@
 part of bands
 
 // Each label is inside its band, and the bands are in order.
-proof fn stay_apart(bands: [Band], scale: Scale, offsets: Offsets, context: Context, gap: F64) {
+proof fn band_labels_stay_apart(
+  bands: [Band],
+  scale: Scale,
+  offsets: Offsets,
+  band_unit: BandUnit,
+  gap: F64,
+) {
   require scale.is_valid(), gap >= 0.0, cover(bands, scale.start, scale.end)
-  require every band in bands { is_placed(band, scale, offsets, context) }
+  require every band in bands { is_placed(band, scale, offsets, band_unit) }
   require every band in bands { holds_label(band, gap) }
   claim labels_are_apart(bands)
   claim every band in bands { is_label_inside(band, scale.length) } by {

@@ -1,51 +1,52 @@
 // Proves that the bands that were laid out settle whether a unit's ticks can be dated.
 part of bands
 
-pub proof fn bands_decide(
+pub proof fn row_is_dated_as_grid_is(
   bands: [Band],
   row: [LabeledTick],
   scale: Scale,
   offsets: Offsets,
   grid: Grid,
-  context: Context,
+  band_unit: BandUnit,
   locale: Locale,
   gap: F64,
   measure: fn(Str) -> F64,
 ) {
-  require are_bands(bands, scale, offsets, context)
-  require tick_row.has_ticks(row, offsets, grid, scale.start, scale.end + 1)
+  require are_bands(bands, scale, offsets, band_unit)
+  require tick_row.lists_every_tick(row, offsets, grid, scale.start, scale.end + 1)
   require every band in bands {
-    (band.label is not none) == can_be_named(band, offsets, context, locale, gap, measure)
+    (band.label is not none) == can_be_named(band, offsets, band_unit, locale, gap, measure)
   }
 
-  claim can_date(scale, offsets, grid, context, locale, gap, measure)
-    == dates_a_tick(bands, row, scale, offsets, context)
+  claim grid_is_dated(scale, offsets, grid, band_unit, locale, gap, measure)
+    == row_is_dated(bands, row, scale, offsets, band_unit)
 
   // Each band that was laid out is one of the span's.
   prove every i in 0..bands.size {
-    if bands[i].label is not none and holds_tick(bands[i], row, offsets, context) {
-      would_date(bands[i], scale, offsets, grid, context, locale, gap, measure)
+    if bands[i].label is not none and band_has_row_tick(bands[i], row, offsets, band_unit) {
+      grid_is_dated_by(bands[i], scale, offsets, grid, band_unit, locale, gap, measure)
     }
   } by {
-    starts_anew(bands, i, scale, offsets, context)
-    same_ticks(bands[i], row, scale, offsets, grid, context)
-    unfold would_date(bands[i], scale, offsets, grid, context, locale, gap, measure)
+    starts_anew(bands, i, scale, offsets, band_unit)
+    same_ticks(bands[i], row, scale, offsets, grid, band_unit)
+    unfold grid_is_dated_by(bands[i], scale, offsets, grid, band_unit, locale, gap, measure)
   }
 
   // Each of the span's bands was laid out.
   prove every band: Band {
-    if would_date(band, scale, offsets, grid, context, locale, gap, measure) {
-      dates_a_tick(bands, row, scale, offsets, context)
+    if grid_is_dated_by(band, scale, offsets, grid, band_unit, locale, gap, measure) {
+      row_is_dated(bands, row, scale, offsets, band_unit)
     }
   } by {
-    unfold would_date(band, scale, offsets, grid, context, locale, gap, measure)
-    if is_band(band, scale, offsets, context) {
-      is_listed(band, bands, scale, offsets, context)
-      same_ticks(band, row, scale, offsets, grid, context)
+    unfold grid_is_dated_by(band, scale, offsets, grid, band_unit, locale, gap, measure)
+    if is_band(band, scale, offsets, band_unit) {
+      is_listed(band, bands, scale, offsets, band_unit)
+      same_ticks(band, row, scale, offsets, grid, band_unit)
       listed = bands[index_at(bands, band.start)]
-      prove can_be_named(listed, offsets, context, locale, gap, measure)
-        == can_be_named(band, offsets, context, locale, gap, measure)
-      prove holds_tick(listed, row, offsets, context) == holds_tick(band, row, offsets, context)
+      prove can_be_named(listed, offsets, band_unit, locale, gap, measure)
+        == can_be_named(band, offsets, band_unit, locale, gap, measure)
+      prove band_has_row_tick(listed, row, offsets, band_unit)
+        == band_has_row_tick(band, row, offsets, band_unit)
     }
   }
 }
@@ -56,10 +57,11 @@ proof fn same_ticks(
   scale: Scale,
   offsets: Offsets,
   grid: Grid,
-  context: Context,
+  band_unit: BandUnit,
 ) {
-  require tick_row.has_ticks(row, offsets, grid, scale.start, scale.end + 1)
-  claim has_tick(band, scale, offsets, grid, context) == holds_tick(band, row, offsets, context)
+  require tick_row.lists_every_tick(row, offsets, grid, scale.start, scale.end + 1)
+  claim band_has_grid_tick(band, scale, offsets, grid, band_unit)
+    == band_has_row_tick(band, row, offsets, band_unit)
 }
 
 spec fn index_at(bands: [Band], at: Moment) -> Int {
@@ -67,28 +69,28 @@ spec fn index_at(bands: [Band], at: Moment) -> Int {
 }
 
 // A band starts where the one before it ends, which is where the clock leaves that one's period.
-proof fn starts_anew(bands: [Band], i: Int, scale: Scale, offsets: Offsets, context: Context) {
-  require are_bands(bands, scale, offsets, context), 0 <= i < bands.size
-  claim is_band(bands[i], scale, offsets, context)
+proof fn starts_anew(bands: [Band], i: Int, scale: Scale, offsets: Offsets, band_unit: BandUnit) {
+  require are_bands(bands, scale, offsets, band_unit), 0 <= i < bands.size
+  claim is_band(bands[i], scale, offsets, band_unit)
 
   if i > 0 {
     start = bands[i].start.micros()
-    grid = grid_of(context)
+    grid = band_unit.grid
     same_period(grid, offsets.reading(bands[i - 1].start.micros()), offsets.reading(start - 1))
     same_period(grid, offsets.reading(start), offsets.reading(start - 1))
   }
 }
 
 // Two bands that overlap are the same one.
-proof fn is_listed(band: Band, bands: [Band], scale: Scale, offsets: Offsets, context: Context) {
-  require are_bands(bands, scale, offsets, context), is_band(band, scale, offsets, context)
+proof fn is_listed(band: Band, bands: [Band], scale: Scale, offsets: Offsets, band_unit: BandUnit) {
+  require are_bands(bands, scale, offsets, band_unit), is_band(band, scale, offsets, band_unit)
 
   spec i = index_at(bands, band.start)
   claim 0 <= i < bands.size and identical(bands[i], Band { ..band, label: bands[i].label })
 
   prove bands[i].start <= band.start < bands[i].end
   same_period(
-    grid_of(context),
+    band_unit.grid,
     offsets.reading(bands[i].start.micros()),
     offsets.reading(band.start.micros()),
   )

@@ -1,7 +1,7 @@
 // Proves that a tick with no other between it and an instant is that instant's neighbor.
 part of scale
 
-pub proof fn is_before(
+pub proof fn is_last_tick_before(
   scale: Scale,
   offsets: Offsets,
   grid: Grid,
@@ -9,7 +9,7 @@ pub proof fn is_before(
   at: Instant,
 ) {
   require at <= scale.end
-  require if previous is some(tick) { tick < at and scale.has_tick(offsets, grid, tick) }
+  require if previous is some(tick) { tick < at and scale.has_tick_at(offsets, grid, tick) }
   require every other: Instant {
     if (previous else scale.start - 1) < other < at { not is_tick(offsets, grid, other) }
   }
@@ -24,7 +24,13 @@ pub proof fn is_before(
   }
 }
 
-pub proof fn is_after(scale: Scale, offsets: Offsets, grid: Grid, at: Instant, next: Instant?) {
+pub proof fn is_first_tick_after(
+  scale: Scale,
+  offsets: Offsets,
+  grid: Grid,
+  at: Instant,
+  next: Instant?,
+) {
   require scale.start <= at
   require if next is some(tick) { at < tick <= scale.end and is_tick(offsets, grid, tick) }
   require every other: Instant {
@@ -35,7 +41,7 @@ pub proof fn is_after(scale: Scale, offsets: Offsets, grid: Grid, at: Instant, n
 
   first = first_tick_after(scale, offsets, grid, at)
   if next is some(tick) {
-    prove scale.has_tick(offsets, grid, tick)
+    prove scale.has_tick_at(offsets, grid, tick)
     prove (first else scale.end + 1) <= tick
   }
 

@@ -30,7 +30,7 @@ spec fn helps_in_span(each: LabeledTick, scale: Scale, offsets: Offsets, style: 
 }
 
 proof fn row_tells_noon(row: [LabeledTick], scale: Scale, offsets: Offsets, style: Style) {
-  require are_in_order(row), has_ticks(row, offsets, style.grid, scale.start, scale.end + 1)
+  require are_in_order(row), lists_every_tick(row, offsets, style.grid, scale.start, scale.end + 1)
   require every each in row { helps_in_span(each, scale, offsets, style) }
   claim tell_noon(row, offsets, style)
 
@@ -50,15 +50,15 @@ proof fn row_tells_noon(row: [LabeledTick], scale: Scale, offsets: Offsets, styl
 // The ticks on each side of one in the span are the ones beside it in the row.
 proof fn helps_in_row(row: [LabeledTick], i: Int, scale: Scale, offsets: Offsets, style: Style) {
   require 0 <= i < row.size, helps_in_span(row[i], scale, offsets, style)
-  require are_in_order(row), has_ticks(row, offsets, style.grid, scale.start, scale.end + 1)
+  require are_in_order(row), lists_every_tick(row, offsets, style.grid, scale.start, scale.end + 1)
 
   spec at = row[i].tick.at.micros()
   spec before = row.get(i - 1)?.tick.at.micros()
   spec after = row.get(i + 1)?.tick.at.micros()
   claim helps_with_noon(row[i].label.text, offsets, style, before, at, after)
 
-  is_before(scale, offsets, style.grid, before, at)
-  is_after(scale, offsets, style.grid, at, after)
+  is_last_tick_before(scale, offsets, style.grid, before, at)
+  is_first_tick_after(scale, offsets, style.grid, at, after)
 }
 
 // A time that's spelled out still says its half of the day with a mark after it.

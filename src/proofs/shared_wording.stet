@@ -6,7 +6,7 @@ proof fn same_wordings_suit(
   blank: [Band],
   bands: [Band],
   offsets: Offsets,
-  context: Context,
+  band_unit: BandUnit,
   locale: Locale,
   gap: F64,
   measure: fn(Str) -> F64,
@@ -17,20 +17,20 @@ proof fn same_wordings_suit(
   }
 
   claim every wording: Wording {
-    suits_whole_bands(bands, wording, offsets, context, locale, gap, measure)
-      == suits_whole_bands(blank, wording, offsets, context, locale, gap, measure)
+    suits_whole_bands(bands, wording, offsets, band_unit, locale, gap, measure)
+      == suits_whole_bands(blank, wording, offsets, band_unit, locale, gap, measure)
   }
 
   prove every i in 0..bands.size {
     every wording: Wording {
-      has_room(bands[i], wording, offsets, context, locale, gap, measure)
-        == has_room(blank[i], wording, offsets, context, locale, gap, measure)
+      wording_fits(bands[i], wording, offsets, band_unit, locale, gap, measure)
+        == wording_fits(blank[i], wording, offsets, band_unit, locale, gap, measure)
     }
   }
 
   prove every i in 0..bands.size {
-    has_a_say(bands[i], offsets, context, locale, gap, measure)
-      == has_a_say(blank[i], offsets, context, locale, gap, measure)
+    has_a_say(bands[i], offsets, band_unit, locale, gap, measure)
+      == has_a_say(blank[i], offsets, band_unit, locale, gap, measure)
   }
 }
 
@@ -38,28 +38,28 @@ proof fn is_shared(
   shared: Wording,
   bands: [Band],
   offsets: Offsets,
-  context: Context,
+  band_unit: BandUnit,
   locale: Locale,
   gap: F64,
   measure: fn(Str) -> F64,
 ) {
   require every wording: Wording {
-    if suits_whole_bands(bands, wording, offsets, context, locale, gap, measure) {
-      suits_whole_bands(bands, shared, offsets, context, locale, gap, measure)
+    if suits_whole_bands(bands, wording, offsets, band_unit, locale, gap, measure) {
+      suits_whole_bands(bands, shared, offsets, band_unit, locale, gap, measure)
     }
   }
 
   require every band in bands {
-    if has_room(band, shared, offsets, context, locale, gap, measure) {
-      band.label?.text == band_text(context, shared, locale, offsets.reading(band.start.micros()))
+    if wording_fits(band, shared, offsets, band_unit, locale, gap, measure) {
+      band.label?.text == band_text(band_unit, shared, locale, offsets.reading(band.start.micros()))
     }
   }
 
-  claim share_a_wording(bands, offsets, context, locale, gap, measure)
+  claim share_a_wording(bands, offsets, band_unit, locale, gap, measure)
 
-  if suits_whole_bands(bands, shared, offsets, context, locale, gap, measure) {
-    prove whole_bands_use(bands, shared, offsets, context, locale, gap, measure) by {
-      unfold suits_whole_bands(bands, shared, offsets, context, locale, gap, measure)
+  if suits_whole_bands(bands, shared, offsets, band_unit, locale, gap, measure) {
+    prove whole_bands_use(bands, shared, offsets, band_unit, locale, gap, measure) by {
+      unfold suits_whole_bands(bands, shared, offsets, band_unit, locale, gap, measure)
     }
   }
 }

@@ -18,25 +18,28 @@ proof fn further_is_wider(earlier: F64, before: F64, at: F64) {
   claim at - earlier >= at - before
 }
 
-proof fn room_is_kept(
+proof fn spacing_is_kept(
   ticks: [Tick],
   row: [LabeledTick],
   scale: Scale,
   offsets: Offsets,
   grid: Grid,
-  labeled: Grid,
+  labeled_grid: Grid,
   spacing: F64,
 ) {
-  require are_minor(ticks, scale, offsets, grid, labeled)
-  require has_room(scale, offsets, grid, labeled, spacing)
-  require is_row(row, scale, offsets, labeled)
-  claim keep_spacing(ticks, row, spacing)
+  require are_minor(ticks, scale, offsets, grid, labeled_grid)
+  require grids_keep_spacing(scale, offsets, grid, labeled_grid, spacing)
+  require is_row(row, scale, offsets, labeled_grid)
+  claim ticks_keep_spacing(ticks, row, spacing)
 
   prove every tick in ticks {
-    scale.has_tick(offsets, grid, tick.at.micros())
-      and not is_tick(offsets, labeled, tick.at.micros())
+    scale.has_tick_at(offsets, grid, tick.at.micros())
+      and not is_tick(offsets, labeled_grid, tick.at.micros())
   }
 
-  prove every each in row { scale.has_tick(offsets, labeled, each.tick.at.micros()) }
-  prove has_room_before(scale, offsets, grid, labeled, spacing, scale.end + 1)
+  prove every each in row {
+    scale.has_tick_at(offsets, labeled_grid, each.tick.at.micros())
+  }
+
+  prove grids_keep_spacing_before(scale, offsets, grid, labeled_grid, spacing, scale.end + 1)
 }

@@ -6,16 +6,16 @@ part of bands
 pub spec fn are_fully_worded(
   bands: [Band],
   offsets: Offsets,
-  context: Context,
+  band_unit: BandUnit,
   locale: Locale,
   gap: F64,
   measure: fn(Str) -> F64,
 ) -> Bool {
   every wording: Wording {
-    if suits_whole_bands(bands, wording, offsets, context, locale, gap, measure) {
+    if suits_whole_bands(bands, wording, offsets, band_unit, locale, gap, measure) {
       every band in bands {
-        if has_room(band, wording, offsets, context, locale, gap, measure) {
-          is_at_least(band, wording, offsets, context, locale)
+        if wording_fits(band, wording, offsets, band_unit, locale, gap, measure) {
+          is_at_least(band, wording, offsets, band_unit, locale)
         }
       }
     }
@@ -26,13 +26,13 @@ pub spec fn are_fully_worded(
 pub spec fn share_a_wording(
   bands: [Band],
   offsets: Offsets,
-  context: Context,
+  band_unit: BandUnit,
   locale: Locale,
   gap: F64,
   measure: fn(Str) -> F64,
 ) -> Bool {
-  no_wording_suits(bands, offsets, context, locale, gap, measure) or any shared: Wording {
-    whole_bands_use(bands, shared, offsets, context, locale, gap, measure)
+  no_wording_suits(bands, offsets, band_unit, locale, gap, measure) or any shared: Wording {
+    whole_bands_use(bands, shared, offsets, band_unit, locale, gap, measure)
   }
 }
 
@@ -40,15 +40,16 @@ spec fn whole_bands_use(
   bands: [Band],
   wording: Wording,
   offsets: Offsets,
-  context: Context,
+  band_unit: BandUnit,
   locale: Locale,
   gap: F64,
   measure: fn(Str) -> F64,
 ) -> Bool {
   opaque
   every band in bands {
-    if has_a_say(band, offsets, context, locale, gap, measure) {
-      band.label?.text == band_text(context, wording, locale, offsets.reading(band.start.micros()))
+    if has_a_say(band, offsets, band_unit, locale, gap, measure) {
+      band.label?.text
+        == band_text(band_unit, wording, locale, offsets.reading(band.start.micros()))
     }
   }
 }
@@ -58,16 +59,16 @@ spec fn whole_bands_use(
 pub spec fn are_worded_alone(
   bands: [Band],
   offsets: Offsets,
-  context: Context,
+  band_unit: BandUnit,
   locale: Locale,
   gap: F64,
   measure: fn(Str) -> F64,
 ) -> Bool {
-  if no_wording_suits(bands, offsets, context, locale, gap, measure) {
+  if no_wording_suits(bands, offsets, band_unit, locale, gap, measure) {
     every band in bands {
       every wording: Wording {
-        if has_room(band, wording, offsets, context, locale, gap, measure) {
-          is_at_least(band, wording, offsets, context, locale)
+        if wording_fits(band, wording, offsets, band_unit, locale, gap, measure) {
+          is_at_least(band, wording, offsets, band_unit, locale)
         }
       }
     }
@@ -79,13 +80,13 @@ pub spec fn are_worded_alone(
 spec fn no_wording_suits(
   bands: [Band],
   offsets: Offsets,
-  context: Context,
+  band_unit: BandUnit,
   locale: Locale,
   gap: F64,
   measure: fn(Str) -> F64,
 ) -> Bool {
   every wording: Wording {
-    not suits_whole_bands(bands, wording, offsets, context, locale, gap, measure)
+    not suits_whole_bands(bands, wording, offsets, band_unit, locale, gap, measure)
   }
 }
 
@@ -93,15 +94,15 @@ spec fn suits_whole_bands(
   bands: [Band],
   wording: Wording,
   offsets: Offsets,
-  context: Context,
+  band_unit: BandUnit,
   locale: Locale,
   gap: F64,
   measure: fn(Str) -> F64,
 ) -> Bool {
   opaque
   every band in bands {
-    if has_a_say(band, offsets, context, locale, gap, measure) {
-      has_room(band, wording, offsets, context, locale, gap, measure)
+    if has_a_say(band, offsets, band_unit, locale, gap, measure) {
+      wording_fits(band, wording, offsets, band_unit, locale, gap, measure)
     }
   }
 }
@@ -110,47 +111,47 @@ spec fn suits_whole_bands(
 spec fn has_a_say(
   band: Band,
   offsets: Offsets,
-  context: Context,
+  band_unit: BandUnit,
   locale: Locale,
   gap: F64,
   measure: fn(Str) -> F64,
 ) -> Bool {
-  runs_through(band, offsets, context)
-    and can_be_named(band, offsets, context, locale, gap, measure)
+  runs_through(band, offsets, band_unit)
+    and can_be_named(band, offsets, band_unit, locale, gap, measure)
 }
 
 // Says whether the band has room for a label in any wording.
 pub spec fn can_be_named(
   band: Band,
   offsets: Offsets,
-  context: Context,
+  band_unit: BandUnit,
   locale: Locale,
   gap: F64,
   measure: fn(Str) -> F64,
 ) -> Bool {
   any wording: Wording {
-    has_room(band, wording, offsets, context, locale, gap, measure)
+    wording_fits(band, wording, offsets, band_unit, locale, gap, measure)
   }
 }
 
 // Says whether the band is a whole day or year.
-spec fn runs_through(band: Band, offsets: Offsets, context: Context) -> Bool {
-  period = grid_of(context).period(offsets.reading(band.start.micros()))
+spec fn runs_through(band: Band, offsets: Offsets, band_unit: BandUnit) -> Bool {
+  period = band_unit.grid.period(offsets.reading(band.start.micros()))
   offsets.reading(band.start.micros() - 1) < period.start
     and period.end <= offsets.reading(band.end.micros())
 }
 
-spec fn has_room(
+spec fn wording_fits(
   band: Band,
   wording: Wording,
   offsets: Offsets,
-  context: Context,
+  band_unit: BandUnit,
   locale: Locale,
   gap: F64,
   measure: fn(Str) -> F64,
 ) -> Bool {
   middle = (band.left + band.right) / 2.0
-  half = measure(band_text(context, wording, locale, offsets.reading(band.start.micros()))) / 2.0
+  half = measure(band_text(band_unit, wording, locale, offsets.reading(band.start.micros()))) / 2.0
   band.left + gap / 2.0 <= middle - half and middle + half + gap / 2.0 <= band.right
 }
 
@@ -158,12 +159,12 @@ spec fn is_at_least(
   band: Band,
   wording: Wording,
   offsets: Offsets,
-  context: Context,
+  band_unit: BandUnit,
   locale: Locale,
 ) -> Bool {
   any fuller: Wording {
     Int(fuller) <= Int(wording)
       and band.label?.text
-        == band_text(context, fuller, locale, offsets.reading(band.start.micros()))
+        == band_text(band_unit, fuller, locale, offsets.reading(band.start.micros()))
   }
 }

@@ -10,8 +10,8 @@ pub spec fn cover(bands: [Band], start: Int, end: Int) -> Bool {
 }
 
 // Says whether the clock stays in one day or year for the whole band.
-pub spec fn is_in_one(band: Band, offsets: Offsets, context: Context) -> Bool {
-  period = grid_of(context).period(offsets.reading(band.start.micros()))
+pub spec fn is_in_one(band: Band, offsets: Offsets, band_unit: BandUnit) -> Bool {
+  period = band_unit.grid.period(offsets.reading(band.start.micros()))
   band.start < band.end and every at: Instant {
     if band.start.micros() <= at < band.end.micros() { period.has(offsets.reading(at)) }
   }
@@ -19,20 +19,20 @@ pub spec fn is_in_one(band: Band, offsets: Offsets, context: Context) -> Bool {
 
 // Says whether the band lasts as long as the clock stays in its day or year, and its edges are at
 // its own instants.
-pub spec fn is_placed(band: Band, scale: Scale, offsets: Offsets, context: Context) -> Bool {
+pub spec fn is_placed(band: Band, scale: Scale, offsets: Offsets, band_unit: BandUnit) -> Bool {
   start = band.start.micros()
   end = band.end.micros()
   scale.start <= start < end <= scale.end
     and (end == scale.end
-      or not grid_of(context).period(offsets.reading(start)).has(offsets.reading(end)))
+      or not band_unit.grid.period(offsets.reading(start)).has(offsets.reading(end)))
     and identical(band.left, scale.position(start))
     and identical(band.right, scale.position(end))
 }
 
 // Says whether the band's label, if it has one, names the band's own day or year.
-pub spec fn is_named(band: Band, offsets: Offsets, context: Context, locale: Locale) -> Bool {
+pub spec fn is_named(band: Band, offsets: Offsets, band_unit: BandUnit, locale: Locale) -> Bool {
   band.label is none or any wording: Wording {
-    band.label?.text == band_text(context, wording, locale, offsets.reading(band.start.micros()))
+    band.label?.text == band_text(band_unit, wording, locale, offsets.reading(band.start.micros()))
   }
 }
 

@@ -5,17 +5,17 @@ part of tick_row
 // Says whether the span has a tick, no label is wider than the axis, and every two keep the gap.
 pub spec fn fits(scale: Scale, offsets: Offsets, style: Style, measure: fn(Str) -> F64) -> Bool {
   opaque
-  (any at: Instant { scale.has_tick(offsets, style.grid, at) })
+  (any at: Instant { scale.has_tick_at(offsets, style.grid, at) })
     and (every at: Instant {
-      if scale.has_tick(offsets, style.grid, at) {
+      if scale.has_tick_at(offsets, style.grid, at) {
         not (measure(label_at(scale, offsets, style, at, measure).text) > scale.length)
       }
     })
     and every earlier: Instant {
       every later: Instant {
         if earlier < later
-            and scale.has_tick(offsets, style.grid, earlier)
-            and scale.has_tick(offsets, style.grid, later) {
+            and scale.has_tick_at(offsets, style.grid, earlier)
+            and scale.has_tick_at(offsets, style.grid, later) {
           label_at(scale, offsets, style, earlier, measure).right + style.gap
             <= label_at(scale, offsets, style, later, measure).left
         }

@@ -3,7 +3,7 @@ part of minor
 
 // Says whether the row has the grid's ticks in the span, in order and in their places.
 spec fn is_row(row: [LabeledTick], scale: Scale, offsets: Offsets, grid: Grid) -> Bool {
-  has_ticks(row, offsets, grid, scale.start, scale.end + 1)
+  lists_every_tick(row, offsets, grid, scale.start, scale.end + 1)
     and are_in_order(row)
     and every each in row { scale.places(offsets, each.tick) }
 }
@@ -15,9 +15,9 @@ pub spec fn are_minor(
   scale: Scale,
   offsets: Offsets,
   grid: Grid,
-  labeled: Grid,
+  labeled_grid: Grid,
 ) -> Bool {
-  has_unlabeled(ticks, scale, offsets, grid, labeled, scale.end + 1)
+  has_unlabeled(ticks, scale, offsets, grid, labeled_grid, scale.end + 1)
     and (every later in 0..ticks.size {
       every earlier in 0..later { ticks[earlier].at < ticks[later].at }
     })
@@ -29,17 +29,19 @@ spec fn has_unlabeled(
   scale: Scale,
   offsets: Offsets,
   grid: Grid,
-  labeled: Grid,
+  labeled_grid: Grid,
   end: Int,
 ) -> Bool {
   every at: Instant {
     (any tick in ticks { tick.at.micros() == at })
-      == (at < end and scale.has_tick(offsets, grid, at) and not is_tick(offsets, labeled, at))
+      == (at < end
+        and scale.has_tick_at(offsets, grid, at)
+        and not is_tick(offsets, labeled_grid, at))
   }
 }
 
 // Says whether each minor tick is at least the spacing from every other tick, labeled or minor.
-pub spec fn keep_spacing(ticks: [Tick], row: [LabeledTick], spacing: F64) -> Bool {
+pub spec fn ticks_keep_spacing(ticks: [Tick], row: [LabeledTick], spacing: F64) -> Bool {
   opaque
   every tick in ticks {
     (every each in row { are_spaced(tick, each.tick, spacing) })
@@ -54,36 +56,42 @@ spec fn are_spaced(one: Tick, other: Tick, spacing: F64) -> Bool {
 
 // Says whether the grid's ticks in the span and the labeled ones, taken together, all keep the
 // spacing.
-pub spec fn has_room(
+pub spec fn grids_keep_spacing(
   scale: Scale,
   offsets: Offsets,
   grid: Grid,
-  labeled: Grid,
+  labeled_grid: Grid,
   spacing: F64,
 ) -> Bool {
   opaque
-  has_room_before(scale, offsets, grid, labeled, spacing, scale.end + 1)
+  grids_keep_spacing_before(scale, offsets, grid, labeled_grid, spacing, scale.end + 1)
 }
 
-spec fn has_room_before(
+spec fn grids_keep_spacing_before(
   scale: Scale,
   offsets: Offsets,
   grid: Grid,
-  labeled: Grid,
+  labeled_grid: Grid,
   spacing: F64,
   end: Int,
 ) -> Bool {
   every later: Instant {
     every earlier: Instant {
       if earlier < later < end
-          and has_either(scale, offsets, grid, labeled, earlier)
-          and has_either(scale, offsets, grid, labeled, later) {
+          and has_either(scale, offsets, grid, labeled_grid, earlier)
+          and has_either(scale, offsets, grid, labeled_grid, later) {
         scale.position(later) - scale.position(earlier) >= spacing
       }
     }
   }
 }
 
-spec fn has_either(scale: Scale, offsets: Offsets, grid: Grid, labeled: Grid, at: Instant) -> Bool {
-  scale.has_tick(offsets, grid, at) or scale.has_tick(offsets, labeled, at)
+spec fn has_either(
+  scale: Scale,
+  offsets: Offsets,
+  grid: Grid,
+  labeled_grid: Grid,
+  at: Instant,
+) -> Bool {
+  scale.has_tick_at(offsets, grid, at) or scale.has_tick_at(offsets, labeled_grid, at)
 }

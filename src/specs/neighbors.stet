@@ -6,13 +6,13 @@ pub spec fn last_tick_before(scale: Scale, offsets: Offsets, grid: Grid, at: Ins
   opaque
 
   decreases at - scale.start
-  claim if result is some(tick) { tick < at and scale.has_tick(offsets, grid, tick) }
+  claim if result is some(tick) { tick < at and scale.has_tick_at(offsets, grid, tick) }
   claim every other: Instant {
-    if (result else scale.start - 1) < other < at { not scale.has_tick(offsets, grid, other) }
+    if (result else scale.start - 1) < other < at { not scale.has_tick_at(offsets, grid, other) }
   }
 
   if at <= scale.start { return none }
-  if scale.has_tick(offsets, grid, at - 1) { return at - 1 }
+  if scale.has_tick_at(offsets, grid, at - 1) { return at - 1 }
   last_tick_before(scale, offsets, grid, at - 1)
 }
 
@@ -21,12 +21,12 @@ pub spec fn first_tick_after(scale: Scale, offsets: Offsets, grid: Grid, at: Ins
   opaque
 
   decreases scale.end - at
-  claim if result is some(tick) { at < tick and scale.has_tick(offsets, grid, tick) }
+  claim if result is some(tick) { at < tick and scale.has_tick_at(offsets, grid, tick) }
   claim every other: Instant {
-    if at < other < (result else scale.end + 1) { not scale.has_tick(offsets, grid, other) }
+    if at < other < (result else scale.end + 1) { not scale.has_tick_at(offsets, grid, other) }
   }
 
   if at >= scale.end { return none }
-  if scale.has_tick(offsets, grid, at + 1) { return at + 1 }
+  if scale.has_tick_at(offsets, grid, at + 1) { return at + 1 }
   first_tick_after(scale, offsets, grid, at + 1)
 }

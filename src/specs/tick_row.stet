@@ -3,7 +3,7 @@ part of tick_row
 
 // Says whether the row has all of the grid's ticks from the start of the span to just before `end`,
 // and no others.
-pub spec fn has_ticks(
+pub spec fn lists_every_tick(
   row: [LabeledTick],
   offsets: Offsets,
   grid: Grid,
