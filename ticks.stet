@@ -6,7 +6,7 @@ pub module
 // No span, length, table or width may crash the program that draws the chart.
 must only panic explicitly
 
-import ./src/bands as banding
+import ./src/bands as band_row { Banding }
 import ./src/calendar
 import ./src/labels
 import ./src/locale as locales
@@ -39,7 +39,7 @@ pub type Wording = words.Wording
 pub type Tick = scales.Tick
 pub type Label = labels.Label
 pub type LabeledTick = tick_row.LabeledTick
-pub type Band = banding.Band
+pub type Band = band_row.Band
 pub type BadWidth = labels.BadWidth
 
 // Distances are in the same units as the axis's length, and the defaults suit pixels.
@@ -229,68 +229,59 @@ pub fn choose(
     }
   }
 
-  // The bands cover the span, and each is within one day or year.
+  // The bands cover the span, and each is within one day or year and as long as it can be.
   claim if succeeds
       and result is some(axis)
-      and units.band_unit_of(axis.unit.kind) is some(band_unit) {
-    banding.cover(axis.bands, start.micros(), end.micros()) and every band in axis.bands {
-      banding.is_in_one(band, offsets, band_unit) and banding.holds_label(band, options.gap)
-    }
+      and banding_of(axis.unit, span, offsets, options) is some(banding) {
+    banding.are_bands(axis.bands)
   }
 
-  // Each band is as long as it can be, and its label names its own day or year.
+  // A band's label keeps half the gap from its edges, and names its own day or year.
   claim if succeeds
       and result is some(axis)
-      and units.band_unit_of(axis.unit.kind) is some(band_unit) {
+      and banding_of(axis.unit, span, offsets, options) is some(banding) {
     every band in axis.bands {
-      banding.is_placed(band, span, offsets, band_unit)
-        and banding.is_named(band, offsets, band_unit, options.locale)
+      band_row.holds_label(band, options.gap) and banding.is_named(band)
     }
   }
 
   // If the span goes beyond one day or year, a labeled tick is in a band that names its own.
   claim if succeeds
       and result is some(axis)
-      and units.band_unit_of(axis.unit.kind) is some(band_unit) {
-    banding.row_is_dated(axis.bands, axis.labeled, span, offsets, band_unit)
+      and banding_of(axis.unit, span, offsets, options) is some(banding) {
+    banding.row_is_dated(axis.bands, axis.labeled)
   }
 
   // Whole days share a wording, and only its own width or a whole day's can shorten a band's.
   claim if succeeds
       and result is some(axis)
-      and units.band_unit_of(axis.unit.kind) is some(band_unit) {
-    banding.are_fully_worded(axis.bands, offsets, band_unit, options.locale, options.gap, measure)
-      and banding.share_a_wording(
-        axis.bands, offsets, band_unit, options.locale, options.gap, measure,
-      )
+      and banding_of(axis.unit, span, offsets, options) is some(banding) {
+    banding.are_fully_worded(axis.bands, measure) and banding.share_a_wording(axis.bands, measure)
   }
 
   // If the whole days can't share one, each band gets the fullest wording that fits it.
   claim if succeeds
       and result is some(axis)
-      and units.band_unit_of(axis.unit.kind) is some(band_unit) {
-    banding.are_worded_alone(axis.bands, offsets, band_unit, options.locale, options.gap, measure)
+      and banding_of(axis.unit, span, offsets, options) is some(banding) {
+    banding.are_worded_alone(axis.bands, measure)
   }
 
   // A band has no label only if no wording fits it.
   claim if succeeds
       and result is some(axis)
-      and units.band_unit_of(axis.unit.kind) is some(band_unit) {
-    every band in axis.bands {
-      (band.label is not none)
-        == banding.can_be_named(band, offsets, band_unit, options.locale, options.gap, measure)
-    }
+      and banding_of(axis.unit, span, offsets, options) is some(banding) {
+    banding.are_blank_only_if_narrow(axis.bands, measure)
   }
 
   // The bands' labels are inside the axis, whatever the overhangs.
   claim if succeeds and result is some(axis) {
-    every band in axis.bands { banding.is_label_inside(band, length) }
+    every band in axis.bands { band_row.is_label_inside(band, length) }
   }
 
   // The bands' labels don't overlap, and each is centered at its measured width.
-  claim if succeeds and result is some(axis) { banding.labels_are_apart(axis.bands) }
+  claim if succeeds and result is some(axis) { band_row.labels_are_apart(axis.bands) }
   claim if succeeds and result is some(axis) {
-    every band in axis.bands { banding.centers_label(band, measure) }
+    every band in axis.bands { band_row.centers_label(band, measure) }
   }
 
   check_arguments(start, end, length, options)
@@ -328,13 +319,19 @@ pub fn choose(
       row = tick_row.label_ticks(scale, offsets, style, measure) else continue
       var bands = List<Band>()
       if units.band_unit_of(unit.kind) is some(band_unit) {
-        bands = banding.bands_of(scale, offsets, band_unit, options.locale, options.gap, measure)
-        proof banding.row_is_dated_as_grid_is(
-          bands, row, scale, offsets, grid, band_unit, options.locale, options.gap, measure,
-        )
+        banding = Banding {
+          scale,
+          offsets,
+          unit: band_unit,
+          locale: options.locale,
+          gap: options.gap,
+        }
+
+        bands = banding.lay_out(measure)
+        proof band_row.row_is_dated_as_grid_is(banding, bands, row, grid, measure)
 
         // Every wording has the same ticks and bands, so this rules out the whole unit.
-        if not banding.decide_row_is_dated(bands, row, scale, offsets, band_unit) { break }
+        if not banding.decide_row_is_dated(bands, row) { break }
       }
 
       (minor_unit, minor) =
@@ -363,9 +360,14 @@ spec fn unit_is_dated(
   options: Options,
   measure: fn(Str) -> F64,
 ) -> Bool {
-  band_unit = units.band_unit_of(unit.kind) else return true
-  grid = units.grid_of(unit, options.week_start)
-  banding.grid_is_dated(span, offsets, grid, band_unit, options.locale, options.gap, measure)
+  banding = banding_of(unit, span, offsets, options) else return true
+  banding.grid_is_dated(units.grid_of(unit, options.week_start), measure)
+}
+
+// Returns none for a unit that has no bands.
+spec fn banding_of(unit: Unit, span: Scale, offsets: Offsets, options: Options) -> Banding? {
+  band_unit = try units.band_unit_of(unit.kind)
+  Banding { scale: span, offsets, unit: band_unit, locale: options.locale, gap: options.gap }
 }
 
 spec fn style_of(unit: Unit, wording: Wording, options: Options) -> Style {

@@ -1,9 +1,11 @@
 import ./samples { moment, seven_each, table_of }
 
 // Returns each band's label and its length in minutes. Every character is 7 wide, and the gap is 8.
-fn row(place: Str, band_unit: BandUnit, start: Str, end: Str, length: F64) -> Text {
+fn row(place: Str, unit: BandUnit, start: Str, end: Str, length: F64) -> Text {
   scale = Scale { start: moment(start).micros(), end: moment(end).micros(), length }
-  bands = bands_of(scale, table_of(place), band_unit, Locale.default(), 8.0, seven_each)
+  offsets = table_of(place)
+  locale = Locale.default()
+  bands = Banding { scale, offsets, unit, locale, gap: 8.0 }.lay_out(seven_each)
   bands.map(band => "{band.label?.text else "?"} ({(band.end - band.start) / 1m})").join(", ")
 }
 
@@ -58,13 +60,9 @@ test "whole days share a wording even if a shorter one is wider than a fuller on
 
   // Only Monday has room for the full wording, and only Monday has none for the next.
   widths = Map.of_pairs([("Monday 1 March 2027", 100.0), ("Mon 1 Mar 2027", 200.0)])
-  bands = bands_of(
-    scale,
-    Offsets.utc(),
-    :day,
-    Locale.default(),
-    8.0,
-    text => widths.get(text) else seven_each(text),
-  )
+  offsets = Offsets.utc()
+  locale = Locale.default()
+  banding = Banding { scale, offsets, unit: :day, locale, gap: 8.0 }
+  bands = banding.lay_out(text => widths.get(text) else seven_each(text))
   expect bands.filter_map(band => band.label?.text) == ["1 Mar 2027", "2 Mar 2027", "3 Mar 2027"]
 }

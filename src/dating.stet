@@ -3,20 +3,14 @@ part of bands
 
 // Says whether a row may go with these bands. Only the first tick from a band's start need be
 // tried, since if any is in the band then that one is.
-pub fn decide_row_is_dated(
-  bands: [Band],
-  row: [LabeledTick],
-  scale: Scale,
-  offsets: Offsets,
-  band_unit: BandUnit,
-) -> Bool {
-  proved require are_bands(bands, scale, offsets, band_unit), tick_row.are_in_order(row)
-  proved require every each in row { each.tick.at.micros() <= scale.end }
-  claim result == row_is_dated(bands, row, scale, offsets, band_unit)
+pub fn Banding.decide_row_is_dated(self, bands: [Band], row: [LabeledTick]) -> Bool {
+  proved require @are_bands(bands), are_in_order(row)
+  proved require every each in row { each.tick.at.micros() <= @scale.end }
+  claim result == @row_is_dated(bands, row)
 
   for band in bands {
-    period = band_unit.grid.period(offsets.reading(band.start.micros()))
-    has_end = band.end.micros() == scale.end and period.has(offsets.reading(scale.end))
+    has_end = band.end.micros() == @scale.end
+      and @period_at(band.start.micros()).has(@offsets.reading(@scale.end))
     if has_end and bands.size == 1 { return true }
     if band.label is none { continue }
     first = row.get(row.partition_point(each => each.tick.at < band.start)) else continue

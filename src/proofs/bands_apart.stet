@@ -2,16 +2,13 @@
 part of bands
 
 // Each label is inside its band, and the bands are in order.
-proof fn band_labels_stay_apart(
-  bands: [Band],
-  scale: Scale,
-  offsets: Offsets,
-  band_unit: BandUnit,
-  gap: F64,
-) {
-  require scale.is_valid(), gap >= 0.0, cover(bands, scale.start, scale.end)
-  require every band in bands { is_placed(band, scale, offsets, band_unit) }
+proof fn band_labels_stay_apart(banding: Banding, bands: [Band]) {
+  spec scale = banding.scale
+  spec gap = banding.gap
+
+  require scale.is_valid(), gap >= 0.0, banding.are_bands(bands)
   require every band in bands { holds_label(band, gap) }
+
   claim labels_are_apart(bands)
   claim every band in bands { is_label_inside(band, scale.length) } by {
     stays_inside(band, scale.length, gap)

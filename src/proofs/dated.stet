@@ -2,66 +2,45 @@
 part of bands
 
 pub proof fn row_is_dated_as_grid_is(
+  banding: Banding,
   bands: [Band],
   row: [LabeledTick],
-  scale: Scale,
-  offsets: Offsets,
   grid: Grid,
-  band_unit: BandUnit,
-  locale: Locale,
-  gap: F64,
   measure: fn(Str) -> F64,
 ) {
-  require are_bands(bands, scale, offsets, band_unit)
-  require tick_row.lists_every_tick(row, offsets, grid, scale.start, scale.end + 1)
-  require every band in bands {
-    (band.label is not none) == can_be_named(band, offsets, band_unit, locale, gap, measure)
-  }
-
-  claim grid_is_dated(scale, offsets, grid, band_unit, locale, gap, measure)
-    == row_is_dated(bands, row, scale, offsets, band_unit)
+  require banding.are_bands(bands), banding.are_blank_only_if_narrow(bands, measure)
+  require lists_every_tick(row, banding.offsets, grid, banding.scale.start, banding.scale.end + 1)
+  claim banding.grid_is_dated(grid, measure) == banding.row_is_dated(bands, row)
 
   // Each band that was laid out is one of the span's.
   prove every i in 0..bands.size {
-    if bands[i].label is not none and band_has_row_tick(bands[i], row, offsets, band_unit) {
-      grid_is_dated_by(bands[i], scale, offsets, grid, band_unit, locale, gap, measure)
+    if bands[i].label is not none and banding.band_has_row_tick(bands[i], row) {
+      banding.grid_is_dated_by(bands[i], grid, measure)
     }
   } by {
-    starts_anew(bands, i, scale, offsets, band_unit)
-    same_ticks(bands[i], row, scale, offsets, grid, band_unit)
-    unfold grid_is_dated_by(bands[i], scale, offsets, grid, band_unit, locale, gap, measure)
+    starts_anew(banding, bands, i)
+    same_ticks(banding, bands[i], row, grid)
+    unfold banding.grid_is_dated_by(bands[i], grid, measure)
   }
 
   // Each of the span's bands was laid out.
   prove every band: Band {
-    if grid_is_dated_by(band, scale, offsets, grid, band_unit, locale, gap, measure) {
-      row_is_dated(bands, row, scale, offsets, band_unit)
-    }
+    if banding.grid_is_dated_by(band, grid, measure) { banding.row_is_dated(bands, row) }
   } by {
-    unfold grid_is_dated_by(band, scale, offsets, grid, band_unit, locale, gap, measure)
-    if is_band(band, scale, offsets, band_unit) {
-      is_listed(band, bands, scale, offsets, band_unit)
-      same_ticks(band, row, scale, offsets, grid, band_unit)
+    unfold banding.grid_is_dated_by(band, grid, measure)
+    if banding.is_band(band) {
+      is_listed(banding, band, bands)
+      same_ticks(banding, band, row, grid)
       listed = bands[index_at(bands, band.start)]
-      prove can_be_named(listed, offsets, band_unit, locale, gap, measure)
-        == can_be_named(band, offsets, band_unit, locale, gap, measure)
-      prove band_has_row_tick(listed, row, offsets, band_unit)
-        == band_has_row_tick(band, row, offsets, band_unit)
+      prove banding.can_be_named(listed, measure) == banding.can_be_named(band, measure)
+      prove banding.band_has_row_tick(listed, row) == banding.band_has_row_tick(band, row)
     }
   }
 }
 
-proof fn same_ticks(
-  band: Band,
-  row: [LabeledTick],
-  scale: Scale,
-  offsets: Offsets,
-  grid: Grid,
-  band_unit: BandUnit,
-) {
-  require tick_row.lists_every_tick(row, offsets, grid, scale.start, scale.end + 1)
-  claim band_has_grid_tick(band, scale, offsets, grid, band_unit)
-    == band_has_row_tick(band, row, offsets, band_unit)
+proof fn same_ticks(banding: Banding, band: Band, row: [LabeledTick], grid: Grid) {
+  require lists_every_tick(row, banding.offsets, grid, banding.scale.start, banding.scale.end + 1)
+  claim banding.band_has_grid_tick(band, grid) == banding.band_has_row_tick(band, row)
 }
 
 spec fn index_at(bands: [Band], at: Moment) -> Int {
@@ -69,31 +48,26 @@ spec fn index_at(bands: [Band], at: Moment) -> Int {
 }
 
 // A band starts where the one before it ends, which is where the clock leaves that one's period.
-proof fn starts_anew(bands: [Band], i: Int, scale: Scale, offsets: Offsets, band_unit: BandUnit) {
-  require are_bands(bands, scale, offsets, band_unit), 0 <= i < bands.size
-  claim is_band(bands[i], scale, offsets, band_unit)
+proof fn starts_anew(banding: Banding, bands: [Band], i: Int) {
+  require banding.are_bands(bands), 0 <= i < bands.size
+  claim banding.is_band(bands[i])
 
   if i > 0 {
     start = bands[i].start.micros()
-    grid = band_unit.grid
-    same_period(grid, offsets.reading(bands[i - 1].start.micros()), offsets.reading(start - 1))
-    same_period(grid, offsets.reading(start), offsets.reading(start - 1))
+    same_period(banding, bands[i - 1].start.micros(), start - 1)
+    same_period(banding, start, start - 1)
   }
 }
 
 // Two bands that overlap are the same one.
-proof fn is_listed(band: Band, bands: [Band], scale: Scale, offsets: Offsets, band_unit: BandUnit) {
-  require are_bands(bands, scale, offsets, band_unit), is_band(band, scale, offsets, band_unit)
+proof fn is_listed(banding: Banding, band: Band, bands: [Band]) {
+  require banding.are_bands(bands), banding.is_band(band)
 
   spec i = index_at(bands, band.start)
   claim 0 <= i < bands.size and identical(bands[i], Band { ..band, label: bands[i].label })
 
   prove bands[i].start <= band.start < bands[i].end
-  same_period(
-    band_unit.grid,
-    offsets.reading(bands[i].start.micros()),
-    offsets.reading(band.start.micros()),
-  )
+  same_period(banding, bands[i].start.micros(), band.start.micros())
 
   // Neither can start inside the other, since the clock would have to leave the period there.
   prove bands[i].start == band.start
@@ -102,6 +76,8 @@ proof fn is_listed(band: Band, bands: [Band], scale: Scale, offsets: Offsets, ba
   prove bands[i].end == band.end
 }
 
-proof fn same_period(grid: Grid, one: Reading, other: Reading) {
-  claim if grid.period(one).has(other) { grid.period(other) == grid.period(one) }
+proof fn same_period(banding: Banding, one: Instant, other: NearInstant) {
+  claim if banding.share_a_period(one, other) {
+    banding.period_around(other) == banding.period_around(one)
+  }
 }

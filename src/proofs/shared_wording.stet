@@ -3,12 +3,9 @@ part of bands
 
 // Labeling the bands doesn't change which wordings suit them.
 proof fn same_wordings_suit(
+  banding: Banding,
   blank: [Band],
   bands: [Band],
-  offsets: Offsets,
-  band_unit: BandUnit,
-  locale: Locale,
-  gap: F64,
   measure: fn(Str) -> F64,
 ) {
   require bands.size == blank.size
@@ -17,49 +14,40 @@ proof fn same_wordings_suit(
   }
 
   claim every wording: Wording {
-    suits_whole_bands(bands, wording, offsets, band_unit, locale, gap, measure)
-      == suits_whole_bands(blank, wording, offsets, band_unit, locale, gap, measure)
+    banding.suits_whole_bands(bands, wording, measure)
+      == banding.suits_whole_bands(blank, wording, measure)
   }
 
   prove every i in 0..bands.size {
     every wording: Wording {
-      wording_fits(bands[i], wording, offsets, band_unit, locale, gap, measure)
-        == wording_fits(blank[i], wording, offsets, band_unit, locale, gap, measure)
+      banding.wording_fits(bands[i], wording, measure)
+        == banding.wording_fits(blank[i], wording, measure)
     }
   }
 
   prove every i in 0..bands.size {
-    has_a_say(bands[i], offsets, band_unit, locale, gap, measure)
-      == has_a_say(blank[i], offsets, band_unit, locale, gap, measure)
+    banding.has_a_say(bands[i], measure) == banding.has_a_say(blank[i], measure)
   }
 }
 
-proof fn is_shared(
-  shared: Wording,
-  bands: [Band],
-  offsets: Offsets,
-  band_unit: BandUnit,
-  locale: Locale,
-  gap: F64,
-  measure: fn(Str) -> F64,
-) {
+proof fn is_shared(banding: Banding, shared: Wording, bands: [Band], measure: fn(Str) -> F64) {
   require every wording: Wording {
-    if suits_whole_bands(bands, wording, offsets, band_unit, locale, gap, measure) {
-      suits_whole_bands(bands, shared, offsets, band_unit, locale, gap, measure)
+    if banding.suits_whole_bands(bands, wording, measure) {
+      banding.suits_whole_bands(bands, shared, measure)
     }
   }
 
   require every band in bands {
-    if wording_fits(band, shared, offsets, band_unit, locale, gap, measure) {
-      band.label?.text == band_text(band_unit, shared, locale, offsets.reading(band.start.micros()))
+    if banding.wording_fits(band, shared, measure) {
+      band.label?.text == banding.text_of(band, shared)
     }
   }
 
-  claim share_a_wording(bands, offsets, band_unit, locale, gap, measure)
+  claim banding.share_a_wording(bands, measure)
 
-  if suits_whole_bands(bands, shared, offsets, band_unit, locale, gap, measure) {
-    prove whole_bands_use(bands, shared, offsets, band_unit, locale, gap, measure) by {
-      unfold suits_whole_bands(bands, shared, offsets, band_unit, locale, gap, measure)
+  if banding.suits_whole_bands(bands, shared, measure) {
+    prove banding.whole_bands_use(bands, shared, measure) by {
+      unfold banding.suits_whole_bands(bands, shared, measure)
     }
   }
 }

@@ -1,75 +1,53 @@
-// What it means for the bands to have the fullest wording that fits.
+// What it means for the bands to have the right text, in the fullest wording that fits.
 part of bands
+
+// Says whether the band's label, if it has one, names the band's own day or year.
+pub spec fn Banding.is_named(self, band: Band) -> Bool {
+  band.label is none or any wording: Wording { band.label?.text == @text_of(band, wording) }
+}
+
+// Says whether the bands that have no label are just those that no wording fits.
+pub spec fn Banding.are_blank_only_if_narrow(self, bands: [Band], measure: fn(Str) -> F64) -> Bool {
+  every band in bands { (band.label is not none) == @can_be_named(band, measure) }
+}
 
 // If a wording suits the whole days or years, then every band that has room for it gets that
 // wording or a fuller one.
-pub spec fn are_fully_worded(
-  bands: [Band],
-  offsets: Offsets,
-  band_unit: BandUnit,
-  locale: Locale,
-  gap: F64,
-  measure: fn(Str) -> F64,
-) -> Bool {
+pub spec fn Banding.are_fully_worded(self, bands: [Band], measure: fn(Str) -> F64) -> Bool {
   every wording: Wording {
-    if suits_whole_bands(bands, wording, offsets, band_unit, locale, gap, measure) {
+    if @suits_whole_bands(bands, wording, measure) {
       every band in bands {
-        if wording_fits(band, wording, offsets, band_unit, locale, gap, measure) {
-          is_at_least(band, wording, offsets, band_unit, locale)
-        }
+        if @wording_fits(band, wording, measure) { @is_at_least(band, wording) }
       }
     }
   }
 }
 
 // If any wording suits the whole days or years, then they all get the same one.
-pub spec fn share_a_wording(
-  bands: [Band],
-  offsets: Offsets,
-  band_unit: BandUnit,
-  locale: Locale,
-  gap: F64,
-  measure: fn(Str) -> F64,
-) -> Bool {
-  no_wording_suits(bands, offsets, band_unit, locale, gap, measure) or any shared: Wording {
-    whole_bands_use(bands, shared, offsets, band_unit, locale, gap, measure)
-  }
+pub spec fn Banding.share_a_wording(self, bands: [Band], measure: fn(Str) -> F64) -> Bool {
+  @no_wording_suits(bands, measure)
+    or any shared: Wording { @whole_bands_use(bands, shared, measure) }
 }
 
-spec fn whole_bands_use(
+spec fn Banding.whole_bands_use(
+  self,
   bands: [Band],
   wording: Wording,
-  offsets: Offsets,
-  band_unit: BandUnit,
-  locale: Locale,
-  gap: F64,
   measure: fn(Str) -> F64,
 ) -> Bool {
   opaque
   every band in bands {
-    if has_a_say(band, offsets, band_unit, locale, gap, measure) {
-      band.label?.text
-        == band_text(band_unit, wording, locale, offsets.reading(band.start.micros()))
-    }
+    if @has_a_say(band, measure) { band.label?.text == @text_of(band, wording) }
   }
 }
 
 // If no wording suits the whole days or years, then each band gets the fullest that it has room
 // for.
-pub spec fn are_worded_alone(
-  bands: [Band],
-  offsets: Offsets,
-  band_unit: BandUnit,
-  locale: Locale,
-  gap: F64,
-  measure: fn(Str) -> F64,
-) -> Bool {
-  if no_wording_suits(bands, offsets, band_unit, locale, gap, measure) {
+pub spec fn Banding.are_worded_alone(self, bands: [Band], measure: fn(Str) -> F64) -> Bool {
+  if @no_wording_suits(bands, measure) {
     every band in bands {
       every wording: Wording {
-        if wording_fits(band, wording, offsets, band_unit, locale, gap, measure) {
-          is_at_least(band, wording, offsets, band_unit, locale)
-        }
+        if @wording_fits(band, wording, measure) { @is_at_least(band, wording) }
       }
     }
   } else {
@@ -77,94 +55,53 @@ pub spec fn are_worded_alone(
   }
 }
 
-spec fn no_wording_suits(
-  bands: [Band],
-  offsets: Offsets,
-  band_unit: BandUnit,
-  locale: Locale,
-  gap: F64,
-  measure: fn(Str) -> F64,
-) -> Bool {
-  every wording: Wording {
-    not suits_whole_bands(bands, wording, offsets, band_unit, locale, gap, measure)
-  }
+spec fn Banding.no_wording_suits(self, bands: [Band], measure: fn(Str) -> F64) -> Bool {
+  every wording: Wording { not @suits_whole_bands(bands, wording, measure) }
 }
 
-spec fn suits_whole_bands(
+spec fn Banding.suits_whole_bands(
+  self,
   bands: [Band],
   wording: Wording,
-  offsets: Offsets,
-  band_unit: BandUnit,
-  locale: Locale,
-  gap: F64,
   measure: fn(Str) -> F64,
 ) -> Bool {
   opaque
   every band in bands {
-    if has_a_say(band, offsets, band_unit, locale, gap, measure) {
-      wording_fits(band, wording, offsets, band_unit, locale, gap, measure)
-    }
+    if @has_a_say(band, measure) { @wording_fits(band, wording, measure) }
   }
 }
 
 // A band that's cut short, or that's too narrow for any wording, doesn't hold the others back.
-spec fn has_a_say(
-  band: Band,
-  offsets: Offsets,
-  band_unit: BandUnit,
-  locale: Locale,
-  gap: F64,
-  measure: fn(Str) -> F64,
-) -> Bool {
-  runs_through(band, offsets, band_unit)
-    and can_be_named(band, offsets, band_unit, locale, gap, measure)
+spec fn Banding.has_a_say(self, band: Band, measure: fn(Str) -> F64) -> Bool {
+  @runs_through(band) and @can_be_named(band, measure)
 }
 
 // Says whether the band has room for a label in any wording.
-pub spec fn can_be_named(
-  band: Band,
-  offsets: Offsets,
-  band_unit: BandUnit,
-  locale: Locale,
-  gap: F64,
-  measure: fn(Str) -> F64,
-) -> Bool {
-  any wording: Wording {
-    wording_fits(band, wording, offsets, band_unit, locale, gap, measure)
-  }
+spec fn Banding.can_be_named(self, band: Band, measure: fn(Str) -> F64) -> Bool {
+  any wording: Wording { @wording_fits(band, wording, measure) }
 }
 
 // Says whether the band is a whole day or year.
-spec fn runs_through(band: Band, offsets: Offsets, band_unit: BandUnit) -> Bool {
-  period = band_unit.grid.period(offsets.reading(band.start.micros()))
-  offsets.reading(band.start.micros() - 1) < period.start
-    and period.end <= offsets.reading(band.end.micros())
+spec fn Banding.runs_through(self, band: Band) -> Bool {
+  period = @period_around(band.start.micros())
+  @offsets.reading(band.start.micros() - 1) < period.start
+    and period.end <= @offsets.reading(band.end.micros())
 }
 
-spec fn wording_fits(
-  band: Band,
-  wording: Wording,
-  offsets: Offsets,
-  band_unit: BandUnit,
-  locale: Locale,
-  gap: F64,
-  measure: fn(Str) -> F64,
-) -> Bool {
+spec fn Banding.wording_fits(self, band: Band, wording: Wording, measure: fn(Str) -> F64) -> Bool {
   middle = (band.left + band.right) / 2.0
-  half = measure(band_text(band_unit, wording, locale, offsets.reading(band.start.micros()))) / 2.0
-  band.left + gap / 2.0 <= middle - half and middle + half + gap / 2.0 <= band.right
+  half = measure(@text_of(band, wording)) / 2.0
+  band.left + @gap / 2.0 <= middle - half and middle + half + @gap / 2.0 <= band.right
 }
 
-spec fn is_at_least(
-  band: Band,
-  wording: Wording,
-  offsets: Offsets,
-  band_unit: BandUnit,
-  locale: Locale,
-) -> Bool {
+// Says whether the band's label is in this wording or a fuller one.
+spec fn Banding.is_at_least(self, band: Band, wording: Wording) -> Bool {
   any fuller: Wording {
-    Int(fuller) <= Int(wording)
-      and band.label?.text
-        == band_text(band_unit, fuller, locale, offsets.reading(band.start.micros()))
+    Int(fuller) <= Int(wording) and band.label?.text == @text_of(band, fuller)
   }
+}
+
+// Returns the name of the band's own day or year, in a wording.
+spec fn Banding.text_of(self, band: Band, wording: Wording) -> Text {
+  band_text(@unit, wording, @locale, @offsets.reading(band.start.micros()))
 }

@@ -1,8 +1,14 @@
 // What it means for the bands and their labels to be in the right places.
 part of bands
 
+// Says whether these are the span's bands, in order and in their places.
+pub spec fn Banding.are_bands(self, bands: [Band]) -> Bool {
+  cover(bands, @scale.start, @scale.end)
+    and every band in bands { @is_in_one(band) and @is_placed(band) }
+}
+
 // Says whether the bands follow each other with no gap, from the start of the span to `end`.
-pub spec fn cover(bands: [Band], start: Int, end: Int) -> Bool {
+spec fn cover(bands: [Band], start: Int, end: Int) -> Bool {
   if bands.size == 0 { return start == end }
   bands[0].start.micros() == start
     and bands[bands.size - 1].end.micros() == end
@@ -10,30 +16,31 @@ pub spec fn cover(bands: [Band], start: Int, end: Int) -> Bool {
 }
 
 // Says whether the clock stays in one day or year for the whole band.
-pub spec fn is_in_one(band: Band, offsets: Offsets, band_unit: BandUnit) -> Bool {
-  period = band_unit.grid.period(offsets.reading(band.start.micros()))
+spec fn Banding.is_in_one(self, band: Band) -> Bool {
   band.start < band.end and every at: Instant {
-    if band.start.micros() <= at < band.end.micros() { period.has(offsets.reading(at)) }
+    if band.start.micros() <= at < band.end.micros() { @share_a_period(band.start.micros(), at) }
   }
 }
 
 // Says whether the band lasts as long as the clock stays in its day or year, and its edges are at
 // its own instants.
-pub spec fn is_placed(band: Band, scale: Scale, offsets: Offsets, band_unit: BandUnit) -> Bool {
+spec fn Banding.is_placed(self, band: Band) -> Bool {
   start = band.start.micros()
   end = band.end.micros()
-  scale.start <= start < end <= scale.end
-    and (end == scale.end
-      or not band_unit.grid.period(offsets.reading(start)).has(offsets.reading(end)))
-    and identical(band.left, scale.position(start))
-    and identical(band.right, scale.position(end))
+  @scale.start <= start < end <= @scale.end
+    and (end == @scale.end or not @share_a_period(start, end))
+    and identical(band.left, @scale.position(start))
+    and identical(band.right, @scale.position(end))
 }
 
-// Says whether the band's label, if it has one, names the band's own day or year.
-pub spec fn is_named(band: Band, offsets: Offsets, band_unit: BandUnit, locale: Locale) -> Bool {
-  band.label is none or any wording: Wording {
-    band.label?.text == band_text(band_unit, wording, locale, offsets.reading(band.start.micros()))
-  }
+// Says whether the clock is in the same day or year at both instants.
+spec fn Banding.share_a_period(self, one: Instant, other: NearInstant) -> Bool {
+  @period_around(one).has(@offsets.reading(other))
+}
+
+// This is kept apart from the code's `period_at`, so that one slip can't change both.
+spec fn Banding.period_around(self, at: NearInstant) -> Period {
+  @unit.grid.period(@offsets.reading(at))
 }
 
 // Says whether the band's label, if it has one, is in the middle, at its measured width.

@@ -4,101 +4,50 @@ part of bands
 
 // Says whether a labeled tick is in a band that has a label, or else the span is all in one day or
 // year, so that there's no other to mistake it for.
-pub spec fn row_is_dated(
-  bands: [Band],
-  row: [LabeledTick],
-  scale: Scale,
-  offsets: Offsets,
-  band_unit: BandUnit,
-) -> Bool {
-  stays_in_one(scale, offsets, band_unit) or any band in bands {
-    band.label is not none and band_has_row_tick(band, row, offsets, band_unit)
-  }
+pub spec fn Banding.row_is_dated(self, bands: [Band], row: [LabeledTick]) -> Bool {
+  @stays_in_one() or any band in bands { band.label is not none and @band_has_row_tick(band, row) }
 }
 
-spec fn band_has_row_tick(
-  band: Band,
-  row: [LabeledTick],
-  offsets: Offsets,
-  band_unit: BandUnit,
-) -> Bool {
-  any each in row { is_in(each.tick.at.micros(), band, offsets, band_unit) }
+spec fn Banding.band_has_row_tick(self, band: Band, row: [LabeledTick]) -> Bool {
+  any each in row { @is_in(each.tick.at.micros(), band) }
 }
 
 // Says the same of a grid's ticks. This speaks of every band that the span has, so it applies to a
 // unit that wasn't chosen too.
-pub spec fn grid_is_dated(
-  scale: Scale,
-  offsets: Offsets,
-  grid: Grid,
-  band_unit: BandUnit,
-  locale: Locale,
-  gap: F64,
-  measure: fn(Str) -> F64,
-) -> Bool {
+pub spec fn Banding.grid_is_dated(self, grid: Grid, measure: fn(Str) -> F64) -> Bool {
   opaque
-  stays_in_one(scale, offsets, band_unit) or any band: Band {
-    grid_is_dated_by(band, scale, offsets, grid, band_unit, locale, gap, measure)
-  }
+  @stays_in_one() or any band: Band { @grid_is_dated_by(band, grid, measure) }
 }
 
 // Says whether this is one of the span's bands, with room for a label and one of the grid's ticks.
-spec fn grid_is_dated_by(
-  band: Band,
-  scale: Scale,
-  offsets: Offsets,
-  grid: Grid,
-  band_unit: BandUnit,
-  locale: Locale,
-  gap: F64,
-  measure: fn(Str) -> F64,
-) -> Bool {
+spec fn Banding.grid_is_dated_by(self, band: Band, grid: Grid, measure: fn(Str) -> F64) -> Bool {
   opaque
-  is_band(band, scale, offsets, band_unit)
-    and can_be_named(band, offsets, band_unit, locale, gap, measure)
-    and band_has_grid_tick(band, scale, offsets, grid, band_unit)
+  @is_band(band) and @can_be_named(band, measure) and @band_has_grid_tick(band, grid)
 }
 
-spec fn band_has_grid_tick(
-  band: Band,
-  scale: Scale,
-  offsets: Offsets,
-  grid: Grid,
-  band_unit: BandUnit,
-) -> Bool {
+spec fn Banding.band_has_grid_tick(self, band: Band, grid: Grid) -> Bool {
   opaque
-  any at: Instant {
-    scale.has_tick_at(offsets, grid, at) and is_in(at, band, offsets, band_unit)
-  }
+  any at: Instant { @scale.has_tick_at(@offsets, grid, at) and @is_in(at, band) }
 }
 
 // Says whether the whole span, including its end, is in one day or year.
-spec fn stays_in_one(scale: Scale, offsets: Offsets, band_unit: BandUnit) -> Bool {
-  period = band_unit.grid.period(offsets.reading(scale.start))
+spec fn Banding.stays_in_one(self) -> Bool {
   every at: Instant {
-    if scale.start <= at <= scale.end { period.has(offsets.reading(at)) }
+    if @scale.start <= at <= @scale.end { @share_a_period(@scale.start, at) }
   }
 }
 
 // Says whether an instant is on the band, and in its day or year. So a band's end is in it only if
 // that's the span's end too, and the clock hasn't left that day or year.
-spec fn is_in(at: Instant, band: Band, offsets: Offsets, band_unit: BandUnit) -> Bool {
-  band.start.micros() <= at <= band.end.micros()
-    and band_unit.grid.period(offsets.reading(band.start.micros())).has(offsets.reading(at))
+spec fn Banding.is_in(self, at: Instant, band: Band) -> Bool {
+  band.start.micros() <= at <= band.end.micros() and @share_a_period(band.start.micros(), at)
 }
 
 // Says whether the band is in one day or year, and would leave that or the span if it were longer.
-spec fn is_band(band: Band, scale: Scale, offsets: Offsets, band_unit: BandUnit) -> Bool {
+spec fn Banding.is_band(self, band: Band) -> Bool {
   opaque
   start = band.start.micros()
-  is_in_one(band, offsets, band_unit)
-    and is_placed(band, scale, offsets, band_unit)
-    and (start == scale.start
-      or not band_unit.grid.period(offsets.reading(start)).has(offsets.reading(start - 1)))
-}
-
-spec fn are_bands(bands: [Band], scale: Scale, offsets: Offsets, band_unit: BandUnit) -> Bool {
-  cover(bands, scale.start, scale.end) and every band in bands {
-    is_in_one(band, offsets, band_unit) and is_placed(band, scale, offsets, band_unit)
-  }
+  @is_in_one(band)
+    and @is_placed(band)
+    and (start == @scale.start or not @share_a_period(start, start - 1))
 }
