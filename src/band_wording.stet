@@ -1,6 +1,63 @@
 // Chooses the wording of each band's label.
 part of bands
 
+// The order in which a band tries its wordings. It starts with the shared one and goes on to the
+// later ones. The fuller ones come last, since one may be narrower and fit where no later one does.
+table order_from(shared: Wording) -> [Wording; 4] {
+  :full   => [:full, :medium, :short, :terse]
+  :medium => [:medium, :short, :terse, :full]
+  :short  => [:short, :terse, :full, :medium]
+  :terse  => [:terse, :full, :medium, :short]
+}
+
+// Returns the band's label in the first of its wordings that fits.
+fn Banding.label_for(self, band: Band, shared: Wording, measure: fn(Str) -> F64) -> Label?
+    fails BadWidth {
+  spec labeled = Band { ..band, label: result }
+  claim if succeeds { holds_label(labeled, @gap) and @is_named(labeled) }
+  claim if succeeds { centers_label(labeled, measure) }
+  claim if succeeds { (result is not none) == @can_be_named(band, measure) }
+  claim if succeeds and @wording_fits(band, shared, measure) {
+    result?.text == @text_of(band, shared)
+  }
+
+  claim if succeeds {
+    every wording: Wording {
+      if Int(shared) <= Int(wording) and @wording_fits(band, wording, measure) {
+        @is_at_least(labeled, wording)
+      }
+    }
+  }
+
+  claim if @gap >= 0.0 and fails problem { problem.is_fair(@gap, measure) }
+
+  for wording in order_from(shared) {
+    if @label_in(band, wording, measure) is some(label) { return label }
+  }
+
+  none
+}
+
+// Returns the band's label in one wording, or none if it would be within half the gap of an edge.
+fn Banding.label_in(self, band: Band, wording: Wording, measure: fn(Str) -> F64) -> Label?
+    fails BadWidth {
+  claim if succeeds {
+    (result is not none) == @wording_fits(band, wording, measure)
+  }
+
+  claim if succeeds and result is some(label) {
+    label.text == @text_of(band, wording) and holds_label(Band { ..band, label }, @gap)
+  }
+
+  claim if succeeds and result is some(label) { centers_label(Band { ..band, label }, measure) }
+  claim if @gap >= 0.0 and fails problem { problem.is_fair(@gap, measure) }
+
+  text = band_text(@unit, wording, @locale, @offsets.reading(band.start.micros()))
+  label = centered(text, width_of(text, @gap, measure), (band.left + band.right) / 2.0)
+  fits = band.left + @gap / 2.0 <= label.left and label.right + @gap / 2.0 <= band.right
+  if fits { label } else { none }
+}
+
 // Returns the fullest wording that the whole days or years can share, so that the row looks even.
 // If there's none, each band is left to its own.
 fn Banding.shared_wording(self, bands: [Band], measure: fn(Str) -> F64) -> Wording fails BadWidth {
@@ -34,9 +91,7 @@ fn Banding.can_share(self, bands: [Band], wording: Wording, measure: fn(Str) -> 
   claim if @gap >= 0.0 and fails problem { problem.is_fair(@gap, measure) }
 
   for band in bands {
-    if @is_whole(band)
-        and @label_for(band, wording, measure)?.0 != wording
-        and @label_for(band, :full, measure) is not none {
+    if @is_whole(band) and @needs_another_wording(band, wording, measure) {
       prove @has_a_say(band, measure)
       prove not @wording_fits(band, wording, measure)
       proof unfold @suits_whole_bands(bands, wording, measure)
@@ -55,46 +110,24 @@ fn Banding.is_whole(self, band: Band) -> Bool {
     and @offsets.reading(band.end.micros()) >= period.end
 }
 
-// Returns the band's label in the first wording that fits, starting from `fullest`.
-fn Banding.label_for(
+// Says whether the band has no room for this wording, but has for some other.
+fn Banding.needs_another_wording(
   self,
   band: Band,
-  fullest: Wording,
+  wording: Wording,
   measure: fn(Str) -> F64,
-) -> (Wording, Label)? fails BadWidth {
-  claim if succeeds and result is some((_, label)) { holds_label(Band { ..band, label }, @gap) }
-  claim if succeeds and result is some((_, label)) {
-    centers_label(Band { ..band, label }, measure)
-  }
-
-  claim if succeeds and result is some((wording, label)) { label.text == @text_of(band, wording) }
-  claim if succeeds and result is some((wording, _)) {
-    Int(fullest) <= Int(wording) and @wording_fits(band, wording, measure)
+) -> Bool fails BadWidth {
+  claim if succeeds {
+    result == (not @wording_fits(band, wording, measure) and @can_be_named(band, measure))
   }
 
   claim if @gap >= 0.0 and fails problem { problem.is_fair(@gap, measure) }
 
-  claim if succeeds {
-    every wording: Wording {
-      if Int(fullest) <= Int(wording) and @wording_fits(band, wording, measure) {
-        result is some((chosen, _)) and Int(chosen) <= Int(wording)
-      }
-    }
-  }
+  if @label_in(band, wording, measure) is not none { return false }
 
-  for tried, wording in Wording.all[Int(fullest)..] {
-    invariant every fuller: Wording {
-      if Int(fullest) <= Int(fuller) < Int(fullest) + tried {
-        not @wording_fits(band, fuller, measure)
-      }
-    }
-
-    text = band_text(@unit, wording, @locale, @offsets.reading(band.start.micros()))
-    label = centered(text, width_of(text, @gap, measure), (band.left + band.right) / 2.0)
-    if band.left + @gap / 2.0 <= label.left and label.right + @gap / 2.0 <= band.right {
-      return (wording, label)
-    }
-  }
-
-  none
+  // Both sides are always tried, so that a bad width is refused on whichever side it is.
+  (fuller, later) = (Wording.all[..Int(wording)], Wording.all[Int(wording) + 1..])
+  fits_later = later.any(each => @label_in(band, each, measure) is not none)
+  fits_fuller = fuller.any(each => @label_in(band, each, measure) is not none)
+  fits_later or fits_fuller
 }

@@ -59,11 +59,7 @@ pub fn Banding.lay_out(self, measure: fn(Str) -> F64) -> List<Band> fails BadWid
       }
     }
 
-    var found = @label_for(band, shared, measure)
-
-    // A fuller wording can be narrower, so it may fit where no later one does.
-    if found is none and shared != :full { found = @label_for(band, :full, measure) }
-    bands.push(Band { ..band, label: found?.1 })
+    bands.push(Band { ..band, label: @label_for(band, shared, measure) })
   }
 
   proof same_wordings_suit(self, blank, bands, measure)
