@@ -298,49 +298,67 @@ pub fn choose(
       }
     }
 
-    grid = units.grid_of(unit, options.week_start)
-    for shortened, wording in Wording.all {
-      invariant every fuller: Wording {
-        if Int(fuller) < shortened {
-          not tick_row.fits(scale, offsets, style_of(unit, fuller, options), measure)
-        }
-      }
+    (wording, row) = fullest_row(scale, offsets, unit, options, measure) else continue
 
-      style = Style {
-        grid,
-        kind: unit.kind,
-        wording,
-        locale: options.locale,
-        gap: options.gap,
-        start_overhang: options.start_overhang,
-        end_overhang: options.end_overhang,
-      }
-
-      row = tick_row.label_ticks(scale, offsets, style, measure) else continue
-      var bands = List<Band>()
-      if units.band_unit_of(unit.kind) is some(band_unit) {
-        banding = Banding {
-          scale,
-          offsets,
-          unit: band_unit,
-          locale: options.locale,
-          gap: options.gap,
-        }
-
-        bands = banding.lay_out(measure)
-        proof band_row.row_is_dated_as_grid_is(banding, bands, row, grid, measure)
-
-        // Every wording has the same ticks and bands, so this rules out the whole unit.
-        if not banding.decide_row_is_dated(bands, row) { break }
-      }
-
-      (minor_unit, minor) =
-        minors.subdivide(scale, offsets, row, unit, options.week_start, options.minor_spacing)
-      return Axis { unit, wording, labeled: row, minor_unit, minor, bands }
-    }
+    // Every wording has the same ticks and bands, so no shorter one would be dated either.
+    bands = dated_bands(scale, offsets, unit, row, options, measure) else continue
+    (minor_unit, minor) =
+      minors.subdivide(scale, offsets, row, unit, options.week_start, options.minor_spacing)
+    return Axis { unit, wording, labeled: row, minor_unit, minor, bands }
   }
 
   none
+}
+
+// Labels the unit's ticks in the fullest wording that fits, or returns none if none does.
+inline fn fullest_row(
+  scale: Scale,
+  offsets: Offsets,
+  unit: Unit,
+  options: Options,
+  measure: fn(Str) -> F64,
+) -> (Wording, List<LabeledTick>)? fails BadWidth {
+  grid = units.grid_of(unit, options.week_start)
+  for tried, wording in Wording.all {
+    invariant every fuller: Wording {
+      if Int(fuller) < tried {
+        not tick_row.fits(scale, offsets, style_of(unit, fuller, options), measure)
+      }
+    }
+
+    style = Style {
+      grid,
+      kind: unit.kind,
+      wording,
+      locale: options.locale,
+      gap: options.gap,
+      start_overhang: options.start_overhang,
+      end_overhang: options.end_overhang,
+    }
+
+    row = tick_row.label_ticks(scale, offsets, style, measure) else continue
+    return (wording, row)
+  }
+
+  none
+}
+
+// Returns the bands to go with a unit's row, or none if they'd break the rule about dates. A unit
+// that has no bands can't break it.
+inline fn dated_bands(
+  scale: Scale,
+  offsets: Offsets,
+  unit: Unit,
+  row: [LabeledTick],
+  options: Options,
+  measure: fn(Str) -> F64,
+) -> List<Band>? fails BadWidth {
+  band_unit = units.band_unit_of(unit.kind) else return some([])
+  banding = Banding { scale, offsets, unit: band_unit, locale: options.locale, gap: options.gap }
+  bands = banding.lay_out(measure)
+  spec grid = units.grid_of(unit, options.week_start)
+  proof band_row.row_is_dated_as_grid_is(banding, bands, row, grid, measure)
+  if banding.decide_row_is_dated(bands, row) { bands } else { none }
 }
 
 spec fn are_valid(start: Moment, end: Moment, length: F64, options: Options) -> Bool {
