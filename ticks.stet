@@ -3,6 +3,8 @@
 
 pub module
 
+part src/specs/contract
+
 // No span, length, table or width may crash the program that draws the chart.
 must only panic explicitly
 
@@ -111,6 +113,8 @@ pub BadArgument is Shown {
 // year. The result is none if no unit fits.
 //
 // A table from `Offsets.of_zone` has to cover the whole span, or this fails with `OutsideTable`.
+//
+// src/specs/contract.stet defines the terms that the claims use.
 pub fn choose(
   start: Moment,
   end: Moment,
@@ -120,169 +124,55 @@ pub fn choose(
   options: Options = Options {},
 ) -> Axis? fails BadArgument | OutsideTable | BadWidth {
   spec span = Scale { start: start.micros(), end: end.micros(), length }
+  spec request = Request { span, offsets, options }
   claim terminates
 
-  // It fails only for a bad argument, a span that the table doesn't cover or a bad width.
+  // Failures: it fails only for a bad argument, a span that the table doesn't cover or a bad width.
   claim (fails BadArgument) == not are_valid(start, end, length, options)
   claim (fails OutsideTable)
     == (are_valid(start, end, length, options) and not clocks.covers(offsets, start, end))
   claim if fails OutsideTable(problem) { problem.describes(offsets) }
   claim if fails BadWidth(problem) { problem.is_fair(options.gap, measure) }
 
-  // The labels keep the gap, and are on all of the unit's ticks and no others.
+  // The choice: the labels fit and keep the rule about dates, and no finer unit or fuller wording
+  // would. If any would, there's an axis.
+  claim if succeeds and result is some(axis) { request.labels_fit(axis, measure) }
+  claim if succeeds and result is some(axis) { request.keeps_date_rule(axis) }
+  claim if succeeds { request.nothing_better_fits(result, measure) }
+
+  // Where labels go: each of the unit's ticks has one, centered on it unless that would pass a
+  // limit. They keep the gap, and none passes a limit or slides off its tick.
+  claim if succeeds and result is some(axis) { request.labels_every_tick(axis) }
+  claim if succeeds and result is some(axis) { request.labels_are_at_ticks(axis, measure) }
   claim if succeeds and result is some(axis) { tick_row.are_apart(axis.labeled, options.gap) }
-  claim if succeeds and result is some(axis) {
-    tick_row.lists_every_tick(
-      axis.labeled,
-      offsets,
-      units.grid_of(axis.unit, options.week_start),
-      start.micros(),
-      end.micros() + 1,
-    )
-  }
-
-  // The labels are those of the unit and the wording, and they fit.
-  claim if succeeds and result is some(axis) {
-    style = style_of(axis.unit, axis.wording, options)
-    tick_row.are_in_order(axis.labeled)
-      and tick_row.has_labels(axis.labeled, span, offsets, style, measure)
-      and tick_row.fits(span, offsets, style, measure)
-  }
-
-  // No finer unit fits, and no fuller wording of this one. If anything fits, there's an axis.
-  claim if succeeds {
-    every unit: Unit {
-      every wording: Wording {
-        if tick_row.fits(span, offsets, style_of(unit, wording, options), measure)
-            and unit_is_dated(span, offsets, unit, options, measure) {
-          result is some(axis)
-            and (Int(axis.unit) < Int(unit)
-              or (axis.unit == unit and Int(axis.wording) <= Int(wording)))
-        }
-      }
-    }
-  }
-
-  // When the clocks go back, no two showings of a time have the same label.
-  claim if succeeds and result is some(axis) { tick_row.are_told_apart(axis.labeled, offsets) }
-
-  // On the 12-hour clock, the labels say whether each tick is before noon.
-  claim if succeeds and result is some(axis) {
-    tick_row.tell_noon(axis.labeled, offsets, style_of(axis.unit, axis.wording, options))
-  }
-
-  // Each tick is at its instant's position, and its label is centered there at the measured width.
-  // A label that would then pass a limit stops at it instead.
-  claim if succeeds and result is some(axis) {
-    every each in axis.labeled { span.places(offsets, each.tick) }
-  }
-
-  claim if succeeds and result is some(axis) {
-    style = style_of(axis.unit, axis.wording, options)
-    every each in axis.labeled { tick_row.is_at_tick(each, length, style, measure) }
-  }
-
-  // No label reaches further past an end than is allowed.
-  claim if succeeds and result is some(axis) {
-    every each in axis.labeled {
-      tick_row.is_within(each.label, length, options.start_overhang, options.end_overhang)
-    }
-  }
-
-  // No label slides so far that it leaves its tick.
+  claim if succeeds and result is some(axis) { request.labels_are_within_overhangs(axis) }
   claim if succeeds and result is some(axis) and length <= 1e30 {
     every each in axis.labeled { each.label.left <= each.tick.position <= each.label.right }
   }
 
-  // The minor ticks are those of the minor unit that have no label, and they have room.
-  claim if succeeds and result is some(axis) {
-    match axis.minor_unit {
-      some(unit) => {
-        grid = units.grid_of(unit, options.week_start)
-        labeled_grid = units.grid_of(axis.unit, options.week_start)
-        units.subdivides(unit, axis.unit)
-          and minors.are_minor(axis.minor, span, offsets, grid, labeled_grid)
-          and minors.grids_keep_spacing(span, offsets, grid, labeled_grid, options.minor_spacing)
-      }
-      none => axis.minor.is_empty()
-    }
-  }
+  // What labels say: two showings of a time differ, and on the 12-hour clock the row says whether
+  // each tick is before noon.
+  claim if succeeds and result is some(axis) { tick_row.are_told_apart(axis.labeled, offsets) }
+  claim if succeeds and result is some(axis) { request.labels_tell_noon(axis) }
 
-  // No minor tick is nearer than the spacing to any other tick, labeled or minor.
+  // Minor ticks: they're the unlabeled ticks of the finest unit that has room, and none is nearer
+  // than the spacing to any other tick.
+  claim if succeeds and result is some(axis) { request.has_minor_ticks(axis) }
+  claim if succeeds and result is some(axis) { request.no_finer_minor_unit_fits(axis) }
   claim if succeeds and result is some(axis) {
     minors.ticks_keep_spacing(axis.minor, axis.labeled, options.minor_spacing)
   }
 
-  // No finer unit that subdivides the labeled one has room.
-  claim if succeeds and result is some(axis) {
-    every finer: Unit {
-      if units.subdivides(finer, axis.unit)
-          and minors.grids_keep_spacing(
-            span,
-            offsets,
-            units.grid_of(finer, options.week_start),
-            units.grid_of(axis.unit, options.week_start),
-            options.minor_spacing,
-          ) {
-        axis.minor_unit is some(unit) and Int(unit) <= Int(finer)
-      }
-    }
-  }
+  // Where bands go: they cover the span, a day or a year to each. Their labels are centered, and
+  // clear of the bands' edges, of each other and of the axis's ends.
+  claim if succeeds and result is some(axis) { request.bands_cover_span(axis) }
+  claim if succeeds and result is some(axis) { band_labels_are_centered(axis, measure) }
+  claim if succeeds and result is some(axis) { request.band_labels_are_clear(axis) }
 
-  // The bands cover the span, and each is within one day or year and as long as it can be.
-  claim if succeeds
-      and result is some(axis)
-      and banding_of(axis.unit, span, offsets, options) is some(banding) {
-    banding.are_bands(axis.bands)
-  }
-
-  // A band's label keeps half the gap from its edges, and names its own day or year.
-  claim if succeeds
-      and result is some(axis)
-      and banding_of(axis.unit, span, offsets, options) is some(banding) {
-    every band in axis.bands {
-      band_row.holds_label(band, options.gap) and banding.is_named(band)
-    }
-  }
-
-  // If the span goes beyond one day or year, a labeled tick is in a band that names its own.
-  claim if succeeds
-      and result is some(axis)
-      and banding_of(axis.unit, span, offsets, options) is some(banding) {
-    banding.row_is_dated(axis.bands, axis.labeled)
-  }
-
-  // Whole days share a wording, and only its own width or a whole day's can shorten a band's.
-  claim if succeeds
-      and result is some(axis)
-      and banding_of(axis.unit, span, offsets, options) is some(banding) {
-    banding.are_fully_worded(axis.bands, measure) and banding.share_a_wording(axis.bands, measure)
-  }
-
-  // If the whole days can't share one, each band gets the fullest wording that fits it.
-  claim if succeeds
-      and result is some(axis)
-      and banding_of(axis.unit, span, offsets, options) is some(banding) {
-    banding.are_worded_alone(axis.bands, measure)
-  }
-
-  // A band has no label only if no wording fits it.
-  claim if succeeds
-      and result is some(axis)
-      and banding_of(axis.unit, span, offsets, options) is some(banding) {
-    banding.are_blank_only_if_narrow(axis.bands, measure)
-  }
-
-  // The bands' labels are inside the axis, whatever the overhangs.
-  claim if succeeds and result is some(axis) {
-    every band in axis.bands { band_row.is_label_inside(band, length) }
-  }
-
-  // The bands' labels don't overlap, and each is centered at its measured width.
-  claim if succeeds and result is some(axis) { band_row.labels_are_apart(axis.bands) }
-  claim if succeeds and result is some(axis) {
-    every band in axis.bands { band_row.centers_label(band, measure) }
-  }
+  // What bands say: each names its own day or year, and is blank only if no wording fits it. Whole
+  // days share the fullest wording that they can, or else each band gets its own fullest.
+  claim if succeeds and result is some(axis) { request.bands_name_their_dates(axis) }
+  claim if succeeds and result is some(axis) { request.bands_are_fully_worded(axis, measure) }
 
   check_arguments(start, end, length, options)
   clocks.check_covers(offsets, start, end)
@@ -292,9 +182,7 @@ pub fn choose(
   for tried, unit in Unit.all {
     invariant every finer: Unit {
       every wording: Wording {
-        if Int(finer) < tried and unit_is_dated(scale, offsets, finer, options, measure) {
-          not tick_row.fits(scale, offsets, style_of(finer, wording, options), measure)
-        }
+        if Int(finer) < tried { not request.allows(finer, wording, measure) }
       }
     }
 
@@ -311,13 +199,15 @@ pub fn choose(
 }
 
 // Labels the unit's ticks in the fullest wording that fits, or returns none if none does.
-inline fn fullest_row(
+fn fullest_row(
   scale: Scale,
   offsets: Offsets,
   unit: Unit,
   options: Options,
   measure: fn(Str) -> F64,
 ) -> (Wording, List<LabeledTick>)? fails BadWidth {
+  require options.gap >= 0.0
+
   grid = units.grid_of(unit, options.week_start)
   for tried, wording in Wording.all {
     invariant every fuller: Wording {
@@ -345,7 +235,7 @@ inline fn fullest_row(
 
 // Returns the bands to go with a unit's row, or none if they'd break the rule about dates. A unit
 // that has no bands can't break it.
-inline fn dated_bands(
+fn dated_bands(
   scale: Scale,
   offsets: Offsets,
   unit: Unit,
@@ -353,51 +243,15 @@ inline fn dated_bands(
   options: Options,
   measure: fn(Str) -> F64,
 ) -> List<Band>? fails BadWidth {
+  spec grid = units.grid_of(unit, options.week_start)
+  proved require tick_row.lists_every_tick(row, offsets, grid, scale.start, scale.end + 1)
+  proved require tick_row.are_in_order(row)
+
   band_unit = units.band_unit_of(unit.kind) else return some([])
   banding = Banding { scale, offsets, unit: band_unit, locale: options.locale, gap: options.gap }
   bands = banding.lay_out(measure)
-  spec grid = units.grid_of(unit, options.week_start)
   proof band_row.row_is_dated_as_grid_is(banding, bands, row, grid, measure)
   if banding.decide_row_is_dated(bands, row) { bands } else { none }
-}
-
-spec fn are_valid(start: Moment, end: Moment, length: F64, options: Options) -> Bool {
-  start < end
-    and Scale { start: start.micros(), end: end.micros(), length }.is_valid()
-    and 0.0 <= options.gap < F64.infinity()
-    and 0.0 < options.minor_spacing < F64.infinity()
-    and 0.0 <= (options.start_overhang else 0.0) < F64.infinity()
-    and 0.0 <= (options.end_overhang else 0.0) < F64.infinity()
-}
-
-// A unit that has bands fits only if they can give the day or year of one of its ticks.
-spec fn unit_is_dated(
-  span: Scale,
-  offsets: Offsets,
-  unit: Unit,
-  options: Options,
-  measure: fn(Str) -> F64,
-) -> Bool {
-  banding = banding_of(unit, span, offsets, options) else return true
-  banding.grid_is_dated(units.grid_of(unit, options.week_start), measure)
-}
-
-// Returns none for a unit that has no bands.
-spec fn banding_of(unit: Unit, span: Scale, offsets: Offsets, options: Options) -> Banding? {
-  band_unit = try units.band_unit_of(unit.kind)
-  Banding { scale: span, offsets, unit: band_unit, locale: options.locale, gap: options.gap }
-}
-
-spec fn style_of(unit: Unit, wording: Wording, options: Options) -> Style {
-  Style {
-    grid: units.grid_of(unit, options.week_start),
-    kind: unit.kind,
-    wording,
-    locale: options.locale,
-    gap: options.gap,
-    start_overhang: options.start_overhang,
-    end_overhang: options.end_overhang,
-  }
 }
 
 // This is inline so that the guards in `choose` can rely on what it checks.

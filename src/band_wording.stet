@@ -13,18 +13,18 @@ table order_from(shared: Wording) -> [Wording; 4] {
 // Returns the band's label in the first of its wordings that fits.
 fn Banding.label_for(self, band: Band, shared: Wording, measure: fn(Str) -> F64) -> Label?
     fails BadWidth {
-  spec labeled = Band { ..band, label: result }
-  claim if succeeds { holds_label(labeled, @gap) and @is_named(labeled) }
-  claim if succeeds { centers_label(labeled, measure) }
+  spec finished = Band { ..band, label: result }
+  claim if succeeds { holds_label(finished, @gap) and @is_named(finished) }
+  claim if succeeds { centers_label(finished, measure) }
   claim if succeeds { (result is not none) == @can_be_named(band, measure) }
   claim if succeeds and @wording_fits(band, shared, measure) {
-    result?.text == @text_of(band, shared)
+    result?.text == @text_at(band.start, shared)
   }
 
   claim if succeeds {
     every wording: Wording {
       if Int(shared) <= Int(wording) and @wording_fits(band, wording, measure) {
-        @is_at_least(labeled, wording)
+        @is_at_least(finished, wording)
       }
     }
   }
@@ -46,7 +46,7 @@ fn Banding.label_in(self, band: Band, wording: Wording, measure: fn(Str) -> F64)
   }
 
   claim if succeeds and result is some(label) {
-    label.text == @text_of(band, wording) and holds_label(Band { ..band, label }, @gap)
+    label.text == @text_at(band.start, wording) and holds_label(Band { ..band, label }, @gap)
   }
 
   claim if succeeds and result is some(label) { centers_label(Band { ..band, label }, measure) }

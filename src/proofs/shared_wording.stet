@@ -39,7 +39,7 @@ proof fn is_shared(banding: Banding, shared: Wording, bands: [Band], measure: fn
 
   require every band in bands {
     if banding.wording_fits(band, shared, measure) {
-      band.label?.text == banding.text_of(band, shared)
+      band.label?.text == banding.text_at(band.start, shared)
     }
   }
 

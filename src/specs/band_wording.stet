@@ -3,17 +3,19 @@ part of bands
 
 // Says whether the band's label, if it has one, names the band's own day or year.
 pub spec fn Banding.is_named(self, band: Band) -> Bool {
-  band.label is none or any wording: Wording { band.label?.text == @text_of(band, wording) }
+  band.label is none or any wording: Wording { band.label?.text == @text_at(band.start, wording) }
 }
 
 // Says whether the bands that have no label are just those that no wording fits.
 pub spec fn Banding.are_blank_only_if_narrow(self, bands: [Band], measure: fn(Str) -> F64) -> Bool {
+  opaque
   every band in bands { (band.label is not none) == @can_be_named(band, measure) }
 }
 
 // If a wording suits the whole days or years, then every band that has room for it gets that
 // wording or a fuller one.
 pub spec fn Banding.are_fully_worded(self, bands: [Band], measure: fn(Str) -> F64) -> Bool {
+  opaque
   every wording: Wording {
     if @suits_whole_bands(bands, wording, measure) {
       every band in bands {
@@ -25,6 +27,7 @@ pub spec fn Banding.are_fully_worded(self, bands: [Band], measure: fn(Str) -> F6
 
 // If any wording suits the whole days or years, then they all get the same one.
 pub spec fn Banding.share_a_wording(self, bands: [Band], measure: fn(Str) -> F64) -> Bool {
+  opaque
   @no_wording_suits(bands, measure)
     or any shared: Wording { @whole_bands_use(bands, shared, measure) }
 }
@@ -37,13 +40,14 @@ spec fn Banding.whole_bands_use(
 ) -> Bool {
   opaque
   every band in bands {
-    if @has_a_say(band, measure) { band.label?.text == @text_of(band, wording) }
+    if @has_a_say(band, measure) { band.label?.text == @text_at(band.start, wording) }
   }
 }
 
 // If no wording suits the whole days or years, then each band gets the fullest that it has room
 // for.
 pub spec fn Banding.are_worded_alone(self, bands: [Band], measure: fn(Str) -> F64) -> Bool {
+  opaque
   if @no_wording_suits(bands, measure) {
     every band in bands {
       every wording: Wording {
@@ -90,18 +94,20 @@ spec fn Banding.runs_through(self, band: Band) -> Bool {
 
 spec fn Banding.wording_fits(self, band: Band, wording: Wording, measure: fn(Str) -> F64) -> Bool {
   middle = (band.left + band.right) / 2.0
-  half = measure(@text_of(band, wording)) / 2.0
+  half = measure(@text_at(band.start, wording)) / 2.0
   band.left + @gap / 2.0 <= middle - half and middle + half + @gap / 2.0 <= band.right
 }
 
 // Says whether the band's label is in this wording or a fuller one.
 spec fn Banding.is_at_least(self, band: Band, wording: Wording) -> Bool {
   any fuller: Wording {
-    Int(fuller) <= Int(wording) and band.label?.text == @text_of(band, fuller)
+    Int(fuller) <= Int(wording) and band.label?.text == @text_at(band.start, fuller)
   }
 }
 
-// Returns the name of the band's own day or year, in a wording.
-spec fn Banding.text_of(self, band: Band, wording: Wording) -> Text {
-  band_text(@unit, wording, @locale, @offsets.reading(band.start.micros()))
+// Returns the name of the day or year that a band starts in. It's opaque so that proofs can compare
+// two such names without knowing that the code which builds them returns.
+spec fn Banding.text_at(self, start: Moment, wording: Wording) -> Text {
+  opaque
+  band_text(@unit, wording, @locale, @offsets.reading(start.micros()))
 }
