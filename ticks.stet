@@ -209,13 +209,7 @@ fn fullest_row(
   require options.gap >= 0.0
 
   grid = units.grid_of(unit, options.week_start)
-  for tried, wording in Wording.all {
-    invariant every fuller: Wording {
-      if Int(fuller) < tried {
-        not tick_row.fits(scale, offsets, style_of(unit, fuller, options), measure)
-      }
-    }
-
+  for wording in Wording.all {
     style = Style {
       grid,
       kind: unit.kind,

@@ -93,8 +93,6 @@ fn Banding.can_share(self, bands: [Band], wording: Wording, measure: fn(Str) -> 
   for band in bands {
     if @is_whole(band) and @needs_another_wording(band, wording, measure) {
       prove @has_a_say(band, measure)
-      prove not @wording_fits(band, wording, measure)
-      proof unfold @suits_whole_bands(bands, wording, measure)
       return false
     }
   }

@@ -97,6 +97,8 @@ pub fn label_ticks(
     }
 
     proof keeps_gap_from_row(row, LabeledTick { tick, label }, style.gap)
+
+    // Each label does its part, and `row_tells_noon` puts those together.
     prove helps_in_span(LabeledTick { tick, label }, scale, offsets, style)
     row.push(LabeledTick { tick, label })
     next = after

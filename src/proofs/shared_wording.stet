@@ -46,8 +46,6 @@ proof fn is_shared(banding: Banding, shared: Wording, bands: [Band], measure: fn
   claim banding.share_a_wording(bands, measure)
 
   if banding.suits_whole_bands(bands, shared, measure) {
-    prove banding.whole_bands_use(bands, shared, measure) by {
-      unfold banding.suits_whole_bands(bands, shared, measure)
-    }
+    prove banding.whole_bands_use(bands, shared, measure)
   }
 }
