@@ -51,10 +51,8 @@ These are the ones that neither SPEC.md nor README.md gives.
 ### Bands
 - A band includes its start and not its end. If the clock goes back across midnight, the day that it
   goes back into gets a second band. That band and the one before it count as cut short.
-- A band's label keeps half the gap from each edge. Whole days share the fullest wording that fits
-  them all, not counting any that are too narrow for every wording. A day that's cut short gets the
-  first that fits it, from that one on, or else the fullest that does. If no one wording fits all the
-  whole days, each band gets the fullest that fits it.
+- A day that's cut short, and has no room for the wording that the whole days share, gets the first
+  later one that fits it, or else the fullest that does.
 
 ### Tables, locales and options
 - Clock changes may be listed in any order, and an exact duplicate is ignored. Two changes at one
